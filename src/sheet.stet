@@ -1,0 +1,78 @@
+// Reads a table that was saved from a spreadsheet, in an English or a Swedish locale.
+import csv
+import unicode
+
+// Far beyond any measurement or corpus count, and small enough that no sum overflows.
+const max_magnitude = 1e15
+
+// A mistake in an input file.
+pub data Mistake { line: Int, message: Text }
+
+pub type Row { pub readonly line: Int, cells: Map<Text, Text>, has_decimal_commas: Bool }
+
+// Returns the rows under the header, which has to name each of `columns`. Other columns, and rows
+// with nothing in those, are ignored.
+pub fn read_rows(bytes: [u8], columns: [Str]) -> List<Row> {
+  text = bytes.utf8() else fail not_utf8(bytes)
+  parse_rows(text, columns) catch csv.ParseError(e) {
+    fail Mistake { line: e.line, message: "{e.kind.message()}" }
+  }
+}
+
+fn not_utf8(bytes: [u8]) -> Mistake {
+  good_lines = bytes.split('\n').list().find_where(line => line.utf8() is none)
+    else panic("one of the lines isn't UTF-8")
+  Mistake { line: good_lines + 1, message: "this isn't UTF-8, so save the file as CSV UTF-8" }
+}
+
+fn parse_rows(text: Str, columns: [Str]) -> List<Row> {
+  separator = csv.guess_separator(text)
+  var reader = csv.named_reader(text, separator), rows = List<Row>()
+  reader.rename_columns(name => unicode.name_key(name))
+  for column in columns {
+    if not reader.names.any(name => name == column) {
+      fail Mistake { line: reader.line, message: "the header has no column named {column}" }
+    }
+  }
+
+  while reader.next() {
+    var cells = Map<Text, Text>()
+    for column in columns {
+      cells[column] = unicode.trim(reader.get(column) else panic("the header has each column"))
+    }
+
+    if cells.all((_, cell) => cell.is_empty()) { continue }
+    rows.push(Row { line: reader.line, cells, has_decimal_commas: separator != ',' })
+  }
+
+  rows
+}
+
+pub fn Row.mistake(self, message: Str) -> Mistake { Mistake { line: @line, message } }
+
+fn Row.cell(self, column: Str) -> Str {
+  @cells.get(column) else panic("the column was passed to read_rows")
+}
+
+pub fn Row.is_blank(self, column: Str) -> Bool { @cell(column).is_empty() }
+
+// Returns a cell that has to be filled in. A line break in one could add a line to a playlist, and
+// an invisible character could make one word pass for two.
+pub fn Row.text(self, column: Str) -> Str {
+  cell = @cell(column)
+  if cell.is_empty() { fail @mistake("the {column} cell is empty") }
+  if cell.char_list().any(c => c.is_unsafe_to_print() or unicode.is_default_ignorable(c)) {
+    fail @mistake("the {column} cell has a line break or an invisible character")
+  }
+
+  cell
+}
+
+pub fn Row.number(self, column: Str) -> F64 {
+  cell = @text(column)
+  var digits = cell.replace("\u{2212}", "-")  // Swedish locales write this minus sign.
+  if @has_decimal_commas { digits = digits.replace(",", ".") }
+  number = digits.to_float() else fail @mistake("the {column} \"{cell}\" isn't a number")
+  if number.abs() > max_magnitude { fail @mistake("the {column} {cell} is beyond ±1e15") }
+  number
+}
