@@ -4,13 +4,15 @@ import io
 import system
 import ./inventory { Inventory }
 import ./sheet { Mistake }
+import ./words { Vocabulary }
 
 // Divides recorded words into balanced lists for listening tests.
 data Options {
+  words: cli.File,   // CSV with the columns word, sounds, familiarity, difficulty and recording
   sounds: cli.File,  // CSV with the columns sound and frequency
 }
 
-Options is cli.Cli { sounds as "--sounds FILE" }
+Options is cli.Cli { words as "--words FILE", sounds as "--sounds FILE" }
 
 // Why a run stopped, in words for the user.
 type Failure { message: Text }
@@ -24,7 +26,8 @@ fn read_input<T: Owned>(file: cli.File, parse: fn([u8]) -> T fails Mistake) -> T
 
 fn run(options: Options) {
   inventory = read_input(options.sounds, bytes => Inventory.parse(bytes))
-  Console.print(inventory.targets.size.with_noun("sound", "sounds"))
+  vocabulary = read_input(options.words, bytes => Vocabulary.parse(bytes, inventory))
+  Console.print(vocabulary.recordings.size.with_noun("recording", "recordings"))
 }
 
 fn main() -> u8 {

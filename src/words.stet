@@ -1,0 +1,71 @@
+// The researcher's words: how each is spelled, how it sounds, and what was measured about it.
+import unicode
+import ./inventory { Inventory, Sound }
+import ./sheet { Row }
+
+// `key` is the spelling without regard to case, or to how its accents were typed.
+pub type Word {
+  pub readonly spelling: Text,
+  pub readonly key: Text,
+  pub readonly sounds: List<Sound>,
+}
+  claim @key == unicode.name_key(@spelling)
+
+pub fn Word.new(spelling: Str, take sounds: List<Sound>) -> Word {
+  Word { spelling, key: unicode.name_key(spelling), sounds }
+}
+
+// Whether a listener who has had one of these words would meet it again in the other.
+pub fn Word.repeats(self, other: Word) -> Bool { @key == other.key or @sounds == other.sounds }
+
+// `file` is a path inside the folder of recordings.
+pub data Recording { word: Word, file: Text, familiarity: F64, difficulty: F64 }
+
+// `words` has every row's word, including those that have no recording.
+pub data Vocabulary { words: List<Word>, recordings: List<Recording> }
+
+pub fn Vocabulary.parse(bytes: [u8], inventory: Inventory) -> Vocabulary {
+  var words = List<Word>(), recordings = List<Recording>(), line_of_file = Map<Text, Int>()
+  for row in sheet.read_rows(bytes, ["word", "sounds", "familiarity", "difficulty", "recording"]) {
+    word = Word(row.text("word"), parse_sounds(row, inventory))
+    words.push(word)
+    if row.is_blank("recording") { continue }
+
+    file = parse_file(row)
+    if line_of_file.get(file) is some(line) {
+      fail row.mistake("the recording {file} is on line {line} too")
+    }
+
+    line_of_file[file] = row.line
+    recordings.push(Recording {
+      word,
+      file,
+      familiarity: row.number("familiarity"),
+      difficulty: row.number("difficulty"),
+    })
+  }
+
+  Vocabulary { words, recordings }
+}
+
+// An unknown sound is refused, since a slip such as : for ː would hide that two words sound alike.
+fn parse_sounds(row: Row, inventory: Inventory) -> List<Sound> {
+  var sounds = List<Sound>()
+  for symbol in unicode.words(row.text("sounds")) {
+    sound = inventory.find(symbol)
+      else fail row.mistake("the sound {symbol} isn't in the table of sounds")
+    sounds.push(sound)
+  }
+
+  sounds
+}
+
+// Each file has only one way to be written, so that ./a.wav can't pass for another than a.wav.
+fn parse_file(row: Row) -> Text {
+  file = row.text("recording")
+  if file.contains("\\") or file.split('/').any(name => name is "" | "." | "..") {
+    fail row.mistake("the recording {file} isn't a plain path, such as bil.wav or anna/bil.wav")
+  }
+
+  file
+}

@@ -1,0 +1,38 @@
+import ./sheet { Mistake }
+
+fn parse(rows: Str) -> Vocabulary {
+  inventory = Inventory.parse("sound,frequency\nj,1\nʉː,1\nl,1\n")
+  Vocabulary.parse("word,sounds,familiarity,difficulty,recording\n{rows}", inventory)
+}
+
+test "a row with no recording is a word, but can't be spoken" {
+  vocabulary = parse("jul,j  ʉː l,6.5,-7,anna/jul.wav\nju,j ʉː,,,\n")
+  jul = Word("jul", [0, 1, 2])
+  expect vocabulary.words == [jul, Word("ju", [0, 1])]
+  expect vocabulary.recordings
+    == [Recording { word: jul, file: "anna/jul.wav", familiarity: 6.5, difficulty: -7.0 }]
+}
+
+test "a word repeats another that's spelled the same or sounds the same" {
+  expect Word("jul", [0, 1, 2]).repeats(Word("hjul", [0, 1, 2]))
+  expect Word("Kör", [3, 4, 5]).repeats(Word("ko\u{308}r", [6, 4, 5]))
+  expect not Word("kör", [3, 4, 5]).repeats(Word("kor", [3, 7, 5]))
+}
+
+expect parse("jul,j u: l,1,1,a.wav\n") fails Mistake {
+  line: 2,
+  message: "the sound u: isn't in the table of sounds",
+}
+
+expect parse("jul,,1,1,a.wav\n") fails Mistake { line: 2, message: "the sounds cell is empty" }
+expect parse("jul,j,1,,a.wav\n") fails Mistake { line: 2, message: "the difficulty cell is empty" }
+
+expect parse("jul,j ʉː l,1,1,a.wav\nju,j ʉː,1,1,a.wav\n") fails Mistake {
+  line: 3,
+  message: "the recording a.wav is on line 2 too",
+}
+
+test "a recording is named by a plain path" {
+  file = each("/a.wav", "./a.wav", "../a.wav", "b//a.wav", "b/", `b\a.wav`)
+  expect parse("jul,j,1,1,{file}\n") fails Mistake { line: 2, .. }
+}
