@@ -1,0 +1,84 @@
+// Which word is at which place of which list. Only this module can change that.
+import random
+import ./distinct
+import ./words { Recording, Word }
+
+pub type Count = Int where 1 <= it, "has to be at least 1"
+
+// A recording's position in the pool.
+pub type Pick = Size
+
+pub data Place { list: Size, item: Size }
+
+// No more than `available` words can be used together.
+pub data TooFewWords { available: Size }
+
+pub type Lineup {
+  pub readonly pool: List<Recording>,
+  pub readonly list_size: Count,
+  pub readonly lists: List<List<Pick>>,
+}
+  claim every list in @lists { list.size == @list_size }
+  claim every list in @lists {
+    every pick in list { pick < @pool.size }
+  }
+
+  // No two places have the same spelling or the same sounds.
+  claim every l, list in @lists {
+    every i, pick in list { is_new_at(@pool, @lists, l, i, @pool[pick].word) }
+  }
+
+// Whether `word` is spelled and sounds unlike the word at every place but item `i` of list `l`.
+pub spec fn is_new_at(pool: [Recording], lists: [List<Pick>], l: Int, i: Int, word: Word) -> Bool {
+  every m, list in lists {
+    every j, pick in list {
+      (m == l and j == i)
+        or (pick < pool.size
+          and pool[pick].word.key != word.key
+          and pool[pick].word.sounds != word.sounds)
+    }
+  }
+}
+
+fn fits(pool: [Recording], lists: [List<Pick>], place: Place, word: Word) -> Bool {
+  claim if result { is_new_at(pool, lists, place.list, place.item, word) }
+
+  for l, list in lists {
+    for i, pick in list {
+      if not (l == place.list and i == place.item) and pool[pick].word.repeats(word) {
+        return false
+      }
+    }
+  }
+
+  true
+}
+
+// Deals out lists at random.
+pub fn Lineup.deal(
+  take pool: List<Recording>,
+  list_count: Count,
+  list_size: Count,
+  edit rng: random.Rng,
+) -> Lineup {
+  claim if succeeds {
+    result.lists.size == list_count and result.list_size == list_size
+  }
+
+  claim if succeeds { identical(result.pool, old pool) }
+
+  var picks = distinct.largest_set(pool.map(recording => recording.word))
+  if picks.size / list_count < list_size { fail TooFewWords { available: picks.size } }
+  rng.shuffle(edit picks)
+
+  lists = List.filled_by(list_count, l => List.filled_by(list_size, i => picks[l * list_size + i]))
+  for l, list in lists {
+    for i, pick in list {
+      if not fits(pool, lists, Place { list: l, item: i }, pool[pick].word) {
+        panic("no word of a distinct set repeats another")
+      }
+    }
+  }
+
+  Lineup { pool, list_size, lists }
+}
