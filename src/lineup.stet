@@ -1,5 +1,6 @@
 // Which word is at which place of which list. Only this module can change that.
 import random
+import ./balance { Measure, list_score, stated_score }
 import ./distinct
 import ./words { Recording, Word }
 
@@ -81,4 +82,46 @@ pub fn Lineup.deal(
   }
 
   Lineup { pool, list_size, lists }
+}
+
+pub fn Lineup.at(self, place: Place) -> Pick { @lists[place.list][place.item] }
+
+// Swaps two lists' words if that lowers the score, and returns whether it did.
+pub fn Lineup.try_exchange(edit self, measures: [Measure], a: Place, b: Place) -> Bool {
+  require a.list != b.list
+  claim if result {
+    stated_score(measures, @lists) < stated_score(measures, old @lists)
+  }
+
+  claim result or @lists == old @lists
+  claim @lists.size == old @lists.size
+
+  var first = copy @lists[a.list], second = copy @lists[b.list]
+  before = list_score(measures, first) + list_score(measures, second)
+  swap(edit first[a.item], edit second[b.item])
+  if list_score(measures, first) + list_score(measures, second) >= before { return false }
+
+  @lists[a.list] = first
+  @lists[b.list] = second
+  true
+}
+
+// Swaps a list's word for a spare one if that lowers the score and repeats nothing, and returns
+// whether it did.
+pub fn Lineup.try_spare(edit self, measures: [Measure], place: Place, spare: Pick) -> Bool {
+  claim if result {
+    stated_score(measures, @lists) < stated_score(measures, old @lists)
+  }
+
+  claim result or @lists == old @lists
+  claim @lists.size == old @lists.size
+
+  if not fits(@pool, @lists, place, @pool[spare].word) { return false }
+  var list = copy @lists[place.list]
+  before = list_score(measures, list)
+  list[place.item] = spare
+  if list_score(measures, list) >= before { return false }
+
+  @lists[place.list] = list
+  true
 }

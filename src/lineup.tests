@@ -26,3 +26,31 @@ test "a huge request is refused" {
     available: 0,
   }
 }
+
+// A measure on which each word has the given gap.
+fn only(gaps: [Int]) -> List<Measure> {
+  [Measure { kind: :difficulty, weight: 1, amounts: [], targets: [], gaps }]
+}
+
+fn lineup_of(words: [Word], take lists: List<List<Pick>>) -> Lineup {
+  pool = words.map(word => Recording { word, file: "", familiarity: 0.0, difficulty: 0.0 })
+  Lineup { pool, list_size: lists[0].size, lists }
+}
+
+test "an exchange is kept if it's better, and not if it's only as good" {
+  words = List.filled_by(4, n => Word("w{n}", [Size(n)]))
+  var lineup = lineup_of(words, [[0, 1], [2, 3]])
+  (a, b) = (Place { list: 0, item: 0 }, Place { list: 1, item: 0 })
+  expect not lineup.try_exchange(only([1, 1, 1, -3]), a, b)
+  expect lineup.try_exchange(only([1, 1, -1, -1]), a, b)
+  expect not lineup.try_exchange(only([1, 1, -1, -1]), a, b)
+  expect lineup.lists == [[2, 1], [0, 3]]
+}
+
+test "a better spare may only take the place of the word that it sounds like" {
+  var lineup = lineup_of([Word("jul", [0]), Word("bil", [1]), Word("hjul", [0])], [[0], [1]])
+  expect not lineup.try_spare(only([5, 5, 0]), Place { list: 1, item: 0 }, 2)
+  expect not lineup.try_spare(only([5, 5, -5]), Place { list: 0, item: 0 }, 2)
+  expect lineup.try_spare(only([5, 5, 0]), Place { list: 0, item: 0 }, 2)
+  expect lineup.lists == [[2], [1]]
+}

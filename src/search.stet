@@ -1,0 +1,97 @@
+// Looks for swaps that improve the balance. This only proposes them: the Lineup works out the score
+// afresh and decides, so a slip here could miss a good swap but never keep a bad one.
+import random
+import ./balance { Measure, stated_score }
+import ./lineup { Lineup, Pick, Place }
+
+// Swaps words until no single swap lowers the score, and returns how many it kept.
+pub fn improve(edit lineup: Lineup, measures: [Measure], edit rng: random.Rng) -> Int {
+  claim stated_score(measures, lineup.lists) <= stated_score(measures, old lineup.lists)
+  claim lineup.lists.size == old lineup.lists.size
+
+  var tally = Tally(lineup, measures), kept = 0
+
+  // In a fixed order, the words that mend the most would gather at the start of each list.
+  var places = tally.places.filter_map(place => place)
+  var picks = List.filled_by(lineup.pool.size, at => Pick(at))
+  rng.shuffle(edit places)
+  rng.shuffle(edit picks)
+
+  loop {
+    kept_before = kept
+    for place in places {
+      for incoming in picks {
+        outgoing = lineup.at(place)
+        if not tally.would_gain(place.list, outgoing, incoming) { continue }
+        is_kept = match tally.places[incoming] {
+          some(other) => lineup.try_exchange(measures, place, other)
+          none => lineup.try_spare(measures, place, incoming)
+        }
+
+        if is_kept {
+          tally.record_swap(outgoing, incoming)
+          kept += 1
+        }
+      }
+    }
+
+    if kept == kept_before { return kept }
+  }
+}
+
+// Running totals, from which a swap's effect follows without going through the lists.
+type Tally {
+  weights: List<Int>,       // by measure
+  gaps: List<List<Int>>,    // by word, and then by measure
+  totals: List<List<Int>>,  // by list, and then by measure
+  places: List<Place?>,     // by word, with none for a spare
+}
+
+fn Tally.new(lineup: Lineup, measures: [Measure]) -> Tally {
+  var places = List<Place?>.filled(lineup.pool.size, none)
+  for list, picks in lineup.lists {
+    for item, pick in picks { places[pick] = Place { list, item } }
+  }
+
+  Tally {
+    weights: measures.map(measure => Int(measure.weight)),
+    gaps: List.filled_by(lineup.pool.size, pick => measures.map(measure => measure.gaps[pick])),
+    totals: lineup.lists.map(list => measures.map(measure => list.sum(pick => measure.gaps[pick]))),
+    places,
+  }
+}
+
+// When a list's total t moves by d, its square moves by d(2t + d). If another list's total u moves
+// back by as much, the two squares together move by 2d(t - u + d).
+fn Tally.would_gain(self, list: Size, outgoing: Pick, incoming: Pick) -> Bool {
+  (totals, lost, gained) = (@totals[list][..], @gaps[outgoing][..], @gaps[incoming][..])
+  var change: i128 = 0
+  if @places[incoming] is some(other) {
+    if other.list == list { return false }
+    other_totals = @totals[other.list]
+    for at, weight in @weights {
+      step = gained[at] - lost[at]
+      change += product(weight * step, totals[at] - other_totals[at] + step)
+    }
+  } else {
+    for at, weight in @weights {
+      step = gained[at] - lost[at]
+      change += product(weight * step, 2 * totals[at] + step)
+    }
+  }
+
+  change < 0
+}
+
+fn product(a: Int, b: Int) -> i128 { i128(a) * i128(b) }
+
+fn Tally.record_swap(edit self, first: Pick, second: Pick) {
+  for (outgoing, incoming) in [(first, second), (second, first)] {
+    place = @places[outgoing] else continue
+    for at in 0..@weights.size {
+      @totals[place.list][at] += @gaps[incoming][at] - @gaps[outgoing][at]
+    }
+  }
+
+  @places.swap(first, second)
+}

@@ -1,0 +1,54 @@
+import ./balance { Weights, score }
+import ./inventory { Inventory }
+import ./words { Recording, Word }
+import ./samples { Sample, has_repeats, recordings }
+
+type Few = Int where 1 <= it <= 3
+
+// Ten words that can all be used, for generated words to compete with and to repeat.
+fn with_basics(samples: [Sample]) -> List<Recording> {
+  var pool = recordings(samples)
+  for n in 0..10 {
+    word = Word("w{n}", [Size(n % 3), Size(n / 3 % 3), Size(n / 9)])
+    pool.push(Recording { word, file: "", familiarity: F64(n % 4), difficulty: F64(n) })
+  }
+
+  pool
+}
+
+// Every way to swap one word, with a word of any list or with a spare.
+fn neighbors(lists: [List<Pick>], pool_size: Size) -> List<List<List<Pick>>> {
+  var all = List<List<List<Pick>>>()
+  for a in lists.flat_map(list => list) {
+    for b in 0..pool_size {
+      all.push(lists.map(list => list.map(pick => {
+        Pick(if pick == a { b } else if pick == b { a } else { pick })
+      })))
+    }
+  }
+
+  all
+}
+
+test "the search ends where no allowed swap would lower the score" (
+  samples: List<Sample>,
+  list_count: Few,
+  list_size: Few,
+  weights: Weights,
+  seed: u8,
+) {
+  pool = with_basics(samples)
+  measures = balance.measures(pool, Inventory.parse("sound,frequency\na,5\nb,2\nc,3\n"), weights)
+  var rng = random.new(seed)
+  var dealt = Lineup.deal(pool, list_count, list_size, edit rng)
+  before = score(measures, dealt.lists)
+  kept = improve(edit dealt, measures, edit rng)
+  after = score(measures, dealt.lists)
+
+  expect if kept == 0 { after == before } else { after < before }
+  expect not has_repeats(dealt.lists.flat_map(list => list.map(pick => pool[pick].word)))
+  for lists in neighbors(dealt.lists, pool.size) {
+    expect score(measures, lists) >= after
+      or has_repeats(lists.flat_map(list => list.map(pick => pool[pick].word)))
+  }
+}
