@@ -1,0 +1,124 @@
+// Multiple-choice cards, whose wrong choices are one sound from the spoken word.
+import random
+import ./inventory { Sound }
+import ./words { Word }
+
+// One sound is replaced, dropped or added, and the others stay as they are.
+pub spec fn one_sound_apart(a: [Sound], b: [Sound]) -> Bool {
+  (any at in 0..min(a.size, b.size) { a[at] != b[at] and a.without(at) == b.without(at) })
+    or (any at in 0..a.size { a.without(at) == b })
+    or (any at in 0..b.size { b.without(at) == a })
+}
+
+fn are_neighbors(a: [Sound], b: [Sound]) -> Bool {
+  claim if result { one_sound_apart(a, b) }
+
+  var at = 0
+  while at < a.size and at < b.size and a[at] == b[at] {
+    invariant at <= a.size and at <= b.size and a[..at] == b[..at]
+
+    at += 1
+  }
+
+  if a.size == b.size { return at < a.size and a[at + 1..] == b[at + 1..] }
+  if a.size == b.size + 1 { return a[at + 1..] == b[at..] }
+  b.size == a.size + 1 and b[at + 1..] == a[at..]
+}
+
+// The words that can be wrong choices. A card shows only a spelling, so one that can be said in two
+// ways is left out: a listener might read it as the very word that was spoken.
+pub fn unambiguous(words: [Word]) -> List<Word> {
+  claim every word in result { words.has(word) }
+  claim every word in result {
+    every other in words { other.key != word.key or other.sounds == word.sounds }
+  }
+
+  var first_sounds = Map<Text, List<Sound>>(), ambiguous = Set<Text>()
+  for at, word in words {
+    invariant every seen in words[..at] {
+      ambiguous.has(seen.key) or first_sounds.get(seen.key) == seen.sounds
+    }
+
+    if first_sounds.get(word.key) is some(sounds) {
+      if sounds != word.sounds { _ = ambiguous.add(word.key) }
+    } else {
+      first_sounds[word.key] = word.sounds
+    }
+  }
+
+  words.filter(word => not ambiguous.has(word.key))
+}
+
+// Returns the first `count` of `candidates` that can be on a card together, or all that there are.
+fn wrong_choices(spoken: Word, candidates: [Word], count: Size) -> List<Word> {
+  claim result.size <= count
+  claim every word in result {
+    one_sound_apart(spoken.sounds, word.sounds) and word.key != spoken.key
+  }
+
+  claim every word in result { candidates.has(word) }
+  claim result.all_distinct(word => word.key) and result.all_distinct(word => word.sounds)
+
+  var chosen = List<Word>()
+  for word in candidates {
+    if chosen.size == count { break }
+    if not are_neighbors(spoken.sounds, word.sounds) or word.repeats(spoken) { continue }
+    if not chosen.any(other => other.repeats(word)) { chosen.push(word) }
+  }
+
+  chosen
+}
+
+pub fn can_fill_card(spoken: Word, candidates: [Word], wrong_count: Size) -> Bool {
+  wrong_choices(spoken, candidates, wrong_count).size == wrong_count
+}
+
+// `answer` is the position of the spoken word among the choices.
+pub type Card {
+  pub readonly spoken: Word,
+  pub readonly wrong: List<Word>,
+  pub readonly answer: Size,
+}
+  claim @answer <= @wrong.size
+  claim every word in @wrong { one_sound_apart(@spoken.sounds, word.sounds) }
+
+  // Hearing the word correctly leaves one right answer, and no two choices cancel each other out.
+  claim every word in @wrong { word.sounds != @spoken.sounds and word.key != @spoken.key }
+  claim @wrong.all_distinct(word => word.key) and @wrong.all_distinct(word => word.sounds)
+
+// `candidates` come from `unambiguous`, and `can_fill_card` has to be true of them. `spoken_sounds`
+// has the pronunciations in every list, which a card avoids if it can so as not to give them away.
+pub fn Card.new(
+  spoken: Word,
+  candidates: [Word],
+  spoken_sounds: Set<List<Sound>>,
+  wrong_count: Size,
+  answer: Size,
+  edit rng: random.Rng,
+) -> Card {
+  require answer <= wrong_count
+  claim result.spoken == spoken and result.wrong.size == wrong_count and result.answer == answer
+  claim every word in result.wrong { candidates.has(word) }
+
+  var neighbors = candidates.filter(word => are_neighbors(spoken.sounds, word.sounds))
+  rng.shuffle(edit neighbors)
+  neighbors.sort_by(
+    word => (spoken_sounds.has(word.sounds), word.sounds.size != spoken.sounds.size)
+  )
+  var wrong = wrong_choices(spoken, neighbors, wrong_count)
+  if wrong.size != wrong_count { panic("only words that can fill a card are dealt") }
+
+  // Otherwise the preferred choices would come first, which hints at where the answer is.
+  rng.shuffle(edit wrong)
+  Card { spoken, wrong, answer }
+}
+
+// The choices in the order in which they're printed.
+pub fn Card.choices(self) -> List<Word> {
+  claim result.size == @wrong.size + 1
+  claim result[@answer] == @spoken and result.without(@answer) == @wrong
+
+  var choices = copy @wrong
+  choices.insert(@answer, @spoken)
+  choices
+}

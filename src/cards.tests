@@ -1,0 +1,74 @@
+import ./samples { Sample, has_repeats }
+
+// Each letter of `sounds` is a sound.
+fn said(spelling: Str, sounds: Str) -> Word {
+  Word(spelling, sounds.bytes.map(byte => Sound(byte)))
+}
+
+fn plain(spelling: Str) -> Word { said(spelling, spelling) }
+
+fn edit_distance(a: [Sound], b: [Sound]) -> Int {
+  if a.is_empty() or b.is_empty() { return a.size + b.size }
+  replaced = edit_distance(a[1..], b[1..]) + if a[0] == b[0] { 0 } else { 1 }
+  min(replaced, 1 + min(edit_distance(a[1..], b), edit_distance(a, b[1..])))
+}
+
+test "neighbors are exactly the words at an edit distance of 1" {
+  var all: List<List<Sound>> = [[]]
+  for at in 0..40 {  // This makes every word of up to four sounds, out of three.
+    for sound in 0..3 { all.push(all[at] + [Sound(sound)]) }
+  }
+
+  for a in all {
+    for b in all { expect are_neighbors(a, b) == (edit_distance(a, b) == 1) }
+  }
+}
+
+test "a spelling with two pronunciations is never a wrong choice" {
+  words = [said("kör", "Cor"), said("tjör", "Cor"), said("Kör", "kor"), said("tjör", "Cor")]
+  expect unambiguous(words).map(word => word.spelling) == ["tjör", "tjör"]
+}
+
+test "sound-alike choices count as one, and the spoken word's own as none" {
+  candidates = [said("jul", "jul"), said("hjul", "jul"), said("kul", "kul"), said("cool", "kul")]
+  expect can_fill_card(plain("kul"), candidates, 1)
+  expect not can_fill_card(plain("kul"), candidates, 2)
+}
+
+test "a card prefers unspoken words, and then replaced sounds" (seed: u8) {
+  candidates = ["pil", "bil", "bild", "sil", "sal"].map(spelling => plain(spelling))
+  spoken_sounds = Set.of([plain("bil").sounds, plain("pil").sounds])
+  var rng = random.new(seed)
+  for count in 0..=3 {
+    card = Card(plain("bil"), candidates, spoken_sounds, count, 0, edit rng)
+    expect card.wrong.map(word => word.spelling).sorted()
+      == ["sil", "bild", "pil"][..count].map(spelling => Text(spelling)).sorted()
+  }
+}
+
+type WrongCount = Int where 0 <= it <= 3
+
+test "a card can be made whenever the word has enough neighbors" (
+  first: Sample,
+  more: List<Sample>,
+  count: WrongCount,
+  seed: u8,
+) {
+  spoken = first.word()
+  words = ([first] + more).map(sample => sample.word())
+  usable = words.filter(word => {
+    edit_distance(word.sounds, spoken.sounds) == 1
+      and words.all(other => other.spelling != word.spelling or other.sounds == word.sounds)
+  })
+
+  has_enough = Set.of(usable.map(word => word.sounds)).size >= count
+  expect can_fill_card(spoken, unambiguous(words), count) == has_enough
+  if not has_enough { return }
+
+  var rng = random.new(seed)
+  card = Card(spoken, unambiguous(words), Set(), count, rng.below(count + 1), edit rng)
+  expect not has_repeats(card.choices())
+  for at, choice in card.choices() {
+    expect if at == card.answer { choice == spoken } else { usable.has(choice) }
+  }
+}
