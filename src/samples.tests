@@ -24,3 +24,37 @@ pub fn has_repeats(words: [Word]) -> Bool {
   Set.of(words.map(word => word.spelling)).size < words.size
     or Set.of(words.map(word => word.sounds)).size < words.size
 }
+
+pub const sounds_file = """
+  sound,frequency
+  b,1
+  p,1
+  s,1
+  m,1
+  j,1
+  k,1
+  g,1
+  f,1
+  t,
+  iː,4
+  ʉː,4
+  ɑː,
+  l,8
+  """
+
+// Two sets of rhymes, in which jul and hjul sound alike, with a word that has no neighbors and one
+// that has no recording.
+pub const words_file = """
+  word,sounds,familiarity,difficulty,recording
+  bil,b iː l,6,-8,bil.wav
+  pil,p iː l,6,-8,pil.wav
+  sil,s iː l,6,-8,sil.wav
+  mil,m iː l,6,-8,mil.wav
+  jul,j ʉː l,6,-4,jul.wav
+  hjul,j ʉː l,6,-4,hjul.wav
+  kul,k ʉː l,6,-4,kul.wav
+  gul,g ʉː l,6,-4,gul.wav
+  ful,f ʉː l,6,-4,ful.wav
+  tak,t ɑː k,6,-6,tak.wav
+  fil,f iː l,,,
+  """

@@ -1,0 +1,129 @@
+// Makes a study's lists, from the researcher's words to each item's card.
+import random
+import ./balance { Measure, Weights }
+import ./cards { Card }
+import ./inventory { Inventory }
+import ./lineup { Count, Lineup }
+import ./search
+import ./words { Recording, Vocabulary, Word }
+
+// A card's choices are lettered from A to Z.
+pub type WrongCount = Int where 0 <= it <= 25
+
+pub data Request {
+  list_count: Count,
+  list_size: Count,
+  wrong_count: WrongCount,
+  weights: Weights,
+  seed: Int,
+}
+
+pub data Item { recording: Recording, card: Card }
+
+// `lists` has the lineup's words, with their cards, in the order in which they're played.
+pub type Plan {
+  pub readonly request: Request,
+  pub readonly lists: List<List<Item>>,
+  pub readonly lineup: Lineup,
+  pub readonly measures: List<Measure>,
+  pub readonly without_card: List<Recording>,
+  pub readonly dealt_score: i128,
+  pub readonly swap_count: Int,
+}
+  claim @lists.size == @request.list_count
+  claim every list in @lists { list.size == @request.list_size }
+  claim every list in @lists {
+    every item in list {
+      item.card.spoken == item.recording.word and item.card.wrong.size == @request.wrong_count
+    }
+  }
+
+  // Nobody hears a word twice, under any spelling.
+  claim every l, list in @lists {
+    every m, other in @lists {
+      every i, a in list {
+        every j, b in other {
+          (l == m and i == j) or are_unlike(a.recording.word, b.recording.word)
+        }
+      }
+    }
+  }
+
+spec fn are_unlike(a: Word, b: Word) -> Bool { a.key != b.key and a.sounds != b.sounds }
+
+// Of `recorded` words, `without_card` can't fill a card, and `available` can be used together.
+pub data Shortage { recorded: Size, without_card: Size, available: Size }
+
+pub fn Plan.new(vocabulary: Vocabulary, inventory: Inventory, request: Request) -> Plan {
+  claim if succeeds { result.request == request }
+
+  candidates = cards.unambiguous(vocabulary.words)
+  var pool = List<Recording>(), without_card = List<Recording>()
+  for recording in vocabulary.recordings {
+    if cards.can_fill_card(recording.word, candidates, request.wrong_count) {
+      pool.push(recording)
+    } else {
+      without_card.push(recording)
+    }
+  }
+
+  var rng = random.new(request.seed)
+  var lineup = Lineup.deal(pool, request.list_count, request.list_size, edit rng) catch e {
+    fail Shortage {
+      recorded: vocabulary.recordings.size,
+      without_card: without_card.size,
+      available: e.available,
+    }
+  }
+
+  measures = balance.measures(lineup.pool, inventory, request.weights)
+  dealt_score = balance.score(measures, lineup.lists)
+  swap_count = search.improve(edit lineup, measures, edit rng)
+  lists = add_cards(lineup, candidates, request.wrong_count, edit rng)
+  Plan { request, lists, lineup, measures, without_card, dealt_score, swap_count }
+}
+
+fn add_cards(
+  lineup: Lineup,
+  candidates: [Word],
+  wrong_count: WrongCount,
+  edit rng: random.Rng,
+) -> List<List<Item>> {
+  claim result.size == lineup.lists.size
+  claim every l, items in result {
+    are_items_of(items, lineup.pool, lineup.lists[l], wrong_count)
+  }
+
+  spoken = Set.of(lineup.lists.flat_map(list => list.map(pick => lineup.pool[pick].word.sounds)))
+  var lists = List<List<Item>>()
+  for list in lineup.lists {
+    var items = List<Item>()
+    answers = even_answers(list.size, wrong_count + 1, edit rng)
+    for at, pick in list {
+      recording = lineup.pool[pick]
+      card = Card(recording.word, candidates, spoken, wrong_count, answers[at], edit rng)
+      items.push(Item { recording, card })
+    }
+
+    lists.push(items)
+  }
+
+  lists
+}
+
+spec fn are_items_of(items: [Item], pool: [Recording], picks: [Size], wrong_count: Int) -> Bool {
+  items.size == picks.size and every at, item in items {
+    picks[at] < pool.size
+      and item.recording.word == pool[picks[at]].word
+      and item.card.spoken == item.recording.word
+      and item.card.wrong.size == wrong_count
+  }
+}
+
+// Each position is right as often as the others, so a favorite letter helps on no list.
+fn even_answers(item_count: Size, choice_count: Count, edit rng: random.Rng) -> List<Size> {
+  start = rng.below(choice_count)
+  var answers = List.filled_by(item_count, at => Size((start + at) % choice_count))
+  rng.shuffle(edit answers)
+  answers
+}

@@ -1,0 +1,44 @@
+import ./samples
+
+fn request(list_count: Count, list_size: Count, wrong_count: WrongCount, seed: Int = 1) -> Request {
+  Request { list_count, list_size, wrong_count, weights: Weights {}, seed }
+}
+
+fn plan_for(request: Request) -> Plan {
+  inventory = Inventory.parse(samples.sounds_file)
+  Plan(Vocabulary.parse(samples.words_file, inventory), inventory, request)
+}
+
+fn spellings(plan: Plan) -> List<List<Text>> {
+  plan.lists.map(list => list.map(item => item.recording.word.spelling))
+}
+
+test "a word with too few neighbors is left out, unless there are no cards" {
+  plan = plan_for(request(2, 4, 3))
+  expect plan.without_card.map(recording => recording.word.spelling) == ["tak"]
+  expect not spellings(plan).any(list => list.has("tak"))
+  expect spellings(plan_for(request(1, 9, 0)))[0].has("tak")
+}
+
+test "a shortage says where the words went" {
+  expect plan_for(request(3, 3, 3)) fails Shortage { recorded: 10, without_card: 1, available: 8 }
+  expect plan_for(request(1, 1, 25)) fails Shortage { recorded: 10, without_card: 10, available: 0 }
+}
+
+test "lists that can be matched exactly are" (seed: Int) {
+  plan = plan_for(request(2, 4, 3, seed))
+  for list in plan.lists {
+    expect list.count(item => item.recording.word.spelling.ends_with("il")) == 2
+  }
+}
+
+test "each letter is the answer equally often in each list" (seed: Int) {
+  for list in plan_for(request(2, 4, 3, seed)).lists {
+    expect list.map(item => item.card.answer).sorted() == [0, 1, 2, 3]
+  }
+}
+
+test "a seed always gives the same lists, and another gives others" {
+  expect plan_for(request(2, 4, 3)).lists == plan_for(request(2, 4, 3)).lists
+  expect plan_for(request(2, 4, 3)).lists != plan_for(request(2, 4, 3, seed: 2)).lists
+}
