@@ -1,39 +1,154 @@
-// The command: it reads the researcher's files, and reports on them.
+// The command: it reads the researcher's files, makes a plan and saves it as a new folder.
 import cli
+import file_trees
 import io
 import system
+import ./balance { Weight, Weights }
 import ./inventory { Inventory }
+import ./lineup { Count }
+import ./plan { Plan, Request, Shortage, WrongCount }
+import ./playlist
 import ./sheet { Mistake }
 import ./words { Vocabulary }
 
 // Divides recorded words into balanced lists for listening tests.
 data Options {
-  words: cli.File,   // CSV with the columns word, sounds, familiarity, difficulty and recording
+  words: cli.File,  // CSV with the columns word, sounds, familiarity, difficulty and recording
   sounds: cli.File,  // CSV with the columns sound and frequency
+  recordings: cli.File,  // the folder that holds the recordings
+  out: cli.File,  // a new or empty folder for the results
+  lists: Count,  // how many lists to make
+  size: Count,  // how many words each list has
+  wrong_choices: WrongCount = 3,  // wrong choices on each card, or 0 for no cards
+  seed: Int = 1,  // another number gives other lists
+  sounds_weight: Weight = 1,  // how much the sounds count in the score
+  length_weight: Weight = 1,  // how much word length counts
+  difficulty_weight: Weight = 1,  // how much difficulty counts
+  familiarity_weight: Weight = 1,  // how much familiarity counts
 }
 
-Options is cli.Cli { words as "--words FILE", sounds as "--sounds FILE" }
+Options is cli.Cli {
+  words as "--words FILE",
+  sounds as "--sounds FILE",
+  recordings as "--recordings FOLDER",
+  out as "--out FOLDER"
+}
+
+fn Options.request(self) -> Request {
+  Request {
+    list_count: @lists,
+    list_size: @size,
+    wrong_count: @wrong_choices,
+    seed: @seed,
+    weights: Weights {
+      sounds: @sounds_weight,
+      length: @length_weight,
+      difficulty: @difficulty_weight,
+      familiarity: @familiarity_weight,
+    },
+  }
+}
 
 // Why a run stopped, in words for the user.
 type Failure { message: Text }
 
-fn read_input<T: Owned>(file: cli.File, parse: fn([u8]) -> T fails Mistake) -> T {
-  bytes = io.read(file.path()) catch e { fail Failure { message: "{e.unquoted()}" } }
+fn read_input<T: Owned>(file: Path, parse: fn([u8]) -> T fails Mistake) -> T {
+  bytes = io.read(file)
   parse(bytes) catch e {
-    fail Failure { message: "{file.text()}, line {e.line}: {e.message}" }
+    fail Failure { message: "{file.display()}, line {e.line}: {e.message}" }
+  }
+}
+
+fn explain(shortage: Shortage, request: Request) -> Failure {
+  needed = i128(request.list_count) * i128(request.list_size)
+  repeats = shortage.recorded - shortage.without_card - shortage.available
+  var message = "too few words: the lists need {needed}, but {shortage.available} of the "
+    + "{shortage.recorded} recorded can be used."
+  if repeats > 0 {
+    message.add(" Spelled or pronounced like another: {repeats}.")
+  }
+
+  if shortage.without_card > 0 {
+    message.add(" Too few neighbors to fill a card: {shortage.without_card}.")
+    message.add(" Add unrecorded words that are one sound from those, or lower --wrong-choices.")
+  }
+
+  Failure { message }
+}
+
+// Returns each file's name and text.
+fn results(plan: Plan, recordings_folder: Str) -> List<(Text, Text)> {
+  var files = List<(Text, Text)>()
+  for at, items in plan.lists {
+    number = at + 1
+    name = "list-{number.zero_pad("{plan.lists.size}".size)}"
+    files.push(("{name}.m3u8", playlist.m3u(number, items, recordings_folder)))
+  }
+
+  files
+}
+
+// The folder appears whole or not at all, and only where there's nothing to lose. Otherwise one
+// run's scoring sheet could end up beside another's playlist.
+fn save(out: Path, files: [(Text, Text)]) {
+  options = system.TreeOptions {
+    max_total_bytes: Size.largest(),
+    max_entries: Size.largest(),
+    mode: 0o666,
+    allow_empty_target: true,
+  }
+
+  file_trees.save_tree_with(out, options, (edit tree) => {
+    for (name, text) in files { tree.add_file(name, fill: add => add(text)) }
+  }) catch e {
+    fail Failure { message: "couldn't save {out.display()}: {e}" }
+  }
+}
+
+// A player skips a missing file, which puts the scoring sheet out of step. It's only a warning,
+// since lists are often planned before the recordings have been copied into place.
+fn warn_of_missing(plan: Plan, folder: Path) {
+  for list in plan.lists {
+    for item in list {
+      path = folder.inside(item.recording.file) else panic("a recording has a plain path")
+      stat = io.stat(path) catch e {
+        io.print_error("wordlists: warning: couldn't check {e.unquoted()}")
+        continue
+      }
+
+      if stat?.kind is not some(:file) {
+        io.print_error("wordlists: warning: the recording {path.display()} is missing")
+      }
+    }
   }
 }
 
 fn run(options: Options) {
-  inventory = read_input(options.sounds, bytes => Inventory.parse(bytes))
-  vocabulary = read_input(options.words, bytes => Vocabulary.parse(bytes, inventory))
-  Console.print(vocabulary.recordings.size.with_noun("recording", "recordings"))
+  inventory = read_input(options.sounds.path(), bytes => Inventory.parse(bytes))
+  vocabulary = read_input(options.words.path(), bytes => Vocabulary.parse(bytes, inventory))
+  recordings = io.real_path(options.recordings.path())
+  request = options.request()
+  plan = Plan(vocabulary, inventory, request) catch e { fail explain(e, request) }
+
+  io.make_folders(options.out.path())
+  if not io.list_names(options.out.path()).is_empty() {
+    fail Failure { message: "{options.out.text()} isn't empty, so choose another folder" }
+  }
+
+  way_to_recordings = playlist.path_between(io.real_path(options.out.path()), recordings)
+  save(options.out.path(), results(plan, way_to_recordings))
+  warn_of_missing(plan, options.recordings.path())
 }
 
 fn main() -> u8 {
   options = cli.read<Options>("wordlists") catch e { return cli.report(e) }
   run(options) catch e {
-    return io.report(1, "wordlists: {system.unquoted_line(e.message)}")
+    message = match e {
+      Failure(failure) => failure.message
+      io.Error(error) => "{error.unquoted()}"
+    }
+
+    return io.report(1, "wordlists: {system.unquoted_line(message)}")
   }
 
   0

@@ -1,13 +1,20 @@
 // These tests run the real main on a simulated machine.
-import server/scenarios { CommandResult, run_command, write_file }
+import server/scenarios {
+  CommandResult, check_all_or_nothing, check_concurrent, read_file, run_command, write_file,
+}
+import ./samples
 
-const words_header = "word,sounds,familiarity,difficulty,recording"
-const inputs = "--words words.csv --sounds sounds.csv"
+const inputs = "--words words.csv --sounds sounds.csv --recordings audio"
+const usual = "{inputs} --out out --lists 2 --size 4"
 
 fn with_tool(scene: fn()) {
   scenarios.run(main, autostart: false, () => {
-    write_file("sounds.csv", "sound,frequency\na,1\n")
-    write_file("words.csv", "{words_header}\na,a,1,1,a.wav\n")
+    write_file("sounds.csv", samples.sounds_file)
+    write_file("words.csv", samples.words_file)
+    for word in "bil pil sil mil jul hjul kul gul ful tak".words() {
+      write_file("audio/{word}.wav", "")
+    }
+
     scene()
   })
 }
@@ -16,15 +23,82 @@ fn refusal(message: Str) -> CommandResult {
   CommandResult { exit_code: 1, stderr: "wordlists: {message}\n" }
 }
 
+fn saved(name: Str) -> Text { read_file("out/{name}") else panic("{name} wasn't saved") }
+
+fn played(number: Int) -> List<Text> {
+  saved("list-{number}.m3u8").lines().filter_map(line => {
+    Text(try (try line.strip_prefix("../audio/")).strip_suffix(".wav"))
+  })
+}
+
+test "the playlists have each usable word once, and only one of jul and hjul" with scenarios {
+  with_tool(() => {
+    run = run_command(usual)
+    expect run.exit_code == 0 and run.stderr == ""
+    expect saved("list-2.m3u8").starts_with("#EXTM3U\n#EXTINF:-1,List 2 item 1\n../audio/")
+    expect played(1).size == 4 and played(2).size == 4
+    expect (played(1) + played(2)).map(word => word.replace("hjul", "jul")).sorted().join(" ")
+      == "bil ful gul jul kul mil pil sil"
+  })
+}
+
 test "an input's mistake is reported with its file and line" with scenarios {
   with_tool(() => {
-    expect run_command(inputs) == CommandResult { stdout: "1 recording\n" }
-    expect run_command("--words x --sounds sounds.csv") == refusal("x: no such file or folder")
-    write_file("words.csv", "{words_header}\na,a,1,hard,a.wav\n")
-    expect run_command(inputs)
-      == refusal("words.csv, line 2: the difficulty \"hard\" isn't a number")
+    expect run_command(usual.replace("words.csv", "x")) == refusal("x: no such file or folder")
+    expect run_command(usual.replace("audio", "x")) == refusal("x: no such file or folder")
+    write_file("words.csv", samples.words_file.replace("-6", "hard"))
+    expect run_command(usual)
+      == refusal("words.csv, line 11: the difficulty \"hard\" isn't a number")
     write_file("sounds.csv", "sound,frequency\na,many\n")
-    expect run_command(inputs)
+    expect run_command(usual)
       == refusal("sounds.csv, line 2: the frequency \"many\" isn't a number")
   })
+}
+
+test "a shortage of words is explained" with scenarios {
+  with_tool(() => {
+    expect run_command("{inputs} --out out --lists 3 --size 3") == refusal(
+      "too few words: the lists need 9, but 8 of the 10 recorded can be used. "
+        + "Spelled or pronounced like another: 1. Too few neighbors to fill a card: 1. "
+        + "Add unrecorded words that are one sound from those, or lower --wrong-choices."
+    )
+  })
+}
+
+test "a number that's out of range is a usage error" with scenarios {
+  wrong = each(
+    "--lists 0 --size 1",
+    "--lists 1 --size -1",
+    "--lists 1 --size 1 --wrong-choices 26",
+    "--lists 1 --size 1 --sounds-weight 1001",
+  )
+  with_tool(() => {
+    expect run_command("{inputs} --out out {wrong}").exit_code == 2
+  })
+}
+
+test "a missing recording gets a warning" with scenarios {
+  with_tool(() => {
+    write_file("words.csv", samples.words_file.replace("bil.wav", "anna/bil.wav"))
+    run = run_command(usual)
+    expect run.exit_code == 0
+    expect run.stderr == "wordlists: warning: the recording audio/anna/bil.wav is missing\n"
+  })
+}
+
+test "earlier lists are never overwritten" with scenarios {
+  with_tool(() => {
+    expect run_command(usual).exit_code == 0
+    before = saved("list-1.m3u8")
+    expect run_command("{usual} --seed 2") == refusal("out isn't empty, so choose another folder")
+    expect saved("list-1.m3u8") == before
+  })
+}
+
+test "two runs into one folder don't mix their lists" with scenarios {
+  with_tool(() => check_concurrent(usual, "{usual} --seed 2", busy: ["in progress"]))
+}
+
+test "whatever fails, there's a whole set of files or none" with scenarios {
+  with_tool(() => check_all_or_nothing(usual))
 }
