@@ -6,6 +6,7 @@ import system
 import ./balance { Weight, Weights }
 import ./inventory { Inventory }
 import ./lineup { Count }
+import ./pages
 import ./plan { Plan, Request, Shortage, WrongCount }
 import ./playlist
 import ./sheet { Mistake }
@@ -77,12 +78,17 @@ fn explain(shortage: Shortage, request: Request) -> Failure {
 }
 
 // Returns each file's name and text.
-fn results(plan: Plan, recordings_folder: Str) -> List<(Text, Text)> {
+fn results(plan: Plan, inventory: Inventory, recordings_folder: Str) -> List<(Text, Text)> {
+  has_cards = plan.request.wrong_count > 0
   var files = List<(Text, Text)>()
   for at, items in plan.lists {
     number = at + 1
     name = "list-{number.zero_pad("{plan.lists.size}".size)}"
     files.push(("{name}.m3u8", playlist.m3u(number, items, recordings_folder)))
+    files.push(("{name}-scoring.html", pages.scoring_sheet(number, items, inventory, has_cards)))
+    if has_cards {
+      files.push(("{name}-cards.html", pages.card_sheet(number, items)))
+    }
   }
 
   files
@@ -136,7 +142,7 @@ fn run(options: Options) {
   }
 
   way_to_recordings = playlist.path_between(io.real_path(options.out.path()), recordings)
-  save(options.out.path(), results(plan, way_to_recordings))
+  save(options.out.path(), results(plan, inventory, way_to_recordings))
   warn_of_missing(plan, options.recordings.path())
 }
 

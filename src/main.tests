@@ -42,6 +42,35 @@ test "the playlists have each usable word once, and only one of jul and hjul" wi
   })
 }
 
+test "a list's playlist, scoring sheet and cards agree" with scenarios {
+  with_tool(() => {
+    expect run_command(usual).exit_code == 0
+    for number in 1..=2 {
+      rows = saved("list-{number}-scoring.html")
+        .lines()
+        .filter_map(line => { Text(try line.strip_prefix("<tr><td>")) })
+
+      cards = saved("list-{number}-cards.html")
+        .lines()
+        .filter_map(line => { Text(try line.strip_prefix("<section")) })
+
+      expect rows.size == 4 and cards.size == 4
+      for at, word in played(number) {
+        expect rows[at].starts_with("{at + 1}</td><th>{word}</th>")
+        answer = ["A", "B", "C", "D"].first_where(letter => rows[at].contains("<td>{letter}</td>"))
+        expect answer is some(letter) and cards[at].contains("<b>{letter}</b> {word}</li>")
+      }
+    }
+  })
+}
+
+test "with no wrong choices there are no cards" with scenarios {
+  with_tool(() => {
+    expect run_command("{inputs} --out out --lists 1 --size 9 --wrong-choices 0").exit_code == 0
+    expect played(1).has("tak") and read_file("out/list-1-cards.html") is none
+  })
+}
+
 test "an input's mistake is reported with its file and line" with scenarios {
   with_tool(() => {
     expect run_command(usual.replace("words.csv", "x")) == refusal("x: no such file or folder")
