@@ -9,6 +9,7 @@ import ./lineup { Count }
 import ./pages
 import ./plan { Plan, Request, Shortage, WrongCount }
 import ./playlist
+import ./report { Dialect }
 import ./sheet { Mistake }
 import ./words { Vocabulary }
 
@@ -22,6 +23,7 @@ data Options {
   size: Count,  // how many words each list has
   wrong_choices: WrongCount = 3,  // wrong choices on each card, or 0 for no cards
   seed: Int = 1,  // another number gives other lists
+  csv: Dialect = :english,  // swedish writes semicolons and decimal commas
   sounds_weight: Weight = 1,  // how much the sounds count in the score
   length_weight: Weight = 1,  // how much word length counts
   difficulty_weight: Weight = 1,  // how much difficulty counts
@@ -32,7 +34,8 @@ Options is cli.Cli {
   words as "--words FILE",
   sounds as "--sounds FILE",
   recordings as "--recordings FOLDER",
-  out as "--out FOLDER"
+  out as "--out FOLDER",
+  csv as "--csv"
 }
 
 fn Options.request(self) -> Request {
@@ -78,9 +81,19 @@ fn explain(shortage: Shortage, request: Request) -> Failure {
 }
 
 // Returns each file's name and text.
-fn results(plan: Plan, inventory: Inventory, recordings_folder: Str) -> List<(Text, Text)> {
-  has_cards = plan.request.wrong_count > 0
-  var files = List<(Text, Text)>()
+fn results(
+  plan: Plan,
+  inventory: Inventory,
+  recordings_folder: Str,
+  dialect: Dialect,
+) -> List<(Text, Text)> {
+  has_cards = plan.request.has_cards()
+  var files: List<(Text, Text)> = [
+    ("summary.txt", report.summary(plan, inventory) + report.left_out(plan)),
+    ("imbalance.csv", report.imbalance_csv(plan, inventory, dialect)),
+    ("items.csv", report.items_csv(plan, inventory, dialect)),
+  ]
+
   for at, items in plan.lists {
     number = at + 1
     name = "list-{number.zero_pad("{plan.lists.size}".size)}"
@@ -142,7 +155,8 @@ fn run(options: Options) {
   }
 
   way_to_recordings = playlist.path_between(io.real_path(options.out.path()), recordings)
-  save(options.out.path(), results(plan, inventory, way_to_recordings))
+  save(options.out.path(), results(plan, inventory, way_to_recordings, options.csv))
+  io.write_stdout(report.summary(plan, inventory))
   warn_of_missing(plan, options.recordings.path())
 }
 

@@ -1,4 +1,5 @@
 // These tests run the real main on a simulated machine.
+import csv
 import server/scenarios {
   CommandResult, check_all_or_nothing, check_concurrent, read_file, run_command, write_file,
 }
@@ -61,6 +62,35 @@ test "a list's playlist, scoring sheet and cards agree" with scenarios {
         expect answer is some(letter) and cards[at].contains("<b>{letter}</b> {word}</li>")
       }
     }
+  })
+}
+
+test "the tables describe the lists that are played" with scenarios {
+  with_tool(() => {
+    run = run_command("{inputs} --out out --lists 2 --size 3")
+    expect saved("summary.txt") == "{run.stdout}\nToo few neighbors for a card: tak\n"
+    items = csv.rows(saved("items.csv"), ',')
+    imbalance = csv.rows(saved("imbalance.csv"), ',')
+    for number in 1..=2 {
+      words = played(number)
+      expect items.filter(row => row[0] == "{number}").map(row => row[2]) == words
+      difficulty = F64(words.sum(word => if word.ends_with("il") { -8 } else { -4 })) / 3.0
+      expect imbalance
+          .filter(row => row[0] == "{number}" and row[1] == "mean difficulty")
+          .map(row => row[3])
+        == [difficulty.to_fixed(4)]
+    }
+  })
+}
+
+test "each option reaches the results" with scenarios {
+  with_tool(() => {
+    weights = "--sounds-weight 2 --length-weight 3 --difficulty-weight 4 --familiarity-weight 5"
+    run = run_command("{usual} --seed 7 --csv swedish {weights}")
+    expect run.stdout.starts_with("2 lists of 4 words, from seed 7.\n")
+    expect run.stdout.contains("sounds 2, length 3, difficulty 4, familiarity 5.")
+    expect csv.rows(saved("imbalance.csv"), ';')[1].join("|")
+      == "1|mean difficulty|-5,7778|-6,0000|-0,2222|0,8000"
   })
 }
 

@@ -18,6 +18,8 @@ pub data Request {
   seed: Int,
 }
 
+pub fn Request.has_cards(self) -> Bool { @wrong_count > 0 }
+
 pub data Item { recording: Recording, card: Card }
 
 // `lists` has the lineup's words, with their cards, in the order in which they're played.

@@ -1,0 +1,159 @@
+// Tables of what the lists hold, and of the imbalance that remains.
+import csv
+import unicode
+import ./balance { Kind, Measure, points }
+import ./inventory { Inventory }
+import ./pages
+import ./plan { Plan }
+
+// How a spreadsheet expects its CSV.
+pub table Dialect | separator: csv.Separator | decimal_mark: Str {
+  english         | ','                      | "."
+  swedish         | ';'                      | ","
+}
+
+fn Dialect.localize(self, number: Str) -> Text { number.replace(".", @decimal_mark) }
+
+// Excel needs the byte-order mark to show å, ä and ö.
+fn Dialect.write(self, rows: [List<Text>]) -> Text {
+  var writer = csv.Writer.for_people(@separator)
+  for row in rows { writer.write_row(row) }
+  "\u{feff}{writer.take_text()}"
+}
+
+// Rounds first, so that a tiny negative number doesn't show as -0.00.
+fn fixed(number: F64, places: Int) -> Text { number.round_to(places).to_fixed(places) }
+
+// How a list stands on one measure: in means for difficulty and familiarity, and otherwise in
+// sounds.
+data Standing { kind: Kind, target: F64, actual: F64 }
+
+fn Standing.new(measure: Measure, list: [Size]) -> Standing {
+  divisor = match measure.kind {
+    :difficulty | :familiarity => F64(list.size)
+    :length | :sound(_) => 1.0
+  }
+
+  Standing {
+    kind: measure.kind,
+    target: list.map(pick => measure.targets[pick]).sum() / divisor,
+    actual: list.map(pick => measure.amounts[pick]).sum() / divisor,
+  }
+}
+
+fn Standing.difference(self) -> F64 { @actual - @target }
+
+fn label(kind: Kind, inventory: Inventory) -> Text {
+  match kind {
+    :difficulty => "mean difficulty"
+    :familiarity => "mean familiarity"
+    :length => "number of sounds"
+    :sound(sound) => "sound {inventory.targets[sound].symbol}"
+  }
+}
+
+// A row for each list and measure. The last column adds up to the balance score.
+pub fn imbalance_csv(plan: Plan, inventory: Inventory, dialect: Dialect) -> Text {
+  var rows: List<List<Text>> = [["list", "measure", "target", "actual", "difference", "score"]]
+  for at, list in plan.lineup.lists {
+    for measure in plan.measures {
+      standing = Standing(measure, list)
+      var row: List<Text> = ["{at + 1}", label(measure.kind, inventory)]
+      for number in [
+        standing.target,
+        standing.actual,
+        standing.difference(),
+        points(measure.cost(list)),
+      ] {
+        row.push(dialect.localize(fixed(number, 4)))
+      }
+
+      rows.push(row)
+    }
+  }
+
+  dialect.write(rows)
+}
+
+// A row for each word that's played, to join with the listeners' results.
+pub fn items_csv(plan: Plan, inventory: Inventory, dialect: Dialect) -> Text {
+  var header: List<Text> = [
+    "list", "item", "word", "sounds", "familiarity", "difficulty", "recording",
+  ]
+  if plan.request.has_cards() {
+    header.push("answer")
+    for position in 0..=plan.request.wrong_count { header.push(pages.letter(position)) }
+  }
+
+  var rows: List<List<Text>> = [header]
+  for l, list in plan.lists {
+    for i, item in list {
+      recording = item.recording
+      var row: List<Text> = [
+        "{l + 1}",
+        "{i + 1}",
+        recording.word.spelling,
+        inventory.transcribe(recording.word.sounds),
+        dialect.localize("{recording.familiarity}"),
+        dialect.localize("{recording.difficulty}"),
+        recording.file,
+      ]
+
+      if plan.request.has_cards() {
+        row.push(pages.letter(item.card.answer))
+        for choice in item.card.choices() { row.push(choice.spelling) }
+      }
+
+      rows.push(row)
+    }
+  }
+
+  dialect.write(rows)
+}
+
+pub fn summary(plan: Plan, inventory: Inventory) -> Text {
+  request = plan.request
+  weights = request.weights
+  used = request.list_count * request.list_size
+  score = balance.score(plan.measures, plan.lineup.lists)
+  """
+    {request.list_count.with_noun("list", "lists")} of {request.list_size.with_noun("word", "words")}, from seed {request.seed}.
+    Recordings: {used} used, {plan.lineup.pool.size - used} spare, {plan.without_card.size} with too few neighbors for a card.
+    Weights: sounds {weights.sounds}, length {weights.length}, difficulty {weights.difficulty}, familiarity {weights.familiarity}.
+    Balance score: {fixed(points(plan.dealt_score), 2)} as dealt, {fixed(points(score), 2)} after {plan.swap_count.with_noun("swap", "swaps")}.
+
+    {overview(plan, inventory)}
+    """
+}
+
+fn overview(plan: Plan, inventory: Inventory) -> Text {
+  var rows: List<List<Text>> = [
+    ["List", "Difficulty", "Familiarity", "Sounds", "Score", "Furthest sound"],
+  ]
+  for at, list in plan.lineup.lists {
+    standings = plan.measures.map(measure => Standing(measure, list))
+    overall = standings.filter(standing => standing.kind is not :sound(_))
+    if at == 0 {
+      rows.push([Text("target")] + overall.map(standing => fixed(standing.target, 2)))
+    }
+
+    sounds = standings.filter(standing => standing.kind is :sound(_))
+    furthest = sounds.max_by(standing => standing.difference().abs())
+      else panic("an inventory has a sound to match")
+    rows.push(
+      [Text("{at + 1}")] + overall.map(standing => fixed(standing.actual, 2)) + [
+        fixed(points(balance.list_score(plan.measures, list)), 2),
+        "{label(furthest.kind, inventory)}: {fixed(furthest.actual, 0)} for {fixed(furthest.target, 2)}",
+      ]
+    )
+  }
+
+  unicode.format_table(rows, [:left, :right, :right, :right, :right, :left])
+}
+
+// Names the words that were left out, so that the researcher can add neighbors for them.
+pub fn left_out(plan: Plan) -> Text {
+  if plan.without_card.is_empty() { return "" }
+  names = plan.without_card.map(recording => recording.word.spelling).join(", ")
+  "\nToo few neighbors for a card: {names}\n"
+}

@@ -1,0 +1,63 @@
+import ./balance { Weights }
+import ./plan { Request, WrongCount }
+import ./words { Vocabulary }
+
+fn inventory() -> Inventory { Inventory.parse("sound,frequency\nb,1\np,3\niː,\nl,\n") }
+
+// Both words go in one list, so every number can be worked out by hand.
+fn tiny_plan(wrong_count: WrongCount, spelling: Str = "pil") -> Plan {
+  file = "word,sounds,familiarity,difficulty,recording\nbil,b iː l,6,-8.5,b.wav\n{spelling},p iː l,3,-4,p.wav\n"
+  request = Request {
+    list_count: 1,
+    list_size: 2,
+    wrong_count,
+    weights: Weights { sounds: 3 },
+    seed: 1,
+  }
+
+  Plan(Vocabulary.parse(file, inventory()), inventory(), request)
+}
+
+fn cells(text: Str, separator: csv.Separator) -> List<Text> {
+  csv.rows(text, separator).map(row => row.join("|"))
+}
+
+test "the table of imbalance" {
+  expect cells(imbalance_csv(tiny_plan(1), inventory(), :english), ',') == [
+    "list|measure|target|actual|difference|score",
+    "1|mean difficulty|-6.2500|-6.2500|0.0000|0.0000",
+    "1|mean familiarity|4.5000|4.5000|0.0000|0.0000",
+    "1|number of sounds|6.0000|6.0000|0.0000|0.0000",
+    "1|sound b|0.5000|1.0000|0.5000|0.7500",
+    "1|sound p|1.5000|1.0000|-0.5000|0.7500",
+  ]
+}
+
+test "a Swedish table has semicolons and decimal commas" {
+  expect cells(imbalance_csv(tiny_plan(1), inventory(), :swedish), ';')
+    .has("1|sound p|1,5000|1,0000|-0,5000|0,7500")
+  expect cells(items_csv(tiny_plan(0), inventory(), :swedish), ';')
+    .any(row => row.ends_with("|bil|b iː l|6|-8,5|b.wav"))
+}
+
+test "an item's row has its card" {
+  rows = cells(items_csv(tiny_plan(1), inventory(), :english), ',')
+  expect rows[0] == "list|item|word|sounds|familiarity|difficulty|recording|answer|A|B"
+  expect rows.any(row => row.ends_with("|b.wav|A|bil|pil") or row.ends_with("|b.wav|B|pil|bil"))
+}
+
+expect items_csv(tiny_plan(0, "=1+1"), inventory(), :english).contains("'=1+1")
+
+test "the summary" {
+  expect summary(tiny_plan(1), inventory()) == """
+    1 list of 2 words, from seed 1.
+    Recordings: 2 used, 0 spare, 0 with too few neighbors for a card.
+    Weights: sounds 3, length 1, difficulty 1, familiarity 1.
+    Balance score: 1.50 as dealt, 1.50 after 0 swaps.
+
+    List    Difficulty  Familiarity  Sounds  Score  Furthest sound
+    target       -6.25         4.50    6.00
+    1            -6.25         4.50    6.00   1.50  sound b: 1 for 0.50
+
+    """
+}
