@@ -1,7 +1,7 @@
 # Notes
 
 ## Open questions about the spec
-- **Does "used twice" cover the cards?** It's taken to cover the words that are spoken. A wrong choice may be on several cards, and may be spoken elsewhere, since few vocabularies could fill the cards otherwise. Words that no list speaks are chosen first.
+- **Does "used twice" cover the cards?** It's taken to cover the words that are spoken. A wrong choice may be on several cards, and may be spoken elsewhere, since few vocabularies could fill the cards otherwise. Words that no list speaks are preferred.
 - **Is an added or a dropped sound "one sound"?** It's taken to be, so *ris* may be a wrong choice for *gris*. A replaced sound is preferred.
 - **What becomes of a word that has too few neighbors for a card?** It's left out of the lists, since a shorter card is easier to guess and would make its list easier.
 - **Which balance score?** The spec gives none, so README.md states one.

@@ -101,6 +101,7 @@ pub fn Card.new(
   claim every word in result.wrong { candidates.has(word) }
 
   var neighbors = candidates.filter(word => are_neighbors(spoken.sounds, word.sounds))
+  narrow_to_one_position(edit neighbors, spoken, wrong_count, edit rng)
   rng.shuffle(edit neighbors)
   neighbors.sort_by(
     word => (spoken_sounds.has(word.sounds), word.sounds.size != spoken.sounds.size)
@@ -111,6 +112,30 @@ pub fn Card.new(
   // Otherwise the preferred choices would come first, which hints at where the answer is.
   rng.shuffle(edit wrong)
   Card { spoken, wrong, answer }
+}
+
+// Among bok, bak, rock and bock, only bock is one sound from all the others, so a listener could
+// pick it unheard. Choices that all differ at the same position give no such hint.
+fn narrow_to_one_position(
+  edit neighbors: List<Word>,
+  spoken: Word,
+  wrong_count: Size,
+  edit rng: random.Rng,
+) {
+  claim every word in neighbors { (old neighbors).has(word) }
+
+  var positions = List.filled_by(spoken.sounds.size, at => at)
+  rng.shuffle(edit positions)
+  for at in positions {
+    group = neighbors.filter(word => {
+      word.sounds.size == spoken.sounds.size and word.sounds[at] != spoken.sounds[at]
+    })
+
+    if can_fill_card(spoken, group, wrong_count) {
+      neighbors = group
+      return
+    }
+  }
 }
 
 // The choices in the order in which they're printed.

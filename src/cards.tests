@@ -35,15 +35,22 @@ test "sound-alike choices count as one, and the spoken word's own as none" {
   expect not can_fill_card(plain("kul"), candidates, 2)
 }
 
-test "a card prefers unspoken words, and then replaced sounds" (seed: u8) {
-  candidates = ["pil", "bil", "bild", "sil", "sal"].map(spelling => plain(spelling))
+// The wrong choices for bil, in a study that also speaks pil.
+fn choices_for_bil(candidates: Str, count: Size, seed: u8) -> Text {
   spoken_sounds = Set.of([plain("bil").sounds, plain("pil").sounds])
+  words = candidates.words().map(spelling => plain(spelling))
   var rng = random.new(seed)
-  for count in 0..=3 {
-    card = Card(plain("bil"), candidates, spoken_sounds, count, 0, edit rng)
-    expect card.wrong.map(word => word.spelling).sorted()
-      == ["sil", "bild", "pil"][..count].map(spelling => Text(spelling)).sorted()
-  }
+  card = Card(plain("bil"), words, spoken_sounds, count, 0, edit rng)
+  card.wrong.map(word => word.spelling).sorted().join(" ")
+}
+
+test "a card prefers one position, then unspoken words, and then replaced sounds" (seed: u8) {
+  expect choices_for_bil("pil bil bild sil sal", 0, seed) == ""
+  expect choices_for_bil("pil bil bild sil sal", 1, seed) == "sil"
+  expect choices_for_bil("pil bil bild sil sal bal", 2, seed) == "pil sil"
+  expect choices_for_bil("pil bil bild sil sal", 3, seed) == "bild pil sil"
+  expect choices_for_bil("pil bild bal", 2, seed) == "bal bild"
+  expect choices_for_bil("bild bal bit", 2, seed) == "bal bit"
 }
 
 type WrongCount = Int where 0 <= it <= 3
