@@ -127,19 +127,21 @@ fn save(out: Path, files: [(Text, Text)]) {
 // A player skips a missing file, which puts the scoring sheet out of step. It's only a warning,
 // since lists are often planned before the recordings have been copied into place.
 fn warn_of_missing(plan: Plan, folder: Path) {
-  for list in plan.lists {
-    for item in list {
-      path = folder.inside(item.recording.file) else panic("a recording has a plain path")
-      stat = io.stat(path) catch e {
-        io.print_error("wordlists: warning: couldn't check {e.unquoted()}")
-        continue
-      }
-
-      if stat?.kind is not some(:file) {
-        io.print_error("wordlists: warning: the recording {path.display()} is missing")
-      }
+  var missing = List<Text>()
+  for file in plan.lists.flat_map(list => list.map(item => item.recording.file)) {
+    path = folder.inside(file) else panic("a recording has a plain path")
+    stat = io.stat(path) catch e {
+      io.print_error("wordlists: warning: couldn't check {e.unquoted()}")
+      continue
     }
+
+    if stat?.kind is not some(:file) { missing.push(file) }
   }
+
+  if missing.is_empty() { return }
+  count = missing.size.with_noun("recording is", "recordings are")
+  names = missing.first_items(5).join(", ") + if missing.size > 5 { " and more" } else { "" }
+  io.print_error("wordlists: warning: {count} missing from {folder.display()}: {names}")
 }
 
 fn run(options: Options) {

@@ -141,7 +141,12 @@ test "a missing recording gets a warning" with scenarios {
     write_file("words.csv", samples.words_file.replace("bil.wav", "anna/bil.wav"))
     run = run_command(usual)
     expect run.exit_code == 0
-    expect run.stderr == "wordlists: warning: the recording audio/anna/bil.wav is missing\n"
+    expect run.stderr == "wordlists: warning: 1 recording is missing from audio: anna/bil.wav\n"
+
+    write_file("words.csv", samples.words_file.replace(".wav", ".flac"))
+    warning = run_command(usual.replace("--out out", "--out other")).stderr
+    expect warning.starts_with("wordlists: warning: 8 recordings are missing from audio: ")
+    expect warning.count(".flac") == 5 and warning.ends_with(" and more\n")
   })
 }
 
