@@ -42,3 +42,19 @@ test "a seed always gives the same lists, and another gives others" {
   expect plan_for(request(2, 4, 3)).lists == plan_for(request(2, 4, 3)).lists
   expect plan_for(request(2, 4, 3)).lists != plan_for(request(2, 4, 3, seed: 2)).lists
 }
+
+test "a damaged input gives lists or a refusal, and never a panic" (
+  is_in_words: Bool,
+  position: u16,
+  new_byte: u8?,
+) {
+  var words = copy samples.words_file.bytes, sounds = copy samples.sounds_file.bytes
+  edit damaged = if is_in_words { words } else { sounds }
+  at = Int(position) % damaged.size
+  if new_byte is some(byte) { damaged[at] = byte } else { damaged.truncate(at) }
+
+  inventory = Inventory.parse(sounds) catch _ { return }
+  vocabulary = Vocabulary.parse(words, inventory) catch _ { return }
+  plan = Plan(vocabulary, inventory, request(2, 3, 2)) catch _ { return }
+  expect plan.lists.map(list => list.size) == [3, 3]
+}

@@ -1,0 +1,113 @@
+#!/usr/bin/env python3
+"""Runs the built program on a large vocabulary, and checks its files by README.md's words alone."""
+import csv
+import math
+import os
+import random
+import statistics
+import subprocess
+
+LISTS, SIZE, RECORDED, UNRECORDED = 20, 50, 3000, 20000
+
+random.seed(1)
+kinds = {"C": [f"c{n}" for n in range(18)], "V": [f"v{n}" for n in range(17)]}
+frequency = {sound: random.randint(1, 4) for sound in kinds["C"] + kinds["V"]}
+words = []
+for n in range(RECORDED + UNRECORDED):
+    shape = random.choice(["CVC", "CVC", "CVCC", "CCVC"])
+    words.append({
+        "word": f"w{n - 1 if n % 50 == 1 else n}",  # Some spellings have two pronunciations.
+        "sounds": " ".join(random.choice(kinds[kind]) for kind in shape),
+        "familiarity": random.uniform(1, 7),
+        "difficulty": random.gauss(-7, 2),
+        "recording": f"{n}.wav" if n < RECORDED else "",
+    })
+
+with open("sounds.csv", "w", newline="") as file:
+    csv.writer(file).writerows([("sound", "frequency"), *frequency.items()])
+with open("words.csv", "w", newline="") as file:
+    writer = csv.DictWriter(file, words[0].keys())
+    writer.writeheader()
+    writer.writerows(words)
+os.mkdir("audio")
+for word in words[:RECORDED]:
+    open(f"audio/{word['recording']}", "w").close()
+
+arguments = "--words words.csv --sounds sounds.csv --recordings audio --out study/lists"
+run = subprocess.run(
+    [os.environ["PROGRAM"], *arguments.split(), "--lists", str(LISTS), "--size", str(SIZE)],
+    capture_output=True, text=True)
+assert (run.returncode, run.stderr) == (0, ""), run.stderr
+
+
+def read_table(name):
+    with open(f"study/lists/{name}", encoding="utf-8-sig", newline="") as file:
+        return list(csv.DictReader(file))
+
+
+def one_apart(a, b):
+    if len(a) == len(b):
+        return sum(x != y for x, y in zip(a, b)) == 1
+    short, long = sorted([a, b], key=len)
+    return any(long[:at] + long[at + 1:] == short for at in range(len(long)))
+
+
+# The playlists lead to real files, and repeat nothing.
+by_file = {word["recording"]: word for word in words[:RECORDED]}
+lists = []
+for number in range(1, LISTS + 1):
+    with open(f"study/lists/list-{number:02}.m3u8") as file:
+        paths = [line.strip() for line in file if not line.startswith("#")]
+    assert len(paths) == SIZE and all(os.path.isfile(f"study/lists/{path}") for path in paths)
+    lists.append([by_file[os.path.basename(path)] for path in paths])
+spoken = [word for played in lists for word in played]
+assert len({word["word"] for word in spoken}) == LISTS * SIZE
+assert len({word["sounds"] for word in spoken}) == LISTS * SIZE
+
+# However a wrong choice is read, it's one sound from what was played.
+readings = {}
+for word in words:
+    readings.setdefault(word["word"], []).append(word["sounds"].split())
+items = read_table("items.csv")
+assert [item["recording"] for item in items] == [word["recording"] for word in spoken]
+for item, word in zip(items, spoken):
+    assert item[item["answer"]] == word["word"]
+    for letter in "ABCD".replace(item["answer"], ""):
+        assert all(one_apart(word["sounds"].split(), other) for other in readings[item[letter]])
+
+# The table has the stated score of what's played.
+with open("study/lists/summary.txt") as file:
+    left_out = file.read().partition("Too few neighbors for a card: ")[2].strip().split(", ")
+
+
+def neighbor_count(sounds):
+    near = set()
+    for at in range(len(sounds) + 1):
+        near.add(sounds[:at] + sounds[at + 1:])
+        for sound in frequency:
+            near.add(sounds[:at] + (sound,) + sounds[at:])
+            near.add(sounds[:at] + (sound,) + sounds[at + 1:])
+    return len((near - {sounds}) & unambiguous)
+
+
+unambiguous = {tuple(ways[0]) for ways in readings.values() if all(way == ways[0] for way in ways)}
+has_card = [neighbor_count(tuple(word["sounds"].split())) >= 3 for word in words[:RECORDED]]
+pool = [word for word, is_usable in zip(words, has_card) if is_usable]
+assert left_out == [word["word"] for word, is_usable in zip(words, has_card) if not is_usable]
+
+imbalance = read_table("imbalance.csv")
+usual_length = statistics.fmean(len(word["sounds"].split()) for word in pool)
+for number, played in enumerate(lists, 1):
+    heard = [sound for word in played for sound in word["sounds"].split()]
+    gaps = {"number of sounds": len(heard) - SIZE * usual_length}
+    for sound, wanted in frequency.items():
+        gaps[f"sound {sound}"] = heard.count(sound) - len(heard) * wanted / sum(frequency.values())
+    for column in ["difficulty", "familiarity"]:
+        values = [word[column] for word in pool]
+        surplus = sum(word[column] for word in played) - SIZE * statistics.fmean(values)
+        gaps[f"mean {column}"] = surplus / statistics.pstdev(values)
+        assert abs(gaps[f"mean {column}"]) / SIZE < 0.05, "a list's mean is far from the target"
+
+    scores = {row["measure"]: float(row["score"]) for row in imbalance if row["list"] == str(number)}
+    assert scores.keys() == gaps.keys()
+    assert all(math.isclose(scores[name], gap**2, abs_tol=0.001) for name, gap in gaps.items())
