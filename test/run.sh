@@ -1,5 +1,14 @@
 #!/bin/sh
-# Runs the built program, $PROGRAM, in an empty folder.
+# Runs README.md's example with the built program, $PROGRAM, in an empty folder.
 set -eu
 
-"$PROGRAM" --help | grep -q usage
+project=$(dirname "$0")/..
+cp -R "$project/example" .
+
+"$PROGRAM" --words example/words.csv --sounds example/sounds.csv --recordings example \
+  --lists 4 --size 25 --out lists > printed 2> warnings
+
+# README.md shows what it prints.
+sed -n '/^4 lists of 25 words/,/^4  /p' "$project/README.md" | diff - printed
+grep -q '100 recordings are missing' warnings
+test "$(ls lists | wc -l)" -eq 15
