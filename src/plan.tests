@@ -43,18 +43,36 @@ test "a seed always gives the same lists, and another gives others" {
   expect plan_for(request(2, 4, 3)).lists != plan_for(request(2, 4, 3, seed: 2)).lists
 }
 
+// Damages one byte of an input, or cuts the input off there. Returns none if it's then refused.
+fn plan_after_damage(is_in_words: Bool, position: Size, new_byte: u8?) -> Plan? {
+  var words = copy samples.words_file.bytes, sounds = copy samples.sounds_file.bytes
+  edit damaged = if is_in_words { words } else { sounds }
+  at = position % damaged.size
+  if new_byte is some(byte) { damaged[at] = byte } else { damaged.truncate(at) }
+
+  inventory = Inventory.parse(sounds) catch _ { return none }
+  vocabulary = Vocabulary.parse(words, inventory) catch _ { return none }
+  Plan(vocabulary, inventory, request(2, 3, 2)) catch _ { return none }
+}
+
 test "a damaged input gives lists or a refusal, and never a panic" (
   is_in_words: Bool,
   position: u16,
   new_byte: u8?,
 ) {
-  var words = copy samples.words_file.bytes, sounds = copy samples.sounds_file.bytes
-  edit damaged = if is_in_words { words } else { sounds }
-  at = Int(position) % damaged.size
-  if new_byte is some(byte) { damaged[at] = byte } else { damaged.truncate(at) }
+  plan = plan_after_damage(is_in_words, Size(position), new_byte)
+  expect plan.map(made => made.lists.map(list => list.size) == [3, 3]) != false
+}
 
-  inventory = Inventory.parse(sounds) catch _ { return }
-  vocabulary = Vocabulary.parse(words, inventory) catch _ { return }
-  plan = Plan(vocabulary, inventory, request(2, 3, 2)) catch _ { return }
-  expect plan.lists.map(list => list.size) == [3, 3]
+test "so does a likely typing slip at any position" {
+  is_in_words = each(true, false)
+  var plans = List<Plan>()
+  for at in 0..samples.words_file.size {
+    for new_byte in "0l -".bytes {
+      if plan_after_damage(is_in_words, at, new_byte) is some(plan) { plans.push(plan) }
+    }
+  }
+
+  expect not plans.is_empty()
+  expect plans.all(plan => plan.lists.map(list => list.size) == [3, 3])
 }
