@@ -14,11 +14,7 @@ fn are_neighbors(a: [Sound], b: [Sound]) -> Bool {
   claim if result { one_sound_apart(a, b) }
 
   var at = 0
-  while at < a.size and at < b.size and a[at] == b[at] {
-    invariant at <= a.size and at <= b.size and a[..at] == b[..at]
-
-    at += 1
-  }
+  while at < a.size and at < b.size and a[at] == b[at] { at += 1 }
 
   if a.size == b.size { return at < a.size and a[at + 1..] == b[at + 1..] }
   if a.size == b.size + 1 { return a[at + 1..] == b[at..] }
