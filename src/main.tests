@@ -83,6 +83,21 @@ test "the tables describe the lists that are played" with scenarios {
   })
 }
 
+test "of two recordings of a word, the one that was balanced is played" with scenarios {
+  // Either take may come first. The mean is 5.25, and the take at 0 brings the list nearer to it.
+  takes = each(
+    "bil,b iː l,6,0,easy.wav\nbil,b iː l,6,9,hard.wav",
+    "bil,b iː l,6,9,hard.wav\nbil,b iː l,6,0,easy.wav",
+  )
+  with_tool(() => {
+    others = "pil,p iː l,6,6,pil.wav\nsil,s iː l,6,6,sil.wav"
+    write_file("words.csv", "word,sounds,familiarity,difficulty,recording\n{takes}\n{others}\n")
+    expect run_command("{inputs} --out out --lists 1 --size 3 --wrong-choices 0").exit_code == 0
+    expect played(1).sorted() == ["easy", "pil", "sil"]
+    expect saved("imbalance.csv").contains(`"mean difficulty","5.2500","4.0000"`)
+  })
+}
+
 test "each option reaches the results" with scenarios {
   with_tool(() => {
     weights = "--sounds-weight 2 --length-weight 3 --difficulty-weight 4 --familiarity-weight 5"

@@ -22,7 +22,7 @@ pub fn Request.has_cards(self) -> Bool { @wrong_count > 0 }
 
 pub data Item { recording: Recording, card: Card }
 
-// `lists` has the lineup's words, with their cards, in the order in which they're played.
+// `lists` has the lineup's recordings, with their cards, in the order in which they're played.
 pub type Plan {
   pub readonly request: Request,
   pub readonly lists: List<List<Item>>,
@@ -38,6 +38,12 @@ pub type Plan {
     every item in list {
       item.card.spoken == item.recording.word and item.card.wrong.size == @request.wrong_count
     }
+  }
+
+  // What's played is what was balanced, and not just another recording of the same word.
+  claim @lists.size == @lineup.lists.size
+  claim every l, items in @lists {
+    are_items_of(items, @lineup.pool, @lineup.lists[l], @request.wrong_count)
   }
 
   // Nobody hears a word twice, under any spelling.
@@ -58,6 +64,17 @@ pub data Shortage { recorded: Size, without_card: Size, available: Size }
 
 pub fn Plan.new(vocabulary: Vocabulary, inventory: Inventory, request: Request) -> Plan {
   claim if succeeds { result.request == request }
+
+  // The researcher's own recordings are balanced, by their own numbers and the weights asked for.
+  claim if succeeds {
+    every recording in result.lineup.pool {
+      any supplied in vocabulary.recordings { identical(recording, supplied) }
+    }
+  }
+
+  claim if succeeds {
+    identical(result.measures, balance.measures(result.lineup.pool, inventory, request.weights))
+  }
 
   candidates = cards.unambiguous(vocabulary.words)
   var pool = List<Recording>(), without_card = List<Recording>()
@@ -116,7 +133,7 @@ fn add_cards(
 spec fn are_items_of(items: [Item], pool: [Recording], picks: [Size], wrong_count: Int) -> Bool {
   items.size == picks.size and every at, item in items {
     picks[at] < pool.size
-      and item.recording.word == pool[picks[at]].word
+      and identical(item.recording, pool[picks[at]])
       and item.card.spoken == item.recording.word
       and item.card.wrong.size == wrong_count
   }
