@@ -59,6 +59,11 @@ pub type Plan {
 
 spec fn are_unlike(a: Word, b: Word) -> Bool { a.key != b.key and a.sounds != b.sounds }
 
+// Whether `word` is one of `words`, and they give its spelling no other pronunciation.
+spec fn has_one_reading(word: Word, words: [Word]) -> Bool {
+  words.has(word) and every other in words { other.key != word.key or other.sounds == word.sounds }
+}
+
 // Of `recorded` words, `without_card` can't fill a card, and `available` can be used together.
 pub data Shortage { recorded: Size, without_card: Size, available: Size }
 
@@ -74,6 +79,28 @@ pub fn Plan.new(vocabulary: Vocabulary, inventory: Inventory, request: Request) 
 
   claim if succeeds {
     identical(result.measures, balance.measures(result.lineup.pool, inventory, request.weights))
+  }
+
+  // Each wrong choice is one of the researcher's words, and can only be said in one way.
+  claim if succeeds {
+    every list in result.lists {
+      every item in list {
+        every word in item.card.wrong { has_one_reading(word, vocabulary.words) }
+      }
+    }
+  }
+
+  // So nobody who heard the word correctly can take a wrong choice for it, however they read that.
+  claim if succeeds {
+    every list in result.lists {
+      every item in list {
+        every word in item.card.wrong {
+          every reading in vocabulary.words {
+            reading.key != word.key or reading.sounds != item.recording.word.sounds
+          }
+        }
+      }
+    }
   }
 
   candidates = cards.unambiguous(vocabulary.words)
@@ -111,6 +138,12 @@ fn add_cards(
   claim result.size == lineup.lists.size
   claim every l, items in result {
     are_items_of(items, lineup.pool, lineup.lists[l], wrong_count)
+  }
+
+  claim every items in result {
+    every item in items {
+      every word in item.card.wrong { candidates.has(word) }
+    }
   }
 
   spoken = Set.of(lineup.lists.flat_map(list => list.map(pick => lineup.pool[pick].word.sounds)))

@@ -4,13 +4,27 @@ fn request(list_count: Count, list_size: Count, wrong_count: WrongCount, seed: I
   Request { list_count, list_size, wrong_count, weights: Weights {}, seed }
 }
 
-fn plan_for(request: Request) -> Plan {
+fn plan_for(request: Request, words_file: Str = samples.words_file) -> Plan {
   inventory = Inventory.parse(samples.sounds_file)
-  Plan(Vocabulary.parse(samples.words_file, inventory), inventory, request)
+  Plan(Vocabulary.parse(words_file, inventory), inventory, request)
 }
 
 fn spellings(plan: Plan) -> List<List<Text>> {
   plan.lists.map(list => list.map(item => item.recording.word.spelling))
+}
+
+fn wrong_spellings(item: Item) -> List<Text> { item.card.wrong.map(word => word.spelling) }
+
+test "an unrecorded word can be a wrong choice, unless it can be said in two ways" (seed: Int) {
+  file = """
+    word,sounds,familiarity,difficulty,recording
+    bil,b iː l,6,-8,bil.wav
+    pil,p iː l,,,
+    sil,s iː l,,,
+    Sil,b iː l,,,
+    """
+  expect wrong_spellings(plan_for(request(1, 1, 1, seed), file).lists[0][0]) == ["pil"]
+  expect plan_for(request(1, 1, 2, seed), file) fails Shortage { without_card: 1, .. }
 }
 
 test "a word with too few neighbors is left out, unless there are no cards" {
