@@ -81,6 +81,8 @@ fn deviation(values: [F64], center: F64) -> F64 {
 
 // The score as it's stated: over every list and measure, the weight times the squared total gap.
 pub spec fn stated_score(measures: [Measure], lists: [List<Size>]) -> Int {
+  claim result >= 0
+
   lists.sum(list => stated_list_score(measures, list))
 }
 

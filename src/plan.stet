@@ -1,6 +1,6 @@
 // Makes a study's lists, from the researcher's words to each item's card.
 import random
-import ./balance { Measure, Weights }
+import ./balance { Measure, Weights, stated_score }
 import ./cards { Card }
 import ./inventory { Inventory }
 import ./lineup { Count, Lineup }
@@ -46,6 +46,10 @@ pub type Plan {
     are_items_of(items, @lineup.pool, @lineup.lists[l], @request.wrong_count)
   }
 
+  // Each swap that's reported took something off the score, and nothing else changed it.
+  claim 0 <= @swap_count <= @dealt_score - stated_score(@measures, @lineup.lists)
+  claim @swap_count > 0 or @dealt_score == stated_score(@measures, @lineup.lists)
+
   // Nobody hears a word twice, under any spelling.
   claim every l, list in @lists {
     every m, other in @lists {
@@ -79,6 +83,13 @@ pub fn Plan.new(vocabulary: Vocabulary, inventory: Inventory, request: Request) 
 
   claim if succeeds {
     identical(result.measures, balance.measures(result.lineup.pool, inventory, request.weights))
+  }
+
+  // The score to beat is that of the real deal.
+  claim if succeeds {
+    any Lineup.deal(_, _, _, _) returned dealt {
+      result.dealt_score == stated_score(result.measures, dealt.lists)
+    }
   }
 
   // Each wrong choice is one of the researcher's words, and can only be said in one way.

@@ -6,7 +6,10 @@ import ./lineup { Lineup, Pick, Place }
 
 // Swaps words until no single swap lowers the score, and returns how many it kept.
 pub fn improve(edit lineup: Lineup, measures: [Measure], edit rng: random.Rng) -> Int {
-  claim stated_score(measures, lineup.lists) <= stated_score(measures, old lineup.lists)
+  claim result >= 0
+  claim stated_score(measures, lineup.lists) + result <= stated_score(measures, old lineup.lists)
+  claim result > 0 or lineup.lists == old lineup.lists
+  claim terminates
   claim lineup.lists.size == old lineup.lists.size
 
   var tally = Tally(lineup, measures), kept = 0
@@ -18,6 +21,11 @@ pub fn improve(edit lineup: Lineup, measures: [Measure], edit rng: random.Rng) -
   rng.shuffle(edit picks)
 
   loop {
+    // Each kept swap takes at least 1 off the score, which is never negative.
+    invariant stated_score(measures, lineup.lists) + kept
+      <= stated_score(measures, old lineup.lists)
+    decreases stated_score(measures, old lineup.lists) - kept
+
     kept_before = kept
     for place in places {
       for incoming in picks {
