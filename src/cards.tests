@@ -1,4 +1,4 @@
-import ./samples { Sample, has_repeats }
+import ./samples { Sample, are_even_odds, has_repeats }
 
 // Each letter of `sounds` is a sound.
 fn said(spelling: Str, sounds: Str) -> Word {
@@ -35,13 +35,17 @@ test "sound-alike choices count as one, and the spoken word's own as none" {
   expect not can_fill_card(plain("kul"), candidates, 2)
 }
 
-// The wrong choices for bil, in a study that also speaks pil.
-fn choices_for_bil(candidates: Str, count: Size, seed: u8) -> Text {
+// The wrong choices for bil as they're printed, in a study that also speaks pil.
+fn printed_for_bil(candidates: Str, count: Size, seed: Int) -> List<Text> {
   spoken_sounds = Set.of([plain("bil").sounds, plain("pil").sounds])
   words = candidates.words().map(spelling => plain(spelling))
   var rng = random.new(seed)
   card = Card(plain("bil"), words, spoken_sounds, count, 0, edit rng)
-  card.wrong.map(word => word.spelling).sorted().join(" ")
+  card.wrong.map(word => word.spelling)
+}
+
+fn choices_for_bil(candidates: Str, count: Size, seed: Int) -> Text {
+  printed_for_bil(candidates, count, seed).sorted().join(" ")
 }
 
 test "a card prefers one position, then unspoken words, and then replaced sounds" (seed: u8) {
@@ -51,6 +55,21 @@ test "a card prefers one position, then unspoken words, and then replaced sounds
   expect choices_for_bil("pil bil bild sil sal", 3, seed) == "bild pil sil"
   expect choices_for_bil("pil bild bal", 2, seed) == "bal bild"
   expect choices_for_bil("bild bal bit", 2, seed) == "bal bit"
+}
+
+test "the order of the wrong choices doesn't show which were preferred" {
+  orders = List.filled_by(1200, seed => printed_for_bil("sil bild pil", 3, seed))
+  expect are_even_odds(orders, kinds: 6)
+}
+
+// A listener would learn to pass over a word that was a wrong choice on card after card.
+test "equally good neighbors are chosen equally often, wherever they differ" {
+  expect are_even_odds(List.filled_by(600, seed => choices_for_bil("sil mil fil", 1, seed)), 3)
+  expect are_even_odds(List.filled_by(600, seed => choices_for_bil("sil bal bit", 1, seed)), 3)
+}
+
+test "a longer word doesn't count as differing at one position" (seed: u8) {
+  expect choices_for_bil("sil abil bal bul", 2, seed) == "bal bul"
 }
 
 type WrongCount = Int where 0 <= it <= 3

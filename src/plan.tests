@@ -1,4 +1,4 @@
-import ./samples
+import ./samples { are_even_odds }
 
 fn request(list_count: Count, list_size: Count, wrong_count: WrongCount, seed: Int = 1) -> Request {
   Request { list_count, list_size, wrong_count, weights: Weights {}, seed }
@@ -49,6 +49,56 @@ test "lists that can be matched exactly are" (seed: Int) {
 test "each letter is the answer equally often in each list" (seed: Int) {
   for list in plan_for(request(2, 4, 3, seed)).lists {
     expect list.map(item => item.card.answer).sorted() == [0, 1, 2, 3]
+  }
+}
+
+// The right answers of each list, for each seed below `seed_count`.
+fn answers_by_seed(
+  list_count: Count,
+  list_size: Count,
+  wrong_count: WrongCount,
+  seed_count: Size,
+) -> List<List<List<Size>>> {
+  inventory = Inventory.parse(samples.sounds_file)
+  vocabulary = Vocabulary.parse(samples.words_file, inventory)
+  List.filled_by(seed_count, seed => {
+    plan = Plan(vocabulary, inventory, request(list_count, list_size, wrong_count, seed))
+    plan.lists.map(list => list.map(item => item.card.answer))
+  })
+}
+
+test "a list's answers come in every order equally often, so there's no pattern to follow" {
+  // There are 6 ways to order A, B and C, and 6 to order A, A, B and B.
+  expect are_even_odds(answers_by_seed(1, 3, 2, seed_count: 1200), kinds: 6)
+  expect are_even_odds(answers_by_seed(1, 4, 1, seed_count: 1200), kinds: 6)
+}
+
+test "one list's answers say nothing about another's" {
+  expect are_even_odds(answers_by_seed(2, 2, 1, seed_count: 800), kinds: 4)
+}
+
+test "when the letters don't come out even, any of them may get the extra answer" {
+  expect are_even_odds(answers_by_seed(1, 1, 3, seed_count: 800), kinds: 4)
+}
+
+test "cards avoid the words of every list, as long as there are others" (seed: Int) {
+  file = """
+    word,sounds,familiarity,difficulty,recording
+    bil,b iː l,6,-8,bil.wav
+    pil,p iː l,6,-7,pil.wav
+    sil,s iː l,6,-6,sil.wav
+    mil,m iː l,6,-5,mil.wav
+    fil,f iː l,6,-4,fil.wav
+    kil,k iː l,6,-3,kil.wav
+    gil,g iː l,6,-2,gil.wav
+    till,t iː l,,,
+    """
+
+  // That leaves two words unspoken: a spare, which depends on the swaps, and the unrecorded one.
+  plan = plan_for(request(3, 2, 2, seed), file)
+  spoken = spellings(plan).flat_map(list => list)
+  for item in plan.lists.flat_map(list => list) {
+    expect not wrong_spellings(item).any(spelling => spoken.has(spelling))
   }
 }
 

@@ -25,6 +25,15 @@ pub fn has_repeats(words: [Word]) -> Bool {
     or Set.of(words.map(word => word.sounds)).size < words.size
 }
 
+// Whether there are `kinds` different outcomes, each within a third of its even share. With 200
+// draws for each kind, that's more than 4 standard deviations.
+pub fn are_even_odds<T: Key + Copy>(outcomes: [T], kinds: Size) -> Bool {
+  var counts = Map<T, Int>()
+  for outcome in outcomes { counts.increment(outcome) }
+  counts.size == kinds
+    and counts.all((_, count) => 3 * (count * kinds - outcomes.size).abs() <= outcomes.size)
+}
+
 pub const sounds_file = """
   sound,frequency
   b,1
