@@ -40,6 +40,9 @@ pub type Plan {
     }
   }
 
+  // Within a list, each letter is the right answer equally often, to within one.
+  claim every list in @lists { are_even(answers_of(list), @request.wrong_count + 1) }
+
   // What's played is what was balanced, and not just another recording of the same word.
   claim @lists.size == @lineup.lists.size
   claim every l, items in @lists {
@@ -62,6 +65,16 @@ pub type Plan {
   }
 
 spec fn are_unlike(a: Word, b: Word) -> Bool { a.key != b.key and a.sounds != b.sounds }
+
+spec fn answers_of(items: [Item]) -> [Size] { items.map(item => item.card.answer) }
+
+spec fn times(answers: [Size], position: Int) -> Int { answers.count(answer => answer == position) }
+
+spec fn are_even(answers: [Size], choice_count: Int) -> Bool {
+  every a in 0..choice_count {
+    every b in 0..choice_count { times(answers, a) <= times(answers, b) + 1 }
+  }
+}
 
 // Whether `word` is one of `words`, and they give its spelling no other pronunciation.
 spec fn has_one_reading(word: Word, words: [Word]) -> Bool {
@@ -157,6 +170,8 @@ fn add_cards(
     }
   }
 
+  claim every items in result { are_even(answers_of(items), wrong_count + 1) }
+
   spoken = Set.of(lineup.lists.flat_map(list => list.map(pick => lineup.pool[pick].word.sounds)))
   var lists = List<List<Item>>()
   for list in lineup.lists {
@@ -168,6 +183,7 @@ fn add_cards(
       items.push(Item { recording, card })
     }
 
+    prove answers_of(items) == answers
     lists.push(items)
   }
 
@@ -185,8 +201,22 @@ spec fn are_items_of(items: [Item], pool: [Recording], picks: [Size], wrong_coun
 
 // Each position is right as often as the others, so a favorite letter helps on no list.
 fn even_answers(item_count: Size, choice_count: Count, edit rng: random.Rng) -> List<Size> {
+  claim result.size == item_count and are_even(result, choice_count)
+
   start = rng.below(choice_count)
   var answers = List.filled_by(item_count, at => Size((start + at) % choice_count))
+  proof counts_in_rotation(answers, start, choice_count)
   rng.shuffle(edit answers)
   answers
+}
+
+// Going around from `start`, a position has come up once for each round that has passed it.
+proof fn counts_in_rotation(answers: [Size], start: Int, n: Int) {
+  require 0 <= start < n, every at, answer in answers { answer == (start + at) % n }
+  claim every a in 0..n {
+    times(answers, a)
+      == (start + answers.size) / n + Int(a < (start + answers.size) % n) - Int(a < start)
+  }
+
+  if answers.size > 0 { counts_in_rotation(answers[..answers.size - 1], start, n) }
 }
