@@ -3,7 +3,8 @@ import csv
 import server/scenarios {
   CommandResult, check_all_or_nothing, check_concurrent, read_file, run_command, write_file,
 }
-import ./samples
+import ./readback { Take }
+import ./samples { Sample }
 
 const inputs = "--words words.csv --sounds sounds.csv --recordings audio"
 const usual = "{inputs} --out out --lists 2 --size 4"
@@ -95,6 +96,72 @@ test "of two recordings of a word, the one that was balanced is played" with sce
     expect run_command("{inputs} --out out --lists 1 --size 3 --wrong-choices 0").exit_code == 0
     expect played(1).sorted() == ["easy", "pil", "sil"]
     expect saved("imbalance.csv").contains(`"mean difficulty","5.2500","4.0000"`)
+  })
+}
+
+// Every word of three sounds out of a, b and c, recorded twice. The samples add homophones, and
+// other readings of W0 to W7, but at least 18 words can always be used with up to 5 wrong choices.
+fn takes_with(more: [Sample]) -> List<Take> {
+  var takes = List<Take>()
+  for n in 0..54 {
+    sounds = spelled([n / 9 % 3, n / 3 % 3, n % 3])
+    file = "Anna/Take {n}.wav"
+    takes.push(Take { word: "W{n % 27}", sounds, familiarity: n % 7, difficulty: n % 11 - 9, file })
+  }
+
+  for n, sample in more {
+    takes.push(Take {
+      word: sample.word().spelling,
+      sounds: spelled(sample.sounds.map(sound => Int(sound))),
+      familiarity: sample.familiarity,
+      difficulty: sample.difficulty,
+      file: "{n}.wav",
+    })
+  }
+
+  takes
+}
+
+fn spelled(sounds: [Int]) -> Text { sounds.map(sound => "abc"[sound..sound + 1]).join("") }
+
+type FewLists = Int where 1 <= it <= 3
+type FewItems = Int where 1 <= it <= 6
+type FewChoices = Int where 0 <= it <= 5
+
+test "every file describes the recordings that its list's playlist plays" (
+  more: List<Sample>,
+  list_count: FewLists,
+  list_size: FewItems,
+  wrong_count: FewChoices,
+  sounds_weight: Weight,
+  seed: Int,
+) with scenarios {
+  takes = takes_with(more)
+  with_tool(() => {
+    write_file("sounds.csv", readback.sounds_file)
+    write_file("words.csv", readback.words_file(takes))
+    shape = "--lists {list_count} --size {list_size} --wrong-choices {wrong_count}"
+    run = run_command("{inputs} --out out {shape} --sounds-weight {sounds_weight} --seed {seed}")
+    expect run.exit_code == 0
+
+    var spoken = List<Take>()
+    for number in 1..=list_count {
+      list = readback.read_playlist(saved("list-{number}.m3u8"), number, takes)
+      cards = readback.read_items(saved("items.csv"), number, list)
+      expect list.size == list_size
+      readback.check_scoring_sheet(saved("list-{number}-scoring.html"), number, list, cards)
+      readback.check_imbalance(saved("imbalance.csv"), number, list)
+      if wrong_count > 0 {
+        expect cards.all(card => card[1..].size == wrong_count + 1)
+        readback.check_cards(saved("list-{number}-cards.html"), number, list, cards, takes)
+      }
+
+      spoken.extend(list)
+    }
+
+    expect read_file("out/list-{list_count + 1}.m3u8") is none
+    expect Set.of(spoken.map(row => row.word.lower_ascii())).size == spoken.size
+    expect Set.of(spoken.map(row => row.sounds)).size == spoken.size
   })
 }
 
