@@ -31,6 +31,11 @@ test "a card shows its choices all alike" {
     .contains("<h2>2:1</h2><ol><li><b>A</b> pil</li><li><b>B</b> bil</li></ol>")
 }
 
+test "the largest card has a letter of its own for each choice" {
+  position = each(0..26)
+  expect letter(position) == "{Char(u8('A' + position))}"
+}
+
 test "a spelling can't add markup" {
   items = [item("<i>&", 1, 0)]
   expect card_sheet(1, items).contains("&lt;i&gt;&amp;")

@@ -40,6 +40,12 @@ test "a Swedish table has semicolons and decimal commas" {
     .any(row => row.ends_with("|bil|b iː l|6|-8,5|b.wav"))
 }
 
+test "a table begins with the mark that makes Excel read it as UTF-8" {
+  dialect = each(Dialect.all)
+  expect imbalance_csv(tiny_plan(1), inventory(), dialect).starts_with("\u{feff}list")
+  expect items_csv(tiny_plan(1), inventory(), dialect).starts_with("\u{feff}list")
+}
+
 test "an item's row has its card" {
   rows = cells(items_csv(tiny_plan(1), inventory(), :english), ',')
   expect rows[0] == "list|item|word|sounds|familiarity|difficulty|recording|answer|A|B"

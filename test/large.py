@@ -4,6 +4,7 @@ import csv
 import math
 import os
 import random
+import re
 import statistics
 import subprocess
 
@@ -75,6 +76,27 @@ for item, word in zip(items, spoken):
     for letter in "ABCD".replace(item["answer"], ""):
         assert all(one_apart(word["sounds"].split(), other) for other in readings[item[letter]])
 
+
+def read_page(name, item_pattern):
+    """Returns the words that can be seen in the page's heading, and in each of its items."""
+    with open(f"study/lists/{name}", encoding="utf-8") as file:
+        parts = re.findall(f"<h1>.*?</h1>|{item_pattern}", file.read())
+    return [" ".join(re.sub("<.*?>", " ", part).split()) for part in parts]
+
+
+# The pages follow their playlist to its last item.
+for number in range(1, LISTS + 1):
+    sheet, cards = [f"List {number}: scoring sheet"], [f"List {number}: cards"]
+    for at, word in enumerate(lists[number - 1]):
+        item = items[(number - 1) * SIZE + at]
+        assert (item["list"], item["item"]) == (str(number), str(at + 1))
+        length = len(word["sounds"].split())
+        sheet.append(f"{at + 1} {word['word']} {word['sounds']} {item['answer']} / {length} ☐")
+        cards.append(f"{number}:{at + 1} " + " ".join(f"{key} {item[key]}" for key in "ABCD"))
+    assert read_page(f"list-{number:02}-scoring.html", "<tr><td>.*?</tr>") == sheet
+    assert read_page(f"list-{number:02}-cards.html", "<section.*?</section>") == cards
+assert len(os.listdir("study/lists")) == 3 * LISTS + 3
+
 # The table has the stated score of what's played.
 with open("study/lists/summary.txt") as file:
     left_out = file.read().partition("Too few neighbors for a card: ")[2].strip().split(", ")
@@ -99,15 +121,21 @@ imbalance = read_table("imbalance.csv")
 usual_length = statistics.fmean(len(word["sounds"].split()) for word in pool)
 for number, played in enumerate(lists, 1):
     heard = [sound for word in played for sound in word["sounds"].split()]
-    gaps = {"number of sounds": len(heard) - SIZE * usual_length}
+    standings = {"number of sounds": (SIZE * usual_length, len(heard))}
     for sound, wanted in frequency.items():
-        gaps[f"sound {sound}"] = heard.count(sound) - len(heard) * wanted / sum(frequency.values())
+        share = wanted / sum(frequency.values())
+        standings[f"sound {sound}"] = (len(heard) * share, heard.count(sound))
+    gaps = {name: actual - target for name, (target, actual) in standings.items()}
     for column in ["difficulty", "familiarity"]:
         values = [word[column] for word in pool]
-        surplus = sum(word[column] for word in played) - SIZE * statistics.fmean(values)
-        gaps[f"mean {column}"] = surplus / statistics.pstdev(values)
+        target, actual = statistics.fmean(values), statistics.fmean(word[column] for word in played)
+        standings[f"mean {column}"] = (target, actual)
+        gaps[f"mean {column}"] = SIZE * (actual - target) / statistics.pstdev(values)
         assert abs(gaps[f"mean {column}"]) / SIZE < 0.05, "a list's mean is far from the target"
 
-    scores = {row["measure"]: float(row["score"]) for row in imbalance if row["list"] == str(number)}
-    assert scores.keys() == gaps.keys()
-    assert all(math.isclose(scores[name], gap**2, abs_tol=0.001) for name, gap in gaps.items())
+    rows = {row["measure"]: row for row in imbalance if row["list"] == str(number)}
+    assert rows.keys() == gaps.keys()
+    for name, (target, actual) in standings.items():
+        assert math.isclose(float(rows[name]["score"]), gaps[name]**2, abs_tol=0.001)
+        for column, value in ("target", target), ("actual", actual), ("difference", actual - target):
+            assert math.isclose(float(rows[name][column]), value, abs_tol=0.0001)
