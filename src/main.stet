@@ -13,6 +13,18 @@ import ./report { Dialect }
 import ./sheet { Mistake }
 import ./words { Vocabulary }
 
+// A run writes its files in one durable save of a whole folder, which never asks to replace one.
+claim never uses files except [
+  files.read,
+  io.make_folders,
+  file_trees.save_tree_with,
+  file_trees.TreeWriter.add_file,
+]
+
+claim before file_trees.save_tree_with(_, options, _) {
+  options.durable and not options.replace_target and file_trees.save_tree_with never called
+}
+
 // Divides recorded words into balanced lists for listening tests.
 data Options {
   words: cli.File,  // CSV with the columns word, sounds, familiarity, difficulty and recording
@@ -145,6 +157,8 @@ fn warn_of_missing(plan: Plan, folder: Path) {
 }
 
 fn run(options: Options) {
+  claim if succeeds { file_trees.save_tree_with returned _ }
+
   inventory = read_input(options.sounds.path(), bytes => Inventory.parse(bytes))
   vocabulary = read_input(options.words.path(), bytes => Vocabulary.parse(bytes, inventory))
   recordings = io.real_path(options.recordings.path())

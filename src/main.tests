@@ -232,12 +232,34 @@ test "a missing recording gets a warning" with scenarios {
   })
 }
 
+test "a folder doesn't pass for a recording" with scenarios {
+  with_tool(() => {
+    write_file("audio/anna/bil.wav", "")
+    write_file("words.csv", samples.words_file.replace("bil.wav", "anna"))
+    expect run_command(usual).stderr
+      == "wordlists: warning: 1 recording is missing from audio: anna\n"
+  })
+}
+
 test "earlier lists are never overwritten" with scenarios {
   with_tool(() => {
     expect run_command(usual).exit_code == 0
     before = saved("list-1.m3u8")
     expect run_command("{usual} --seed 2") == refusal("out isn't empty, so choose another folder")
     expect saved("list-1.m3u8") == before
+  })
+}
+
+test "nothing else that's at --out is overwritten either" with scenarios {
+  (file, message) = each(
+    ("out", "out: it isn't a folder"),
+    ("out/.notes", "out isn't empty, so choose another folder"),
+    ("out/old/summary.txt", "out isn't empty, so choose another folder"),
+  )
+  with_tool(() => {
+    write_file(file, "mine")
+    expect run_command(usual) == refusal(message)
+    expect read_file(file) == "mine" and read_file("out/summary.txt") is none
   })
 }
 
