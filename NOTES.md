@@ -25,4 +25,5 @@
 - The first mistake in an input stops the run, with its file and line. That includes a sound that the table of sounds lacks, an invisible character in a cell, and a number beyond ±1e15. Other columns and empty rows are ignored.
 - A recording is a plain relative path with forward slashes, and no `.` or `..` as a name.
 - The folder of recordings has to exist, but a missing recording only gets a warning. The audio itself is never read.
-- `--out` can't be `.` or a link, since the finished folder takes its place. A run that fails while it saves may leave it empty.
+- A run is refused if a folder on the way from `--out` to the recordings has a name that a playlist can't hold: one with a line break, a control character or a mark of text direction, or one that isn't UTF-8.
+- `--out` can't be `.` or a link, since the finished folder takes its place. A run that fails after it has made its lists may leave it empty.

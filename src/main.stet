@@ -171,6 +171,13 @@ fn run(options: Options) {
   }
 
   way_to_recordings = playlist.path_between(io.real_path(options.out.path()), recordings)
+  if not playlist.can_hold(way_to_recordings) {
+    fail Failure {
+      message: "a playlist can't lead to the recordings, since a folder on the way has a line "
+        + "break, a control character or something other than UTF-8 in its name",
+    }
+  }
+
   save(options.out.path(), results(plan, inventory, way_to_recordings, options.csv))
   io.write_stdout(report.summary(plan, inventory))
   warn_of_missing(plan, options.recordings.path())

@@ -232,6 +232,19 @@ test "a missing recording gets a warning" with scenarios {
   })
 }
 
+test "a folder of recordings that a playlist can't name is refused" with scenarios {
+  folder = each("two\nlines", "two\rlines")
+  with_tool(() => {
+    write_file("{folder}/bil.wav", "")
+    expect run_command(usual.replace("audio", "'{folder}'")) == refusal(
+      "a playlist can't lead to the recordings, since a folder on the way has a line break, "
+        + "a control character or something other than UTF-8 in its name"
+    )
+
+    expect read_file("out/list-1.m3u8") is none
+  })
+}
+
 test "a folder doesn't pass for a recording" with scenarios {
   with_tool(() => {
     write_file("audio/anna/bil.wav", "")

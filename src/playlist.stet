@@ -12,6 +12,12 @@ pub fn m3u(list_number: Int, items: [Item], folder: Str) -> Text {
   text
 }
 
+// A line break would split a path in two, and a name that isn't UTF-8 would be saved as another.
+pub fn can_hold(path: Str) -> Bool { not path.char_list().any(c => c.is_unsafe_to_print()) }
+
+expect can_hold("../Inspelningar från Örebro/")
+expect not can_hold("../two\nlines/")
+
 // Returns the way from one absolute folder to another. A relative path keeps the playlists working
 // when the study's folder is copied to the computer in the test booth.
 pub fn path_between(from: Str, to: Str) -> Text {
