@@ -8,6 +8,7 @@ test "frequencies become shares, and a blank one isn't matched" {
 }
 
 expect parse("å,1\n").find("a\u{30a}") == 0
+expect parse("å,1\na\u{30a},2\n") fails Mistake { line: 3, .. }
 expect parse("a,1\na,2\n") fails Mistake { line: 3, message: "the sound a is listed twice" }
 expect parse("a b,1\n") fails Mistake { line: 2, .. }
 expect parse("a,-1\n") fails Mistake { line: 2, message: "the frequency is negative" }

@@ -1,6 +1,10 @@
-import ./samples { Sample, has_repeats, recordings }
+import ./samples { Sample, are_even_odds, has_repeats, recordings }
 
 type Few = Int where 1 <= it <= 3
+
+fn pool_of(words: [Word]) -> List<Recording> {
+  words.map(word => Recording { word, file: "", familiarity: 0.0, difficulty: 0.0 })
+}
 
 test "lists are dealt whenever there are enough words" (
   samples: List<Sample>,
@@ -20,6 +24,16 @@ test "lists are dealt whenever there are enough words" (
   expect not has_repeats(lineup.lists.flat_map(list => list.map(pick => pool[pick].word)))
 }
 
+test "every deal is as likely as another, whatever the order of the rows" {
+  pool = pool_of([Word("bil", [0]), Word("pil", [1]), Word("sil", [2])])
+  deals = List.filled_by(1200, seed => {
+    var rng = random.new(seed)
+    Lineup.deal(pool, 2, 1, edit rng).lists
+  })
+
+  expect are_even_odds(deals, kinds: 6)
+}
+
 test "a huge request is refused" {
   var rng = random.new(1)
   expect Lineup.deal([], Int.max_value(), Int.max_value(), edit rng) fails TooFewWords {
@@ -32,14 +46,9 @@ fn only(gaps: [Int]) -> List<Measure> {
   [Measure { kind: :difficulty, weight: 1, amounts: [], targets: [], gaps }]
 }
 
-fn lineup_of(words: [Word], take lists: List<List<Pick>>) -> Lineup {
-  pool = words.map(word => Recording { word, file: "", familiarity: 0.0, difficulty: 0.0 })
-  Lineup { pool, list_size: lists[0].size, lists }
-}
-
 test "an exchange is kept if it's better, and not if it's only as good" {
   words = List.filled_by(4, n => Word("w{n}", [Size(n)]))
-  var lineup = lineup_of(words, [[0, 1], [2, 3]])
+  var lineup = Lineup { pool: pool_of(words), list_size: 2, lists: [[0, 1], [2, 3]] }
   (a, b) = (Place { list: 0, item: 0 }, Place { list: 1, item: 0 })
   expect not lineup.try_exchange(only([1, 1, 1, -3]), a, b)
   expect lineup.try_exchange(only([1, 1, -1, -1]), a, b)
@@ -48,7 +57,8 @@ test "an exchange is kept if it's better, and not if it's only as good" {
 }
 
 test "a better spare may only take the place of the word that it sounds like" {
-  var lineup = lineup_of([Word("jul", [0]), Word("bil", [1]), Word("hjul", [0])], [[0], [1]])
+  pool = pool_of([Word("jul", [0]), Word("bil", [1]), Word("hjul", [0])])
+  var lineup = Lineup { pool, list_size: 1, lists: [[0], [1]] }
   expect not lineup.try_spare(only([5, 5, 0]), Place { list: 1, item: 0 }, 2)
   expect not lineup.try_spare(only([5, 5, -5]), Place { list: 0, item: 0 }, 2)
   expect lineup.try_spare(only([5, 5, 0]), Place { list: 0, item: 0 }, 2)

@@ -46,6 +46,16 @@ test "lists that can be matched exactly are" (seed: Int) {
   }
 }
 
+test "whatever is asked for, the search has nothing left to improve" (seed: Int, weights: Weights) {
+  for list_count in 1..=2 {
+    for wrong_count in 0..=3 {
+      plan = plan_for(Request { ..request(list_count, 3, wrong_count, seed), weights })
+      var lineup = copy plan.lineup, rng = random.new(seed)
+      expect search.improve(edit lineup, plan.measures, edit rng) == 0
+    }
+  }
+}
+
 test "each letter is the answer equally often in each list" (seed: Int) {
   for list in plan_for(request(2, 4, 3, seed)).lists {
     expect list.map(item => item.card.answer).sorted() == [0, 1, 2, 3]

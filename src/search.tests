@@ -1,7 +1,7 @@
 import ./balance { Weights, score }
 import ./inventory { Inventory }
 import ./words { Recording, Word }
-import ./samples { Sample, has_repeats, recordings }
+import ./samples { Sample, are_even_odds, has_repeats, recordings }
 
 type Few = Int where 1 <= it <= 3
 
@@ -51,4 +51,24 @@ test "the search ends where no allowed swap would lower the score" (
     expect score(measures, lists) >= after
       or has_repeats(lists.flat_map(list => list.map(pick => pool[pick].word)))
   }
+}
+
+test "a word that mends a list is as likely to end up at one place as at another" {
+  // Only a list with the last word is balanced, so it's swapped in whenever it wasn't dealt.
+  measure = Measure {
+    kind: :difficulty,
+    weight: 1,
+    amounts: [],
+    targets: [],
+    gaps: [1, 1, 1, 1, -3],
+  }
+
+  places = List.filled_by(800, seed => {
+    var rng = random.new(seed)
+    var dealt = Lineup.deal(with_basics([]).first_items(5), 1, 4, edit rng)
+    _ = improve(edit dealt, [measure], edit rng)
+    dealt.lists[0].find(4) else panic("the search missed the only good swap")
+  })
+
+  expect are_even_odds(places, kinds: 4)
 }
