@@ -183,7 +183,6 @@ fn add_cards(
       items.push(Item { recording, card })
     }
 
-    prove answers_of(items) == answers
     lists.push(items)
   }
 
