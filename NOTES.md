@@ -15,11 +15,11 @@
 6. A run never overwrites the lists of an earlier one, and never leaves half a set of files.
 
 ## Other rules
-- Spellings are compared without regard to case. Sounds are compared exactly, so `s` and `S` differ, and so do `a` and `aː`.
+- Spellings are compared without regard to case, and any run of spaces in one is read as a single plain space. Sounds are compared exactly, so `s` and `S` differ, and so do `a` and `aː`.
 - A word may have several recordings or pronunciations, and at most one of them is spoken. Two rows can't name the same file.
 - A spelling that's listed with two pronunciations is never a wrong choice, since it could be read as the spoken word.
 - Where it can, a card has choices that all differ at the same position, so that the answer can't be told by looking. That comes before the preferences for unspoken words and for replaced sounds.
-- Within a list, each letter is the right answer equally often, to within one.
+- Within a list, each letter is the right answer equally often, to within one. The order of the answers, and of a card's wrong choices, is random.
 - A playlist's titles give only the list and the item, and never the word.
 - The same files, options and seed give the same results.
 - The first mistake in an input stops the run, with its file and line. That includes a sound that the table of sounds lacks, an invisible character in a cell, and a number beyond ±1e15. Other columns and empty rows are ignored.

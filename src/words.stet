@@ -27,7 +27,7 @@ pub data Vocabulary { words: List<Word>, recordings: List<Recording> }
 pub fn Vocabulary.parse(bytes: [u8], inventory: Inventory) -> Vocabulary {
   var words = List<Word>(), recordings = List<Recording>(), line_of_file = Map<Text, Int>()
   for row in sheet.read_rows(bytes, ["word", "sounds", "familiarity", "difficulty", "recording"]) {
-    word = Word(row.text("word"), parse_sounds(row, inventory))
+    word = Word(parse_spelling(row), parse_sounds(row, inventory))
     words.push(word)
     if row.is_blank("recording") { continue }
 
@@ -47,6 +47,9 @@ pub fn Vocabulary.parse(bytes: [u8], inventory: Inventory) -> Vocabulary {
 
   Vocabulary { words, recordings }
 }
+
+// A page shows any run of spaces as one, so a stray space could make one word pass for two.
+fn parse_spelling(row: Row) -> Text { unicode.words(row.text("word")).join(" ") }
 
 // An unknown sound is refused, since a slip such as : for ː would hide that two words sound alike.
 fn parse_sounds(row: Row, inventory: Inventory) -> List<Sound> {

@@ -19,6 +19,12 @@ test "a word repeats another that's spelled the same or sounds the same" {
   expect not Word("kör", [3, 4, 5]).repeats(Word("kor", [3, 7, 5]))
 }
 
+test "spellings that differ only in their spacing print alike, so they're one word" {
+  space = each("  ", "\u{a0}")
+  words = parse("i jul,j,,,\ni{space}jul,l,,,\n").words
+  expect words[1].spelling == "i jul" and words[1].repeats(words[0])
+}
+
 expect parse("jul,j u: l,1,1,a.wav\n") fails Mistake {
   line: 2,
   message: "the sound u: isn't in the table of sounds",
