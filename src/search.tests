@@ -72,3 +72,14 @@ test "a word that mends a list is as likely to end up at one place as at another
 
   expect are_even_odds(places, kinds: 4)
 }
+
+// The lineup goes through every list to refuse one, and the search would ask again on each round.
+test "a spare that's another take of a word in use isn't proposed" {
+  words = [Word("bil", [0]), Word("pil", [1]), Word("bil", [0])]
+  pool = words.map(word => Recording { word, file: "", familiarity: 0.0, difficulty: 0.0 })
+  measure = Measure { kind: :difficulty, weight: 1, amounts: [], targets: [], gaps: [0, 5, 0] }
+  var rng = random.new(1)
+  tally = Tally(Lineup.deal(pool, 1, 2, edit rng), [measure])
+  spare = tally.places.find(none) else panic("only one take can be dealt")
+  expect not tally.would_gain(0, outgoing: 1, incoming: spare)
+}
