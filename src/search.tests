@@ -83,3 +83,28 @@ test "a spare that's another take of a word in use isn't proposed" {
   spare = tally.places.find(none) else panic("only one take can be dealt")
   expect not tally.would_gain(0, outgoing: 1, incoming: spare)
 }
+
+test "the tally proposes just the swaps that the lineup keeps" (
+  samples: List<Sample>,
+  list_count: Few,
+  list_size: Few,
+  weights: Weights,
+  seed: u8,
+) {
+  pool = with_basics(samples)
+  measures = balance.measures(pool, Inventory.parse("sound,frequency\na,5\nb,2\nc,3\n"), weights)
+  var rng = random.new(seed)
+  var dealt = Lineup.deal(pool, list_count, list_size, edit rng)
+  var tally = Tally(dealt, measures)
+  for _ in 0..200 {
+    place = Place { list: rng.below(list_count), item: rng.below(list_size) }
+    (outgoing, incoming) = (dealt.at(place), Pick(rng.below(pool.size)))
+    is_kept = match tally.places[incoming] {
+      some(other) => other.list != place.list and dealt.try_exchange(measures, place, other)
+      none => dealt.try_spare(measures, place, incoming)
+    }
+
+    expect tally.would_gain(place.list, outgoing, incoming) == is_kept
+    if is_kept { tally.record_swap(outgoing, incoming) }
+  }
+}
