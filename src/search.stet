@@ -2,7 +2,9 @@
 // afresh and decides, so a slip here could miss a good swap but never keep a bad one.
 import random
 import ./balance { Measure, stated_score }
+import ./inventory { Sound }
 import ./lineup { Lineup, Pick, Place }
+import ./words { Word }
 
 // Swaps words until no single swap lowers the score, and returns how many it kept.
 pub fn improve(edit lineup: Lineup, measures: [Measure], edit rng: random.Rng) -> Int {
@@ -30,7 +32,7 @@ pub fn improve(edit lineup: Lineup, measures: [Measure], edit rng: random.Rng) -
     for place in places {
       for incoming in picks {
         outgoing = lineup.at(place)
-        if not tally.would_gain(place.list, outgoing, incoming) { continue }
+        if not tally.proposes(place.list, outgoing, incoming) { continue }
         is_kept = match tally.places[incoming] {
           some(other) => lineup.try_exchange(measures, place, other)
           none => lineup.try_spare(measures, place, incoming)
@@ -49,10 +51,13 @@ pub fn improve(edit lineup: Lineup, measures: [Measure], edit rng: random.Rng) -
 
 // Running totals, from which a swap's effect follows without going through the lists.
 type Tally {
-  weights: List<Int>,       // by measure
+  weights: List<Int>,  // by measure
+  words: List<Word>,
   gaps: List<List<Int>>,    // by word, and then by measure
   totals: List<List<Int>>,  // by list, and then by measure
   places: List<Place?>,     // by word, with none for a spare
+  spoken_keys: Set<Text>,
+  spoken_sounds: Set<List<Sound>>,
 }
 
 fn Tally.new(lineup: Lineup, measures: [Measure]) -> Tally {
@@ -61,12 +66,29 @@ fn Tally.new(lineup: Lineup, measures: [Measure]) -> Tally {
     for item, pick in picks { places[pick] = Place { list, item } }
   }
 
+  spoken = lineup.lists.flat_map(list => list.map(pick => lineup.pool[pick].word))
   Tally {
     weights: measures.map(measure => Int(measure.weight)),
+    words: lineup.pool.map(recording => recording.word),
     gaps: List.filled_by(lineup.pool.size, pick => measures.map(measure => measure.gaps[pick])),
     totals: lineup.lists.map(list => measures.map(measure => list.sum(pick => measure.gaps[pick]))),
     places,
+    spoken_keys: Set.of(spoken.map(word => word.key)),
+    spoken_sounds: Set.of(spoken.map(word => word.sounds)),
   }
+}
+
+fn Tally.proposes(self, list: Size, outgoing: Pick, incoming: Pick) -> Bool {
+  @would_gain(list, outgoing, incoming) and not @would_repeat(outgoing, incoming)
+}
+
+// Only a spare can bring in a repeat, and it may take the place of the word that it repeats.
+fn Tally.would_repeat(self, outgoing: Pick, incoming: Pick) -> Bool {
+  if @places[incoming] is not none { return false }
+  lost = @words[outgoing]
+  gained = @words[incoming]
+  (gained.key != lost.key and @spoken_keys.has(gained.key))
+    or (gained.sounds != lost.sounds and @spoken_sounds.has(gained.sounds))
 }
 
 // When a list's total t moves by d, its square moves by d(2t + d). If another list's total u moves
@@ -93,7 +115,15 @@ fn Tally.would_gain(self, list: Size, outgoing: Pick, incoming: Pick) -> Bool {
 
 fn product(a: Int, b: Int) -> i128 { i128(a) * i128(b) }
 
+// `first` was in a list, and `second` may have been a spare.
 fn Tally.record_swap(edit self, first: Pick, second: Pick) {
+  if @places[second] is none {
+    _ = @spoken_keys.swap_remove(@words[first].key)
+    _ = @spoken_keys.add(@words[second].key)
+    _ = @spoken_sounds.swap_remove(@words[first].sounds)
+    _ = @spoken_sounds.add(@words[second].sounds)
+  }
+
   for (outgoing, incoming) in [(first, second), (second, first)] {
     place = @places[outgoing] else continue
     for at in 0..@weights.size {

@@ -81,7 +81,7 @@ test "a spare that's another take of a word in use isn't proposed" {
   var rng = random.new(1)
   tally = Tally(Lineup.deal(pool, 1, 2, edit rng), [measure])
   spare = tally.places.find(none) else panic("only one take can be dealt")
-  expect not tally.would_gain(0, outgoing: 1, incoming: spare)
+  expect not tally.proposes(0, outgoing: 1, incoming: spare)
 }
 
 test "the tally proposes just the swaps that the lineup keeps" (
@@ -104,7 +104,7 @@ test "the tally proposes just the swaps that the lineup keeps" (
       none => dealt.try_spare(measures, place, incoming)
     }
 
-    expect tally.would_gain(place.list, outgoing, incoming) == is_kept
+    expect tally.proposes(place.list, outgoing, incoming) == is_kept
     if is_kept { tally.record_swap(outgoing, incoming) }
   }
 }
