@@ -34,6 +34,16 @@ test "every deal is as likely as another, whatever the order of the rows" {
   expect are_even_odds(deals, kinds: 6)
 }
 
+test "of two takes or two sound-alike words, either is as likely to be dealt" {
+  pool = pool_of([Word("jul", [0]), Word(each("jul", "hjul"), [0])])
+  deals = List.filled_by(400, seed => {
+    var rng = random.new(seed)
+    Lineup.deal(pool, 1, 1, edit rng).lists
+  })
+
+  expect are_even_odds(deals, kinds: 2)
+}
+
 test "a huge request is refused" {
   var rng = random.new(1)
   expect Lineup.deal([], Int.max_value(), Int.max_value(), edit rng) fails TooFewWords {
