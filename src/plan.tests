@@ -1,4 +1,4 @@
-import ./samples { are_even_odds }
+import ./samples { Sample, are_even_odds }
 
 fn request(list_count: Count, list_size: Count, wrong_count: WrongCount, seed: Int = 1) -> Request {
   Request { list_count, list_size, wrong_count, weights: Weights {}, seed }
@@ -89,6 +89,24 @@ test "one list's answers say nothing about another's" {
 
 test "when the letters don't come out even, any of them may get the extra answer" {
   expect are_even_odds(answers_by_seed(1, 1, 3, seed_count: 800), kinds: 4)
+}
+
+type FewSamples = List<Sample> where 1 <= it.size <= 6
+
+test "of two speakers who are alike, the one that's listed first is heard no more often" (
+  said: FewSamples,
+  weights: Weights,
+) {
+  inventory = Inventory.parse(samples.sounds_file)
+  recordings = samples.recordings(said + said)
+  vocabulary = Vocabulary { words: recordings.map(recording => recording.word), recordings }
+  first_speaker = recordings[..said.size].map(recording => recording.file)
+  heard = List.filled_by(400, seed => {
+    plan = Plan(vocabulary, inventory, Request { ..request(1, 1, 0, seed), weights })
+    first_speaker.has(plan.lists[0][0].recording.file)
+  })
+
+  expect are_even_odds(heard, kinds: 2)
 }
 
 test "cards avoid the words of every list, as long as there are others" (seed: Int) {
