@@ -68,8 +68,13 @@ pub fn Lineup.deal(
 
   claim if succeeds { identical(result.pool, old pool) }
 
-  var picks = distinct.largest_set(pool.map(recording => recording.word))
+  // Of words that repeat each other, the largest set favors the one that it meets first.
+  var order = List.filled_by(pool.size, at => Pick(at))
+  rng.shuffle(edit order)
+  var picks = distinct.largest_set(order.map(pick => pool[pick].word)).map(at => order[at])
   if picks.size / list_count < list_size { fail TooFewWords { available: picks.size } }
+
+  // Otherwise a word with many takes would tend to come first, and be dealt more often.
   rng.shuffle(edit picks)
 
   lists = List.filled_by(list_count, l => List.filled_by(list_size, i => picks[l * list_size + i]))

@@ -44,6 +44,16 @@ test "of two takes or two sound-alike words, either is as likely to be dealt" {
   expect are_even_odds(deals, kinds: 2)
 }
 
+test "a word with many takes is dealt no more often than a word with one" {
+  pool = pool_of([Word("bil", [0])] + List.filled(9, Word("pil", [1])))
+  is_bil = List.filled_by(400, seed => {
+    var rng = random.new(seed)
+    Lineup.deal(pool, 1, 1, edit rng).lists == [[0]]
+  })
+
+  expect are_even_odds(is_bil, kinds: 2)
+}
+
 test "a huge request is refused" {
   var rng = random.new(1)
   expect Lineup.deal([], Int.max_value(), Int.max_value(), edit rng) fails TooFewWords {
