@@ -57,6 +57,10 @@ test "a card prefers one position, then unspoken words, and then replaced sounds
   expect choices_for_bil("bild bal bit", 2, seed) == "bal bit"
 }
 
+test "of two positions that fill a card, the one with unspoken words is chosen" (seed: u8) {
+  expect choices_for_bil("pil sil bal bul", 2, seed) == "bal bul"
+}
+
 test "the order of the wrong choices doesn't show which were preferred" {
   orders = List.filled_by(1200, seed => printed_for_bil("sil bild pil", 3, seed))
   expect are_even_odds(orders, kinds: 6)
