@@ -102,3 +102,43 @@ test "a card can be made whenever the word has enough neighbors" (
     expect if at == card.answer { choice == spoken } else { usable.has(choice) }
   }
 }
+
+// How far wrong choices are from NOTES.md's preferences, in their order. Less is better.
+fn drawbacks(spoken: Word, wrong: [Word], in_lists: Set<List<Sound>>) -> (Bool, Int, Int) {
+  replaced = wrong.filter(word => word.sounds.size == spoken.sounds.size)
+  positions = replaced.map(word => {
+    List.filled_by(spoken.sounds.size, at => word.sounds[at] == spoken.sounds[at])
+  })
+
+  (
+    replaced.size < wrong.size or Set.of(positions).size > 1,
+    wrong.count(word => in_lists.has(word.sounds)),
+    wrong.size - replaced.size,
+  )
+}
+
+fn subsets(words: [Word], size: Size) -> List<List<Word>> {
+  if size == 0 { return [[]] }
+  if words.size < size { return [] }
+  subsets(words[1..], size - 1).map(rest => [words[0]] + rest) + subsets(words[1..], size)
+}
+
+type Role = absent | unspoken | spoken
+
+test "no other wrong choices would meet the preferences better" (
+  roles: [Role; 10],
+  count: WrongCount,
+  seed: u8,
+) {
+  bil = plain("bil")
+  var words = List<Word>(), in_lists = Set.of([bil.sounds])
+  for at, spelling in "pil sil mil bal bul bit bik il bild abil".words().list() {
+    if roles[at] != :absent { words.push(plain(spelling)) }
+    if roles[at] == :spoken { _ = in_lists.add(plain(spelling).sounds) }
+  }
+
+  best = subsets(words, count).map(wrong => drawbacks(bil, wrong, in_lists)).min() else return
+  var rng = random.new(seed)
+  card = Card(bil, words, in_lists, count, 0, edit rng)
+  expect drawbacks(bil, card.wrong, in_lists) == best
+}
