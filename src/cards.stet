@@ -97,11 +97,11 @@ pub fn Card.new(
   claim every word in result.wrong { candidates.has(word) }
 
   var neighbors = candidates.filter(word => are_neighbors(spoken.sounds, word.sounds))
-  narrow_to_one_position(edit neighbors, spoken, wrong_count, edit rng)
   rng.shuffle(edit neighbors)
   neighbors.sort_by(
     word => (spoken_sounds.has(word.sounds), word.sounds.size != spoken.sounds.size)
   )
+  narrow_to_one_position(edit neighbors, spoken, spoken_sounds, wrong_count, edit rng)
   var wrong = wrong_choices(spoken, neighbors, wrong_count)
   if wrong.size != wrong_count { panic("only words that can fill a card are dealt") }
 
@@ -111,27 +111,29 @@ pub fn Card.new(
 }
 
 // Among bok, bak, rock and bock, only bock is one sound from all the others, so a listener could
-// pick it unheard. Choices that all differ at the same position give no such hint.
+// pick it unheard. Choices that all differ at the same position give no such hint. Of the positions
+// that can fill the card, this takes one whose first neighbors give away the fewest spoken words.
 fn narrow_to_one_position(
   edit neighbors: List<Word>,
   spoken: Word,
+  spoken_sounds: Set<List<Sound>>,
   wrong_count: Size,
   edit rng: random.Rng,
 ) {
   claim every word in neighbors { (old neighbors).has(word) }
 
-  var positions = List.filled_by(spoken.sounds.size, at => at)
-  rng.shuffle(edit positions)
-  for at in positions {
-    group = neighbors.filter(word => {
-      word.sounds.size == spoken.sounds.size and word.sounds[at] != spoken.sounds[at]
-    })
+  var groups = List.filled_by(spoken.sounds.size, at => {
+    wrong_choices(spoken, neighbors.filter(word => replaces(word, spoken, at)), wrong_count)
+  })
 
-    if can_fill_card(spoken, group, wrong_count) {
-      neighbors = group
-      return
-    }
-  }
+  groups.retain(group => group.size == wrong_count)
+  rng.shuffle(edit groups)
+  best = groups.min_by(group => group.count(word => spoken_sounds.has(word.sounds))) else return
+  neighbors = copy best
+}
+
+fn replaces(neighbor: Word, spoken: Word, at: Size) -> Bool {
+  neighbor.sounds.size == spoken.sounds.size and neighbor.sounds[at] != spoken.sounds[at]
 }
 
 // The choices in the order in which they're printed.
