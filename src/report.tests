@@ -1,4 +1,5 @@
 import ./balance { Weights }
+import ./lineup { Count }
 import ./plan { Request, WrongCount }
 import ./words { Vocabulary }
 
@@ -66,4 +67,17 @@ test "the summary" {
     1            -6.25         4.50    6.00   1.50  sound b: 1 for 0.50
 
     """
+}
+
+fn plan_of_two_lists(words_file: Str, list_size: Count) -> Plan {
+  request = Request { list_count: 2, list_size, wrong_count: 0, weights: Weights {}, seed: 1 }
+  file = "word,sounds,familiarity,difficulty,recording\n{words_file}"
+  Plan(Vocabulary.parse(file, inventory()), inventory(), request)
+}
+
+test "familiarity that's a share of a corpus isn't rounded away" {
+  plan = plan_of_two_lists("bil,b iː l,0.00001,1,b.wav\npil,p iː l,0.00004,1,p.wav\n", 1)
+  expect cells(imbalance_csv(plan, inventory(), :english), ',')
+    .any(row => row.ends_with("|mean familiarity|0.00002500|0.00004000|0.00001500|1.0000"))
+  expect summary(plan, inventory()).contains(" 0.000040 ")
 }
