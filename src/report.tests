@@ -1,6 +1,7 @@
 import ./balance { Weights }
 import ./lineup { Count }
 import ./plan { Request, WrongCount }
+import ./samples { Rating }
 import ./words { Vocabulary }
 
 fn inventory() -> Inventory { Inventory.parse("sound,frequency\nb,1\np,3\niː,\nl,\n") }
@@ -80,4 +81,40 @@ test "familiarity that's a share of a corpus isn't rounded away" {
   expect cells(imbalance_csv(plan, inventory(), :english), ',')
     .any(row => row.ends_with("|mean familiarity|0.00002500|0.00004000|0.00001500|1.0000"))
   expect summary(plan, inventory()).contains(" 0.000040 ")
+}
+
+type Exponent = Int where -40 <= it <= 12
+
+fn is_within(shown: Str, value: F64, tolerance: F64) -> Bool {
+  shown.to_float() is some(number) and (number - value).abs() <= tolerance
+}
+
+test "on any scale, the tables show a list's means to a small part of the words' spread" (
+  ratings: [Rating; 4],
+  exponent: Exponent,
+) {
+  var file = ""
+  for at, rating in ratings {
+    file.add("w{at},{"b ".repeat(at + 1)},{rating}e{exponent},{rating}e{exponent},{at}.wav\n")
+  }
+
+  plan = plan_of_two_lists(file, 2)
+  rows = csv.rows(imbalance_csv(plan, inventory(), :english), ',')
+  lines = summary(plan, inventory()).lines().last_items(3).map(line => line.words().list())
+  values = plan.lineup.pool.map(recording => recording.difficulty)
+  target = values.sum() / 4.0
+  spread = values.sorted()[3] - values.sorted()[0]
+  if spread == 0.0 { return }
+
+  for at, list in plan.lists {
+    actual = list.map(item => item.recording.difficulty).sum() / 2.0
+    for column, measure in ["mean difficulty", "mean familiarity"] {
+      row = rows.filter(row => row[0] == "{at + 1}" and row[1] == measure)[0]
+      expect is_within(row[2], target, spread / 4000.0)
+      expect is_within(row[3], actual, spread / 4000.0)
+      expect is_within(row[4], actual - target, spread / 4000.0)
+      expect is_within(lines[0][column + 1], target, spread / 40.0)
+      expect is_within(lines[at + 1][column + 1], actual, spread / 40.0)
+    }
+  }
 }
