@@ -17,10 +17,12 @@ pub data Weights {
 pub type Kind = sound(Sound) | length | difficulty | familiarity
 
 // One thing to match. Each list here has an item for each word of the pool: how much the word has,
-// how much it would have if it were on target, and the gap between those.
+// how much it would have if it were on target, and the gap between those. `step` is the difference
+// that counts as a gap of 1, or 0 if no word differs from the others.
 pub data Measure {
   kind: Kind,
   weight: Weight,
+  step: F64 = 1.0,
   amounts: List<F64>,
   targets: List<F64>,
   gaps: List<Int>,
@@ -55,7 +57,6 @@ fn standardized(kind: Kind, weight: Weight, amounts: [F64]) -> Measure {
   measure(kind, weight, amounts, List.filled(amounts.size, center), deviation(amounts, center))
 }
 
-// `step` is the difference that counts as a gap of 1. It's 0 if no word differs from the others.
 fn measure(kind: Kind, weight: Weight, amounts: [F64], targets: [F64], step: F64) -> Measure {
   gaps = List.filled_by(amounts.size, at => {
     if step == 0.0 { return 0 }
@@ -63,7 +64,7 @@ fn measure(kind: Kind, weight: Weight, amounts: [F64], targets: [F64], step: F64
       else panic("a gap is at most the size of a word or of the pool")
   })
 
-  Measure { kind, weight, amounts, targets, gaps }
+  Measure { kind, weight, step, amounts, targets, gaps }
 }
 
 // Starts from the first value, so that equal values have exactly that mean.

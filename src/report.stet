@@ -21,12 +21,15 @@ fn Dialect.write(self, rows: [List<Text>]) -> Text {
   "\u{feff}{writer.take_text()}"
 }
 
-// Rounds first, so that a tiny negative number doesn't show as -0.00.
-fn fixed(number: F64, places: Int) -> Text { number.round_to(places).to_fixed(places) }
+// Rounds first, so that a tiny negative number doesn't show as -0.00. A number that needs more
+// places than can be rounded to is written in full, as in 2.5e-20.
+fn fixed(number: F64, places: Int) -> Text {
+  if places > 15 { "{number}" } else { number.round_to(places).to_fixed(places) }
+}
 
 // How a list stands on one measure: in means for difficulty and familiarity, and otherwise in
 // sounds.
-data Standing { kind: Kind, target: F64, actual: F64 }
+data Standing { kind: Kind, step: F64, target: F64, actual: F64 }
 
 fn Standing.new(measure: Measure, list: [Size]) -> Standing {
   divisor = match measure.kind {
@@ -36,12 +39,21 @@ fn Standing.new(measure: Measure, list: [Size]) -> Standing {
 
   Standing {
     kind: measure.kind,
+    step: measure.step,
     target: list.map(pick => measure.targets[pick]).sum() / divisor,
     actual: list.map(pick => measure.amounts[pick]).sum() / divisor,
   }
 }
 
 fn Standing.difference(self) -> F64 { @actual - @target }
+
+// Writes one of this standing's numbers. A fine scale gets more places, or every list would seem
+// to be on target.
+fn Standing.show(self, number: F64, places: Int) -> Text {
+  if @step == 0.0 or @step > 0.1 { return fixed(number, places) }
+  more = (-@step.log10()).floor().to_int() else panic("a step is finite and above 0")
+  fixed(number, places + more)
+}
 
 fn label(kind: Kind, inventory: Inventory) -> Text {
   match kind {
@@ -59,15 +71,11 @@ pub fn imbalance_csv(plan: Plan, inventory: Inventory, dialect: Dialect) -> Text
     for measure in plan.measures {
       standing = Standing(measure, list)
       var row: List<Text> = ["{at + 1}", label(measure.kind, inventory)]
-      for number in [
-        standing.target,
-        standing.actual,
-        standing.difference(),
-        points(measure.cost(list)),
-      ] {
-        row.push(dialect.localize(fixed(number, 4)))
+      for number in [standing.target, standing.actual, standing.difference()] {
+        row.push(dialect.localize(standing.show(number, 4)))
       }
 
+      row.push(dialect.localize(fixed(points(measure.cost(list)), 4)))
       rows.push(row)
     }
   }
@@ -134,14 +142,14 @@ fn overview(plan: Plan, inventory: Inventory) -> Text {
     standings = plan.measures.map(measure => Standing(measure, list))
     overall = standings.filter(standing => standing.kind is not :sound(_))
     if at == 0 {
-      rows.push([Text("target")] + overall.map(standing => fixed(standing.target, 2)))
+      rows.push([Text("target")] + overall.map(standing => standing.show(standing.target, 2)))
     }
 
     sounds = standings.filter(standing => standing.kind is :sound(_))
     furthest = sounds.max_by(standing => standing.difference().abs())
       else panic("an inventory has a sound to match")
     rows.push(
-      [Text("{at + 1}")] + overall.map(standing => fixed(standing.actual, 2)) + [
+      [Text("{at + 1}")] + overall.map(standing => standing.show(standing.actual, 2)) + [
         fixed(points(balance.list_score(plan.measures, list)), 2),
         "{label(furthest.kind, inventory)}: {fixed(furthest.actual, 0)} for {fixed(furthest.target, 2)}",
       ]
