@@ -15,6 +15,10 @@ test "between commas, 1,250 could mean two things and is refused" {
   expect first_row("name,value\na,\"1,250\"\n").number("value") fails Mistake { line: 2, .. }
 }
 
+test "between tabs, 12,400 beside 950 isn't taken for 12.4" {
+  expect first_row("name\tvalue\na\t12,400\nb\t950\n").number("value") fails Mistake { line: 2, .. }
+}
+
 test "a number has to be there, finite and in range" {
   cell = each("", "NA", "nan", "inf", "1e999", "-2e15")
   expect first_row("name,value\na,{cell}\n").number("value") fails Mistake { line: 2, .. }
