@@ -19,6 +19,58 @@ test "between tabs, 12,400 beside 950 isn't taken for 12.4" {
   expect first_row("name\tvalue\na\t12,400\nb\t950\n").number("value") fails Mistake { line: 2, .. }
 }
 
+// How spreadsheets save numbers.
+table Locale   | separator: Str | decimal: Str | thousands: Str {
+  english      | ","            | "."          | ","
+  english_tabs | "\t"           | "."          | ","
+  swedish      | ";"            | ","          | "\u{a0}"
+  swedish_tabs | "\t"           | ","          | "\u{a0}"
+  danish       | ";"            | ","          | "."
+}
+
+type Whole = Int where -2_000_000 <= it <= 2_000_000
+type Digit = Int where 0 <= it <= 9
+
+// Reads a column of whole numbers and tenths, and returns it in tenths.
+fn read_back(numbers: [(Whole, Digit)], locale: Locale, has_groups: Bool) -> List<F64> {
+  var text = "name{locale.separator}value\n"
+  for (whole, tenths) in numbers {
+    digits = whole.with_commas().replace(",", if has_groups { locale.thousands } else { "" })
+    fraction = if tenths == 0 { "" } else { "{locale.decimal}{tenths}" }
+    text.add("a{locale.separator}\"{digits}{fraction}\"\n")
+  }
+
+  read_rows(text, ["name", "value"]).map(row => (row.number("value") * 10.0).round())
+}
+
+test "a column is read as it was meant, or else refused for its thousands separators" (
+  more: List<(Whole, Digit)>,
+  locale: Locale,
+  has_groups: Bool,
+) {
+  numbers = more + [(950, 0)]
+  tenths = read_back(numbers, locale, has_groups) catch _ {
+    expect has_groups and numbers.any(((whole, _)) => whole.abs() >= 1000)
+    return
+  }
+
+  expect tenths
+    == numbers.map(((whole, tenth)) => F64(whole * 10 + if whole < 0 { -tenth } else { tenth }))
+}
+
+test "three decimals are read wherever the separator or the column shows what they are" {
+  rows = each(
+    "name;value\na;1,250\nb;7",
+    "name,value\na,1.250\nb,7",
+    "name\tvalue\na\t1.250\nb\t7",
+    "name\tvalue\na\t1,250\nb\t7\nc\t0,125",
+    "name\tvalue\na\t1,250\nb\t7\nc\t2,5",
+    "name\tvalue\na\t1,250\nb\t7,000\nc\t",
+    "name;value\na;1.250\nb;7\nc;2.5",
+  )
+  expect first_row(rows).number("value") == 1.25
+}
+
 test "a number has to be there, finite and in range" {
   cell = each("", "NA", "nan", "inf", "1e999", "-2e15")
   expect first_row("name,value\na,{cell}\n").number("value") fails Mistake { line: 2, .. }
