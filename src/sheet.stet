@@ -8,7 +8,12 @@ const max_magnitude = 1e15
 // A mistake in an input file.
 pub data Mistake { line: Int, message: Text }
 
-pub type Row { pub readonly line: Int, cells: Map<Text, Text>, has_decimal_commas: Bool }
+pub type Row {
+  pub readonly line: Int,
+  cells: Map<Text, Text>,
+  has_decimal_commas: Bool,
+  unclear_columns: List<Text> = [],  // where this row's number may have a thousands separator
+}
 
 // Returns the rows under the header, which has to name each of `columns`. Other columns, and rows
 // with nothing in those, are ignored.
@@ -45,7 +50,29 @@ fn parse_rows(text: Str, columns: [Str]) -> List<Row> {
     rows.push(Row { line: reader.line, cells, has_decimal_commas: separator != ',' })
   }
 
+  for column in columns {
+    mark_unclear(edit rows, column, if separator == ';' { '.' } else { ',' })
+  }
+
   rows
+}
+
+// Beside 950, 12,400 may be twelve thousand or just twelve, unless a number such as 2,5 shows what
+// the mark is for. If every number has the mark, only the scale is in doubt, which doesn't matter.
+fn mark_unclear(edit rows: List<Row>, column: Str, mark: Ascii) {
+  if rows.all(row => row.is_blank(column) or row.cell(column).has(mark)) { return }
+  if rows.any(row => has_decimals(row.cell(column), mark)) { return }
+  for edit row in rows {
+    if row.cell(column).has(mark) { row.unclear_columns.push(column) }
+  }
+}
+
+// Whether `cell` has `mark` where a thousands separator couldn't be.
+fn has_decimals(cell: Str, mark: Ascii) -> Bool {
+  (signed, some(after)) = cell.cut(mark) else return false
+  before = signed.bytes.filter(byte => byte.is_digit())
+  is_group = after.size == 3 and after.bytes.all(byte => byte.is_digit())
+  not (is_group and 1 <= before.size <= 3 and before[0] != '0')
 }
 
 pub fn Row.mistake(self, message: Str) -> Mistake { Mistake { line: @line, message } }
@@ -74,5 +101,12 @@ pub fn Row.number(self, column: Str) -> F64 {
   if @has_decimal_commas { digits = digits.replace(",", ".") }
   number = digits.to_float() else fail @mistake("the {column} \"{cell}\" isn't a number")
   if number.abs() > max_magnitude { fail @mistake("the {column} {cell} is beyond ±1e15") }
+  if @unclear_columns.has(column) {
+    fail @mistake(
+      "the {column} {cell} may have a thousands separator, so save the file without "
+        + "them, or with another number of decimals"
+    )
+  }
+
   number
 }

@@ -67,6 +67,7 @@ test "three decimals are read wherever the separator or the column shows what th
     "name\tvalue\na\t1,250\nb\t7\nc\t2,5",
     "name\tvalue\na\t1,250\nb\t7,000\nc\t",
     "name;value\na;1.250\nb;7\nc;2.5",
+    "name;value\na;1.250\nb;7\nc;2.5e3",
   )
   expect first_row(rows).number("value") == 1.25
 }
