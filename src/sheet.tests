@@ -6,6 +6,11 @@ test "columns are found by name, and other columns and empty rows are ignored" {
   expect rows[0].line == 3 and rows[0].text("name") == "ö" and rows[0].number("value") == 2.5
 }
 
+test "other columns may share a name, and an empty row may be short or come first" {
+  text = each("name,note,value,Note\na,x,1,y\n", ",\nname,value\na,1\n", "name,value\n \na,1\n")
+  expect first_row(text).text("name") == "a"
+}
+
 test "a Swedish spreadsheet's numbers are read" {
   expect first_row("name;value\na;\u{2212}7,25\n").number("value") == -7.25
   expect first_row("name\tvalue\na\t7.25\n").number("value") == 7.25
