@@ -11,6 +11,42 @@ test "other columns may share a name, and an empty row may be short or come firs
   expect first_row(text).text("name") == "a"
 }
 
+table Note | text: Str {
+  blank    | ""
+  space    | " "
+  word     | "note"
+  prose    | "x, y, z"
+  number   | "1"
+}
+
+type Notes = List<Note> where it.size <= 4
+type EmptyRows = List<Digit> where it.size <= 3  // how many separators each has
+
+test "no other columns or empty rows change what's read" (
+  locale: Locale,
+  left: Notes,
+  right: Notes,
+  gaps: [EmptyRows; 3],
+) {
+  separator = locale.separator
+  (before, after) = (note_cells(left, separator), note_cells(right, separator))
+  lines = [["name", "value"], ["a", "2{locale.decimal}5"], ["b", "7{locale.decimal}5"]]
+  var text = "", line_numbers = List<Int>()
+  for at, cells in lines {
+    for count in gaps[at] { text.add(" {separator.repeat(count)}\n") }
+    text.add("{(before + cells.map(cell => Text(cell)) + after).join(separator)}\n")
+    line_numbers.push(text.count("\n"))
+  }
+
+  rows = read_rows(text, ["name", "value"])
+  expect rows.map(row => row.line) == line_numbers[1..]
+  expect rows.map(row => "{row.text("name")} {row.number("value")}") == ["a 2.5", "b 7.5"]
+}
+
+fn note_cells(notes: [Note], separator: Str) -> List<Text> {
+  notes.map(note => if note.text.contains(separator) { "\"{note.text}\"" } else { Text(note.text) })
+}
+
 test "a Swedish spreadsheet's numbers are read" {
   expect first_row("name;value\na;\u{2212}7,25\n").number("value") == -7.25
   expect first_row("name\tvalue\na\t7.25\n").number("value") == 7.25
@@ -90,5 +126,7 @@ test "a cell can't hide a character" {
 test "a damaged file is refused with its line" {
   expect first_row("") fails Mistake { line: 1, message: "the header has no column named name" }
   expect first_row("name,value\na,1\nb,1,2\n") fails Mistake { line: 3, .. }
+  expect first_row("name,value\na,1\nb\n") fails Mistake { line: 3, .. }
+  expect first_row("name,value,Value\na,1,2\n") fails Mistake { line: 1, .. }
   expect read_rows(concat(["name\nb", [u8(0xe5)], "t\n"]), ["name"]) fails Mistake { line: 2, .. }
 }
