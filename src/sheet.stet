@@ -5,6 +5,8 @@ import unicode
 // Far beyond any measurement or corpus count, and small enough that no sum overflows.
 const max_magnitude = 1e15
 
+const usual_separators: List<csv.Separator> = [',', ';', '\t']
+
 // A mistake in an input file.
 pub data Mistake { line: Int, message: Text }
 
@@ -31,21 +33,26 @@ fn not_utf8(bytes: [u8]) -> Mistake {
 }
 
 fn parse_rows(text: Str, columns: [Str]) -> List<Row> {
-  separator = csv.guess_separator(text)
-  var reader = csv.named_reader(text, separator), rows = List<Row>()
-  reader.rename_columns(name => unicode.name_key(name))
-  for column in columns {
-    if not reader.names.any(name => name == column) {
-      fail Mistake { line: reader.line, message: "the header has no column named {column}" }
+  separator = find_separator(text, columns)
+  var reader = csv.reader(text, separator), rows = List<Row>()
+  header = read_header(edit reader)
+  positions = columns.map(column => {
+    if header.count(name => name == column) > 1 {
+      fail Mistake { line: reader.line, message: "the header has two columns named {column}" }
     }
-  }
 
-  while reader.next() {
+    header.find_where(name => name == column)
+      else fail Mistake { line: reader.line, message: "the header has no column named {column}" }
+  })
+
+  while next_filled_row(edit reader) {
+    // A stray or a missing separator would move the cells after it to the wrong columns.
+    if reader.row.size != header.size {
+      fail Mistake { line: reader.line, message: "{csv.ErrorKind.wrong_cell_count.message()}" }
+    }
+
     var cells = Map<Text, Text>()
-    for column in columns {
-      cells[column] = unicode.trim(reader.get(column) else panic("the header has each column"))
-    }
-
+    for at, column in columns { cells[column] = unicode.trim(reader.row[positions[at]]) }
     if cells.all((_, cell) => cell.is_empty()) { continue }
     rows.push(Row { line: reader.line, cells, has_decimal_commas: separator != ',' })
   }
@@ -55,6 +62,30 @@ fn parse_rows(text: Str, columns: [Str]) -> List<Row> {
   }
 
   rows
+}
+
+// A guess can be misled by commas in the other columns, so it's only for a header that doesn't
+// tell.
+fn find_separator(text: Str, columns: [Str]) -> csv.Separator {
+  for separator in usual_separators {
+    var reader = csv.reader(text, separator)
+    header = read_header(edit reader) catch csv.ParseError(_) { continue }
+    if columns.all(column => header.any(name => name == column)) { return separator }
+  }
+
+  csv.guess_separator(text)
+}
+
+fn read_header(edit reader: csv.Reader) -> List<Text> {
+  if next_filled_row(edit reader) { reader.row.map(name => unicode.name_key(name)) } else { [] }
+}
+
+fn next_filled_row(edit reader: csv.Reader) -> Bool {
+  while reader.next() {
+    if reader.row.any(cell => not unicode.trim(cell).is_empty()) { return true }
+  }
+
+  false
 }
 
 // Beside 950, 12,400 may be twelve thousand or just twelve, unless a number such as 2,5 shows what
