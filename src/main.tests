@@ -254,6 +254,14 @@ test "a folder doesn't pass for a recording" with scenarios {
   })
 }
 
+test "a file doesn't pass for the folder of recordings" with scenarios {
+  with_tool(() => {
+    expect run_command(usual.replace("audio", "audio/bil.wav"))
+      == refusal("audio/bil.wav: it isn't a folder")
+    expect read_file("out/list-1.m3u8") is none
+  })
+}
+
 test "earlier lists are never overwritten" with scenarios {
   with_tool(() => {
     expect run_command(usual).exit_code == 0
