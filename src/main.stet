@@ -75,6 +75,11 @@ fn read_input<T: Owned>(file: Path, parse: fn([u8]) -> T fails Mistake) -> T {
   }
 }
 
+fn real_folder(path: Path) -> Text {
+  if io.stat(path) is some(stat) and stat.kind != :folder { fail io.error(path, :not_folder) }
+  io.real_path(path)
+}
+
 fn explain(shortage: Shortage, request: Request) -> Failure {
   needed = i128(request.list_count) * i128(request.list_size)
   repeats = shortage.recorded - shortage.without_card - shortage.available
@@ -161,7 +166,7 @@ fn run(options: Options) {
 
   inventory = read_input(options.sounds.path(), bytes => Inventory.parse(bytes))
   vocabulary = read_input(options.words.path(), bytes => Vocabulary.parse(bytes, inventory))
-  recordings = io.real_path(options.recordings.path())
+  recordings = real_folder(options.recordings.path())
   request = options.request()
   plan = Plan(vocabulary, inventory, request) catch e { fail explain(e, request) }
 
