@@ -42,3 +42,8 @@ test "a recording is named by a plain path" {
   file = each("/a.wav", "./a.wav", "../a.wav", "b//a.wav", "b/", `b\a.wav`)
   expect parse("jul,j,1,1,{file}\n") fails Mistake { line: 2, .. }
 }
+
+test "names that a Mac or Windows takes for one file are one recording" {
+  file = each("Å.wav", "a\u{30a}.wav")
+  expect parse("jul,j ʉː l,1,1,å.wav\nju,j ʉː,1,1,{file}\n") fails Mistake { line: 3, .. }
+}
