@@ -262,6 +262,34 @@ test "a file doesn't pass for the folder of recordings" with scenarios {
   })
 }
 
+table Name      | text: Str {
+  small         | "å"
+  capital       | "Å"
+  decomposed    | "a\u{30a}"
+  plain         | "a"
+  plain_capital | "A"
+}
+
+test "a run is refused just when two rows have one file on a disk that ignores case" (
+  names: [(Name, Name); 3],
+) with scenarios {
+  rows = [("bil", "b iː l"), ("pil", "p iː l"), ("sil", "s iː l")]
+  files = names.map(((folder, name)) => "{folder.text}/{name.text}.wav")
+  with_tool(() => {
+    scenarios.main_host().edit_disk(disk => disk.ignores_case = true)
+    var text = "word,sounds,familiarity,difficulty,recording\n"
+    for at, (word, sounds) in rows {
+      text.add("{word},{sounds},6,-8,{files[at]}\n")
+      write_file("audio/{files[at]}", word)
+    }
+
+    write_file("words.csv", text)
+    heard = Set.of(files.filter_map(file => read_file("audio/{file}")))
+    run = run_command("{inputs} --out out --lists 1 --size 3 --wrong-choices 0")
+    expect run.exit_code == if heard.size == 3 { 0 } else { 1 }
+  })
+}
+
 test "earlier lists are never overwritten" with scenarios {
   with_tool(() => {
     expect run_command(usual).exit_code == 0
