@@ -25,18 +25,21 @@ pub data Recording { word: Word, file: Text, familiarity: F64, difficulty: F64 }
 pub data Vocabulary { words: List<Word>, recordings: List<Recording> }
 
 pub fn Vocabulary.parse(bytes: [u8], inventory: Inventory) -> Vocabulary {
-  var words = List<Word>(), recordings = List<Recording>(), line_of_file = Map<Text, Int>()
+  var words = List<Word>(), recordings = List<Recording>(), by_file = Map<Text, (Int, Text)>()
   for row in sheet.read_rows(bytes, ["word", "sounds", "familiarity", "difficulty", "recording"]) {
     word = Word(parse_spelling(row), parse_sounds(row, inventory))
     words.push(word)
     if row.is_blank("recording") { continue }
 
+    // The playlists may be played on a Mac or Windows, where a.wav and A.wav are one file.
     file = parse_file(row)
-    if line_of_file.get(file) is some(line) {
-      fail row.mistake("the recording {file} is on line {line} too")
+    file_key = unicode.name_key(file)
+    if by_file.get(file_key) is some((line, earlier)) {
+      how = if earlier == file { "" } else { ", as {earlier}, which some disks take for the same" }
+      fail row.mistake("the recording {file} is on line {line} too{how}")
     }
 
-    line_of_file[file] = row.line
+    by_file[file_key] = (row.line, file)
     recordings.push(Recording {
       word,
       file,

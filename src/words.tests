@@ -47,3 +47,8 @@ test "names that a Mac or Windows takes for one file are one recording" {
   file = each("Å.wav", "a\u{30a}.wav")
   expect parse("jul,j ʉː l,1,1,å.wav\nju,j ʉː,1,1,{file}\n") fails Mistake { line: 3, .. }
 }
+
+expect parse("jul,j ʉː l,1,1,a.wav\nju,j ʉː,1,1,A.wav\n") fails Mistake {
+  line: 3,
+  message: "the recording A.wav is on line 2 too, as a.wav, which some disks take for the same",
+}
