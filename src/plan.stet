@@ -94,6 +94,21 @@ pub fn Plan.new(vocabulary: Vocabulary, inventory: Inventory, request: Request) 
     }
   }
 
+  // No recording goes missing, and one is set aside only if no full card was found for it.
+  claim if succeeds {
+    result.lineup.pool.size + result.without_card.size == vocabulary.recordings.size
+  }
+
+  claim if succeeds {
+    every recording in result.without_card {
+      not cards.can_fill_card(
+        recording.word,
+        cards.unambiguous(vocabulary.words),
+        request.wrong_count,
+      )
+    }
+  }
+
   claim if succeeds {
     identical(result.measures, balance.measures(result.lineup.pool, inventory, request.weights))
   }
