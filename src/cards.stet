@@ -11,7 +11,7 @@ pub spec fn one_sound_apart(a: [Sound], b: [Sound]) -> Bool {
 }
 
 fn are_neighbors(a: [Sound], b: [Sound]) -> Bool {
-  claim if result { one_sound_apart(a, b) }
+  claim result == one_sound_apart(a, b)
 
   var at = 0
   while at < a.size and at < b.size and a[at] == b[at] { at += 1 }
