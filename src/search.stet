@@ -51,8 +51,8 @@ pub fn improve(edit lineup: Lineup, measures: [Measure], edit rng: random.Rng) -
 
 // Running totals, from which a swap's effect follows without going through the lists.
 type Tally {
-  weights: List<Int>,  // by measure
   words: List<Word>,
+  weights: List<Int>,       // by measure
   gaps: List<List<Int>>,    // by word, and then by measure
   totals: List<List<Int>>,  // by list, and then by measure
   places: List<Place?>,     // by word, with none for a spare
@@ -68,8 +68,8 @@ fn Tally.new(lineup: Lineup, measures: [Measure]) -> Tally {
 
   spoken = lineup.lists.flat_map(list => list.map(pick => lineup.pool[pick].word))
   Tally {
-    weights: measures.map(measure => Int(measure.weight)),
     words: lineup.pool.map(recording => recording.word),
+    weights: measures.map(measure => Int(measure.weight)),
     gaps: List.filled_by(lineup.pool.size, pick => measures.map(measure => measure.gaps[pick])),
     totals: lineup.lists.map(list => measures.map(measure => list.sum(pick => measure.gaps[pick]))),
     places,

@@ -30,6 +30,10 @@ fn neighbors(lists: [List<Pick>], pool_size: Size) -> List<List<List<Pick>>> {
   all
 }
 
+fn measures_of(pool: [Recording], weights: Weights) -> List<Measure> {
+  balance.measures(pool, Inventory.parse("sound,frequency\na,5\nb,2\nc,3\n"), weights)
+}
+
 test "the search ends where no allowed swap would lower the score" (
   samples: List<Sample>,
   list_count: Few,
@@ -38,7 +42,7 @@ test "the search ends where no allowed swap would lower the score" (
   seed: u8,
 ) {
   pool = with_basics(samples)
-  measures = balance.measures(pool, Inventory.parse("sound,frequency\na,5\nb,2\nc,3\n"), weights)
+  measures = measures_of(pool, weights)
   var rng = random.new(seed)
   var dealt = Lineup.deal(pool, list_count, list_size, edit rng)
   before = score(measures, dealt.lists)
@@ -92,7 +96,7 @@ test "the tally proposes just the swaps that the lineup keeps" (
   seed: u8,
 ) {
   pool = with_basics(samples)
-  measures = balance.measures(pool, Inventory.parse("sound,frequency\na,5\nb,2\nc,3\n"), weights)
+  measures = measures_of(pool, weights)
   var rng = random.new(seed)
   var dealt = Lineup.deal(pool, list_count, list_size, edit rng)
   var tally = Tally(dealt, measures)

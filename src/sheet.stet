@@ -64,8 +64,7 @@ fn parse_rows(text: Str, columns: [Str]) -> List<Row> {
   rows
 }
 
-// A guess can be misled by commas in the other columns, so it's only for a header that doesn't
-// tell.
+// Goes by the header where it can, since commas in the other columns can mislead a guess.
 fn find_separator(text: Str, columns: [Str]) -> csv.Separator {
   for separator in usual_separators {
     var reader = csv.reader(text, separator)
@@ -133,10 +132,8 @@ pub fn Row.number(self, column: Str) -> F64 {
   number = digits.to_float() else fail @mistake("the {column} \"{cell}\" isn't a number")
   if number.abs() > max_magnitude { fail @mistake("the {column} {cell} is beyond ±1e15") }
   if @unclear_columns.has(column) {
-    fail @mistake(
-      "the {column} {cell} may have a thousands separator, so save the file without "
-        + "them, or with another number of decimals"
-    )
+    advice = "save the column without one, or with more or fewer decimals"
+    fail @mistake("the {column} {cell} may have a thousands separator, so {advice}")
   }
 
   number
