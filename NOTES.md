@@ -4,6 +4,8 @@
 - **Does "used twice" cover the cards?** It's taken to cover the words that are spoken. A wrong choice may be on several cards, and may be spoken elsewhere, since few vocabularies could fill the cards otherwise. Words that no list speaks are preferred.
 - **Is an added or a dropped sound "one sound"?** It's taken to be, so *ris* may be a wrong choice for *gris*. A replaced sound is preferred.
 - **What becomes of a word that has too few neighbors for a card?** It's left out of the lists, since a shorter card is easier to guess and would make its list easier.
+- **May a card give its answer away?** If no one position has enough replaced sounds, the card mixes positions, and the answer is often the only choice that's one sound from all the others, as *dis* is beside *ris*, *vis* and *dit*. That's about one card in seven of the example, and lists aren't matched on it. Such words could instead be left out, or be counted in the score. A few could be saved by a sound that's dropped or added at the same position (*is*), though one choice then stands out by its length.
+- **May a list mix speakers?** Each of a word's recordings is as likely to be dealt, whoever speaks it. For one speaker, supply only that speaker's recordings.
 - **Which balance score?** The spec gives none, so README.md states one.
 
 ## Rules that must always hold
@@ -16,14 +18,17 @@
 
 ## Other rules
 - Spellings are compared without regard to case, and any run of spaces in one is read as a single plain space. Sounds are compared exactly, so `s` and `S` differ, and so do `a` and `aː`.
-- A word may have several recordings or pronunciations, and at most one of them is spoken. Two rows can't name the same file.
+- A word may have several recordings or pronunciations, and at most one of them is spoken. Two rows can't name the same file, and names that differ only in case or in how an accent was typed count as the same, as they do on a Mac. A link to another row's recording, or a copy of it, isn't noticed.
 - A spelling that's listed with two pronunciations is never a wrong choice, since it could be read as the spoken word.
-- Where it can, a card has choices that all differ at the same position, so that the answer can't be told by looking. That comes before the preferences for unspoken words and for replaced sounds.
+- Where it can, a card has choices that all replace the sound at the same position, so that the answer can't be told by looking. Next it has as few spoken words as it can, and then as many replaced sounds.
 - Within a list, each letter is the right answer equally often, to within one. The order of the answers, and of a card's wrong choices, is random.
 - A playlist's titles give only the list and the item, and never the word.
 - The same files, options and seed give the same results.
-- The first mistake in an input stops the run, with its file and line. That includes a sound that the table of sounds lacks, an invisible character in a cell, and a number beyond ±1e15. Other columns and empty rows are ignored.
+- The first mistake in an input stops the run, with its file and line. That includes a sound that the table of sounds lacks, an invisible character in a cell, and a number beyond ±1e15. Other columns and empty rows are ignored, but any other row needs as many cells as the header.
+- A number is refused if it may have a thousands separator, as 12,400 may between tabs and 12.400 between semicolons. It's read as a decimal if every number in its column has that mark, or if one such as 2,5 shows what the mark is. Between tabs or commas, a point is always decimal.
+- The tables give difficulty or familiarity more decimals if its standard deviation is 0.1 or less.
+- In the CSV files that are written, a cell that a spreadsheet would take for a formula, such as the sounds `@ n`, begins with `'`.
 - A recording is a plain relative path with forward slashes, and no `.` or `..` as a name.
 - The folder of recordings has to exist, but a missing recording only gets a warning. The audio itself is never read.
 - A run is refused if a folder on the way from `--out` to the recordings has a name that a playlist can't hold: one with a line break, a control character or a mark of text direction, or one that isn't UTF-8.
-- `--out` can't be `.` or a link, since the finished folder takes its place. A run that fails after it has made its lists may leave it empty.
+- `--out` can't be `.` or a link, since the finished folder takes its place. A run that fails after it has made its lists may leave it empty. If only printing the summary fails, the folder is complete, but the exit code is 1 and missing recordings aren't reported.
