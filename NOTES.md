@@ -1,22 +1,21 @@
 # Notes
 
 ## Open questions about the spec
-- **Does "used twice" cover the cards?** It's taken to cover the words that are spoken. A wrong choice may be on several cards, and may be spoken elsewhere, since few vocabularies could fill the cards otherwise. Words that no list speaks are preferred.
-- **Is an added or a dropped sound "one sound"?** It's taken to be, so *ris* may be a wrong choice for *gris*. A replaced sound is preferred.
-- **What becomes of a word that has too few neighbors for a card?** It's left out of the lists, since a shorter card is easier to guess and would make its list easier.
 - **May a card give its answer away?** If no one position has enough replaced sounds, the card mixes positions, and the answer is often the only choice that's one sound from all the others, as *dis* is beside *ris*, *vis* and *dit*. That's about one card in seven of the example, and lists aren't matched on it. Such words could instead be left out, or be counted in the score. A few could be saved by a sound that's dropped or added at the same position (*is*), though one choice then stands out by its length.
-- **May a list mix speakers?** Each of a word's recordings is as likely to be dealt, whoever speaks it. For one speaker, supply only that speaker's recordings.
-- **Which balance score?** The spec gives none, so README.md states one.
 
 ## Rules that must always hold
 1. I get as many lists as I asked for, each with the number of words that I asked for.
 2. No word is spoken twice, in one list or across lists, and nor are two words that sound alike, such as *jul* and *hjul*.
-3. A swap is kept only if it lowers the stated balance score.
+3. A swap is kept only if it lowers the balance score that README.md states.
 4. Every wrong choice on a card is exactly one sound from the spoken word, so a card has just one right answer.
 5. A list's playlist, scoring sheet and cards have the same words in the same order, and the table of imbalance describes those words.
 6. A run never overwrites the lists of an earlier one, and never leaves half a set of files.
 
 ## Other rules
+- "Used twice" covers spoken words only. A wrong choice may be on several cards, and may be spoken elsewhere.
+- An added or a dropped sound is one sound, so *ris* may be a wrong choice for *gris*.
+- A word that has too few neighbors to fill a card is left out of the lists.
+- A list may mix speakers. Each of a word's recordings is as likely to be dealt, whoever speaks it.
 - Spellings are compared without regard to case, and any run of spaces in one is read as a single plain space. Sounds are compared exactly, so `s` and `S` differ, and so do `a` and `aː`.
 - A word may have several recordings or pronunciations, and at most one of them is spoken. Two rows can't name the same file, and names that differ only in case or in how an accent was typed count as the same, as they do on a Mac. A link to another row's recording, or a copy of it, isn't noticed.
 - A spelling that's listed with two pronunciations is never a wrong choice, since it could be read as the spoken word.
