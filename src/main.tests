@@ -165,6 +165,137 @@ test "every file describes the recordings that its list's playlist plays" (
   })
 }
 
+// No one position can fill the card of dis, and one can fill that of bil.
+const dis_and_bil = """
+  word,sounds,familiarity,difficulty,recording
+  dis,d iː s,5,-6,dis.wav
+  bil,b iː l,6,-8,bil.wav
+  ris,r iː s,,,
+  vis,v iː s,,,
+  dit,d iː t,,,
+  pil,p iː l,,,
+  mil,m iː l,,,
+  sil,s iː l,,,
+
+  """
+
+// With three wrong choices, the card of gris needs ris, which has a sound dropped.
+const gris = "gris,g r iː s,4,-7,gris.wav\npris,p r iː s,,,\nkris,k r iː s,,,\n"
+
+fn write_dis_and_bil(more_rows: Str) {
+  unmatched = "d b r v p m g k ɕ ɪ ʉː".words().map(sound => "{sound},\n").join("")
+  write_file("sounds.csv", "sound,frequency\niː,2\ns,1\nl,1\nt,1\n{unmatched}")
+  write_file("words.csv", "{dis_and_bil}{more_rows}")
+  for word in ["dis", "gris"] { write_file("audio/{word}.wav", "") }
+}
+
+test "a card that no one position can fill is counted as mixed" with scenarios {
+  // Neither a sound-alike nor a spelling with two pronunciations helps to fill a position.
+  more_rows = each("", "wis,v iː s,,,\nkis,ɕ iː s,,,\nkis,k ɪ s,,,\n")
+  with_tool(() => {
+    write_dis_and_bil(more_rows)
+    expect run_command("{inputs} --out out --lists 1 --size 2") == CommandResult {
+      stdout: """
+        1 list of 2 words, from seed 1.
+        Recordings: 2 used, 0 spare, 0 with too few neighbors for a card.
+        Weights: sounds 1, length 1, difficulty 1, familiarity 1, mixed 1.
+        Balance score: 1.88 as dealt, 1.88 after 0 swaps.
+
+        List    Difficulty  Familiarity  Sounds  Mixed  Score  Furthest sound
+        target       -7.00         5.50    6.00   0.00
+        1            -7.00         5.50    6.00   1.00   1.88  sound t: 0 for 0.80
+
+        """,
+    }
+
+    expect csv.rows(saved("imbalance.csv"), ',')[3..5].map(row => row.join("|")) == [
+      "1|number of sounds|6.0000|6.0000|0.0000|0.0000",
+      "1|mixed cards|0.0000|1.0000|1.0000|1.0000",
+    ]
+  })
+}
+
+test "mixed cards cost their weight times the square of their number" with scenarios {
+  (option, weight, mixed, score) = each(
+    ("--mixed-weight 3", 3, "2.00", "14.48"),
+    ("--mixed-weight 0", 0, "2.00", "2.48"),
+    ("--wrong-choices 2", 1, "0.00", "2.48"),
+  )
+  with_tool(() => {
+    write_dis_and_bil(gris)
+    expect run_command("{inputs} --out out --lists 1 --size 3 {option}") == CommandResult {
+      stdout: """
+        1 list of 3 words, from seed 1.
+        Recordings: 3 used, 0 spare, 0 with too few neighbors for a card.
+        Weights: sounds 1, length 1, difficulty 1, familiarity 1, mixed {weight}.
+        Balance score: {score} as dealt, {score} after 0 swaps.
+
+        List    Difficulty  Familiarity  Sounds  Mixed  Score  Furthest sound
+        target       -7.00         5.00   10.00   0.00
+        1            -7.00         5.00   10.00   {mixed}  {score.pad_start(5)}  sound t: 0 for 1.20
+
+        """,
+    }
+  })
+}
+
+test "with fewer than two wrong choices, mixed cards are no measure" with scenarios {
+  options = "--wrong-choices {each(0, 1)} --mixed-weight 3"
+  with_tool(() => {
+    write_dis_and_bil(gris)
+    expect run_command("{inputs} --out out --lists 1 --size 3 {options}") == CommandResult {
+      stdout: """
+        1 list of 3 words, from seed 1.
+        Recordings: 3 used, 0 spare, 0 with too few neighbors for a card.
+        Weights: sounds 1, length 1, difficulty 1, familiarity 1.
+        Balance score: 2.48 as dealt, 2.48 after 0 swaps.
+
+        List    Difficulty  Familiarity  Sounds  Score  Furthest sound
+        target       -7.00         5.00   10.00
+        1            -7.00         5.00   10.00   2.48  sound t: 0 for 1.20
+
+        """,
+    }
+
+    expect not saved("imbalance.csv").contains("mixed")
+  })
+}
+
+test "each list's mixed cards are counted by themselves" with scenarios {
+  with_tool(() => {
+    write_file("sounds.csv", "sound,frequency\ns,1\nd,\niː,\nm,\nuː,\nr,\nv,\nt,\nʉː,\noː,\n")
+    write_file(
+      "words.csv",
+      """
+        word,sounds,familiarity,difficulty,recording
+        dis,d iː s,5,-6,dis.wav
+        mos,m uː s,5,-6,mos.wav
+        ris,r iː s,,,
+        vis,v iː s,,,
+        dit,d iː t,,,
+        mot,m uː t,,,
+        mus,m ʉː s,,,
+        mås,m oː s,,,
+        """,
+    )
+    for word in ["dis", "mos"] { write_file("audio/{word}.wav", "") }
+    expect run_command("{inputs} --out out --lists 2 --size 1") == CommandResult {
+      stdout: """
+        2 lists of 1 word, from seed 1.
+        Recordings: 2 used, 0 spare, 0 with too few neighbors for a card.
+        Weights: sounds 1, length 1, difficulty 1, familiarity 1, mixed 1.
+        Balance score: 2.00 as dealt, 2.00 after 0 swaps.
+
+        List    Difficulty  Familiarity  Sounds  Mixed  Score  Furthest sound
+        target       -6.00         5.00    3.00   0.00
+        1            -6.00         5.00    3.00   1.00   1.00  sound s: 1 for 1.00
+        2            -6.00         5.00    3.00   1.00   1.00  sound s: 1 for 1.00
+
+        """,
+    }
+  })
+}
+
 test "each option reaches the results" with scenarios {
   with_tool(() => {
     weights = "--sounds-weight 2 --length-weight 3 --difficulty-weight 4 --familiarity-weight 5"
