@@ -150,7 +150,9 @@ test "every file describes the recordings that its list's playlist plays" (
       cards = readback.read_items(saved("items.csv"), number, list)
       expect list.size == list_size
       readback.check_scoring_sheet(saved("list-{number}-scoring.html"), number, list, cards)
-      readback.check_imbalance(saved("imbalance.csv"), number, list)
+      mixed: Int? = if wrong_count > 1 { readback.count_mixed(list, cards, takes) } else { none }
+      readback.check_imbalance(saved("imbalance.csv"), number, list, mixed)
+      readback.check_summary(run.stdout, number, mixed)
       if wrong_count > 0 {
         expect cards.all(card => card[1..].size == wrong_count + 1)
         readback.check_cards(saved("list-{number}-cards.html"), number, list, cards, takes)
@@ -162,6 +164,54 @@ test "every file describes the recordings that its list's playlist plays" (
     expect read_file("out/list-{list_count + 1}.m3u8") is none
     expect Set.of(spoken.map(row => row.word.lower_ascii())).size == spoken.size
     expect Set.of(spoken.map(row => row.sounds)).size == spoken.size
+  })
+}
+
+type Triple = Int where 0 <= it < 27
+type FewTriples = List<Triple> where it.size <= 3
+
+// Of the 27 words of three sounds, these 18 have one neighbor at each position, so their cards are
+// mixed. A word that's added gives six of them a second one.
+fn takes_with_mixed_cards(added: [Triple]) -> List<Take> {
+  var takes = List<Take>()
+  for n in 0..27 {
+    sounds = [n / 9, n / 3 % 3, n % 3]
+    if sounds.sum() % 3 == 0 and not added.has(n) { continue }
+    word = spelled(sounds)
+    takes.push(Take { word, sounds: word, familiarity: 0, difficulty: 0, file: "{n}.wav" })
+  }
+
+  takes
+}
+
+fn has_two_neighbors_at(word: Str, at: Size, takes: [Take]) -> Bool {
+  takes.count(row => row.word.starts_with(word[..at]) and row.word.ends_with(word[at + 1..])) == 3
+}
+
+test "where nothing else counts, mixed cards are as few as can be, and evenly spread" (
+  added: FewTriples,
+  list_count: FewLists,
+  list_size: FewItems,
+  seed: Int,
+) with scenarios {
+  takes = takes_with_mixed_cards(added)
+  unmixed = takes.count(row => [0, 1, 2].any(at => has_two_neighbors_at(row.word, at, takes)))
+  with_tool(() => {
+    write_file("sounds.csv", readback.sounds_file)
+    write_file("words.csv", readback.words_file(takes))
+    shape = "--lists {list_count} --size {list_size} --wrong-choices 2"
+    expect run_command("{inputs} --out out {shape} --sounds-weight 0 --seed {seed}").exit_code == 0
+
+    var counts = List<Int>()
+    for number in 1..=list_count {
+      list = readback.read_playlist(saved("list-{number}.m3u8"), number, takes)
+      cards = readback.read_items(saved("items.csv"), number, list)
+      readback.check_cards(saved("list-{number}-cards.html"), number, list, cards, takes)
+      counts.push(readback.count_mixed(list, cards, takes))
+    }
+
+    expect counts.sum() == max(list_count * list_size - unmixed, 0)
+    expect counts.all(count => counts.all(other => count <= other + 1))
   })
 }
 

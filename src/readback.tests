@@ -96,9 +96,32 @@ fn is_one_edit(a: [u8], b: [u8]) -> Bool {
   a[1..] == b[1..] or a[1..] == b or a == b[1..]
 }
 
-pub fn check_imbalance(text: Str, number: Int, played: [Take]) {
+// How many of a list's cards have wrong choices that don't all replace the sound at one position.
+pub fn count_mixed(played: [Take], cards: [CardCells], takes: [Take]) -> Int {
+  var count = 0
+  for at, card in cards {
+    spoken = played[at].sounds
+    wrong = takes.filter(row => row.word != played[at].word and card[1..].has(row.word))
+    changes = wrong.map(row => {
+      List.filled_by(row.sounds.size, position => row.sounds.get(position) != spoken.get(position))
+    })
+
+    if wrong.any(row => row.sounds.size != spoken.size) or Set.of(changes).size > 1 { count += 1 }
+  }
+
+  count
+}
+
+// `mixed` is none if mixed cards shouldn't be a measure.
+pub fn check_summary(text: Str, number: Int, mixed: Int?) {
+  rows = text.lines().map(line => line.words().list())
+  expect rows[5][3..5].join(" ") == if mixed is none { "Sounds Score" } else { "Sounds Mixed" }
+  if mixed is some(count) { expect rows[6 + number][4] == "{count}.00" }
+}
+
+pub fn check_imbalance(text: Str, number: Int, played: [Take], mixed: Int?) {
   heard = played.map(row => row.sounds).join("")
-  actuals = [
+  var actuals: List<(Str, F64)> = [
     ("mean difficulty", F64(played.sum(row => row.difficulty)) / F64(played.size)),
     ("mean familiarity", F64(played.sum(row => row.familiarity)) / F64(played.size)),
     ("number of sounds", F64(heard.size)),
@@ -106,6 +129,7 @@ pub fn check_imbalance(text: Str, number: Int, played: [Take]) {
     ("sound b", F64(heard.count("b"))),
   ]
 
+  if mixed is some(count) { actuals.insert(3, ("mixed cards", F64(count))) }
   rows = csv.rows(text, ',').filter(row => row[0] == "{number}")
   expect rows.size == actuals.size
   for at, (measure, actual) in actuals {
@@ -113,5 +137,6 @@ pub fn check_imbalance(text: Str, number: Int, played: [Take]) {
   }
 
   matched = F64(heard.count("a") + heard.count("b"))
-  expect rows[3][2] == (0.75 * matched).to_fixed(4) and rows[4][2] == (0.25 * matched).to_fixed(4)
+  expect rows.last_items(2).map(row => row[2])
+    == [(0.75 * matched).to_fixed(4), (0.25 * matched).to_fixed(4)]
 }

@@ -117,11 +117,20 @@ has_card = [neighbor_count(tuple(word["sounds"].split())) >= 3 for word in words
 pool = [word for word, is_usable in zip(words, has_card) if is_usable]
 assert left_out == [word["word"] for word, is_usable in zip(words, has_card) if not is_usable]
 
+
+def is_mixed(item):
+    sounds = item["sounds"].split()
+    wrong = [readings[item[letter]][0] for letter in "ABCD".replace(item["answer"], "")]
+    positions = {at for other in wrong for at, (x, y) in enumerate(zip(sounds, other)) if x != y}
+    return len(positions) > 1 or any(len(other) != len(sounds) for other in wrong)
+
+
 imbalance = read_table("imbalance.csv")
 usual_length = statistics.fmean(len(word["sounds"].split()) for word in pool)
 for number, played in enumerate(lists, 1):
     heard = [sound for word in played for sound in word["sounds"].split()]
     standings = {"number of sounds": (SIZE * usual_length, len(heard))}
+    standings["mixed cards"] = (0, sum(map(is_mixed, items[(number - 1) * SIZE:number * SIZE])))
     for sound, wanted in frequency.items():
         share = wanted / sum(frequency.values())
         standings[f"sound {sound}"] = (len(heard) * share, heard.count(sound))
