@@ -1,15 +1,16 @@
 # Notes
 
 ## Open questions about the spec
-- **May a card give its answer away?** If no one position has enough replaced sounds, the card mixes positions, and the answer is often the only choice that's one sound from all the others, as *dis* is beside *ris*, *vis* and *dit*. That's about one card in seven of the example, and lists aren't matched on it. Such words could instead be left out, or be counted in the score. A few could be saved by a sound that's dropped or added at the same position (*is*), though one choice then stands out by its length.
+None.
 
 ## Rules that must always hold
 1. I get as many lists as I asked for, each with the number of words that I asked for.
 2. No word is spoken twice, in one list or across lists, and nor are two words that sound alike, such as *jul* and *hjul*.
-3. A swap is kept only if it lowers the balance score that README.md states.
+3. A swap is kept only if it lowers the balance score that README.md states, mixed cards included.
 4. Every wrong choice on a card is exactly one sound from the spoken word, so a card has just one right answer.
 5. A list's playlist, scoring sheet and cards have the same words in the same order, and the table of imbalance describes those words.
 6. A run never overwrites the lists of an earlier one, and never leaves half a set of files.
+7. The number of mixed cards that's scored and shown for a list is the number on its printed cards.
 
 ## Other rules
 - "Used twice" covers spoken words only. A wrong choice may be on several cards, and may be spoken elsewhere.
@@ -22,7 +23,7 @@
 - Where it can, a card has choices that all replace the sound at the same position, so that the answer can't be told by looking. Next it has as few spoken words as it can, and then as many replaced sounds.
 - Within a list, each letter is the right answer equally often, to within one. The order of the answers, and of a card's wrong choices, is random.
 - A playlist's titles give only the list and the item, and never the word.
-- The same files, options and seed give the same results.
+- The same files, options and seed give the same results. With `--mixed-weight 0`, a seed gives the lists and cards that it gave before that option existed.
 - The first mistake in an input stops the run, with its file and line. That includes a sound that the table of sounds lacks, an invisible character in a cell, and a number beyond ±1e15. Other columns and empty rows are ignored, but any other row needs as many cells as the header.
 - A number is refused if it may have a thousands separator, as 12,400 may between tabs and 12.400 between semicolons. It's read as a decimal if every number in its column has that mark, or if one such as 2,5 shows what the mark is. Between tabs or commas, a point is always decimal.
 - The tables give difficulty or familiarity more decimals if its standard deviation is 0.1 or less.

@@ -12,9 +12,10 @@ pub data Weights {
   length: Weight = 1,
   difficulty: Weight = 1,
   familiarity: Weight = 1,
+  mixed: Weight = 1,
 }
 
-pub type Kind = sound(Sound) | length | difficulty | familiarity
+pub type Kind = sound(Sound) | length | difficulty | familiarity | mixed
 
 // One thing to match. Each list here has an item for each word of the pool: how much the word has,
 // how much it would have if it were on target, and the gap between those. `step` is the difference
@@ -28,13 +29,24 @@ pub data Measure {
   gaps: List<Int>,
 }
 
-pub fn measures(pool: [Recording], inventory: Inventory, weights: Weights) -> List<Measure> {
+// `mixed` says which of the pool's words have mixed cards, or is none if that isn't a measure.
+pub fn measures(
+  pool: [Recording],
+  mixed: List<Bool>?,
+  inventory: Inventory,
+  weights: Weights,
+) -> List<Measure> {
   lengths = pool.map(recording => F64(recording.word.sounds.size))
   var all: List<Measure> = [
     standardized(:difficulty, weights.difficulty, pool.map(recording => recording.difficulty)),
     standardized(:familiarity, weights.familiarity, pool.map(recording => recording.familiarity)),
     measure(:length, weights.length, lengths, List.filled(pool.size, mean(lengths)), 1.0),
   ]
+
+  if mixed is some(flags) {
+    amounts = flags.map(is_mixed => if is_mixed { 1.0 } else { 0.0 })
+    all.push(measure(:mixed, weights.mixed, amounts, List.filled(pool.size, 0.0), 1.0))
+  }
 
   matched_counts = pool.map(recording => {
     F64(recording.word.sounds.count(sound => inventory.targets[sound].share is not none))

@@ -15,7 +15,7 @@ test "a score that was worked out by hand" {
     Recording { word: Word("b", [1]), file: "2", familiarity: 5.0, difficulty: -4.0 },
   ]
 
-  all = measures(pool, three_sounds(), Weights { sounds: 2, length: 3, difficulty: 5 })
+  all = measures(pool, none, three_sounds(), Weights { sounds: 2, length: 3, difficulty: 5 })
 
   // The first word is one deviation easy and one sound long, with half an a too many and half a b
   // too few. The second is as hard and as short, with three quarters of a b in place of an a.
@@ -28,13 +28,15 @@ test "a score that was worked out by hand" {
 test "the scale that difficulty was measured on makes no difference" {
   factor = each(1.0, 1e-200, 1e14)
   pool = with_difficulties([1.0 * factor, 2.0 * factor, 3.0 * factor])
-  expect measures(pool, three_sounds(), Weights {})[0].gaps == [-1_224_745, 0, 1_224_745]
+  expect measures(pool, none, three_sounds(), Weights {})[0].gaps == [-1_224_745, 0, 1_224_745]
 }
 
 test "words that are equally hard have no gap, however their mean would round" {
-  expect measures(with_difficulties([0.1, 0.1, 0.1]), three_sounds(), Weights {})[0].gaps
+  expect measures(with_difficulties([0.1, 0.1, 0.1]), none, three_sounds(), Weights {})[0].gaps
     == [0, 0, 0]
 }
+
+fn is_mixed(sample: Sample) -> Bool { sample.letter % 2 == 1 }
 
 // README.md's formula, in floats and from the list's totals.
 fn plain_score(pool: [Sample], list: [Sample], weights: Weights) -> F64 {
@@ -44,6 +46,7 @@ fn plain_score(pool: [Sample], list: [Sample], weights: Weights) -> F64 {
   usual_length = F64(pool.sum(sample => sample.sounds.size) * list.size) / F64(pool.size)
   F64(weights.sounds) * ((a - 0.75 * (a + b)).powi(2) + (b - 0.25 * (a + b)).powi(2))
     + F64(weights.length) * (F64(heard.size) - usual_length).powi(2)
+    + F64(weights.mixed) * F64(list.count(is_mixed)).powi(2)
     + F64(weights.difficulty) * squared_gap(pool, list, sample => sample.difficulty)
     + F64(weights.familiarity) * squared_gap(pool, list, sample => sample.familiarity)
 }
@@ -63,11 +66,11 @@ test "the score follows README's formula" (
 ) {
   list = [first] + more
   pool = list + spare
-  all = measures(recordings(pool), three_sounds(), weights)
+  all = measures(recordings(pool), pool.map(is_mixed), three_sounds(), weights)
   actual = points(list_score(all, List.filled_by(list.size, at => Size(at))))
   expected = plain_score(pool, list, weights)
 
-  // Rounding moves each word's gap by at most half a millionth, on each of five measures.
+  // Rounding moves each word's gap by at most half a millionth, on each measure but mixed cards.
   rounding = F64(list.size) * 0.5e-6 * (5.0 * 1000.0).sqrt()
   expect (actual.sqrt() - expected.sqrt()).abs() <= rounding
 }

@@ -69,6 +69,35 @@ pub fn can_fill_card(spoken: Word, candidates: [Word], wrong_count: Size) -> Boo
   wrong_choices(spoken, candidates, wrong_count).size == wrong_count
 }
 
+// A position in a word, and the word's other sounds. Dis, ris and vis all have the frame _is.
+type Frame = (Size, List<Sound>)
+
+fn frame(word: Word, at: Size) -> Frame { (at, word.sounds[..at] + word.sounds[at + 1..]) }
+
+fn by_frame(words: [Word]) -> Map<Frame, List<Word>> {
+  var groups = Map<Frame, List<Word>>()
+  for word in words {
+    for at in 0..word.sounds.size { groups.get_or_insert(frame(word, at), []).push(word) }
+  }
+
+  groups
+}
+
+// Says of each of `words` whether its card will be mixed, because no one position can fill it.
+pub fn need_mixed_cards(words: [Word], candidates: [Word], wrong_count: Size) -> List<Bool> {
+  groups = by_frame(candidates)
+  words.map(word => not fills_at_one_position(word, groups, wrong_count))
+}
+
+fn fills_at_one_position(spoken: Word, groups: Map<Frame, List<Word>>, wrong_count: Size) -> Bool {
+  for at in 0..spoken.sounds.size {
+    group = groups.get(frame(spoken, at)) else continue
+    if can_fill_card(spoken, group, wrong_count) { return true }
+  }
+
+  false
+}
+
 // `answer` is the position of the spoken word among the choices.
 pub type Card {
   pub readonly spoken: Word,

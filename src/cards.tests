@@ -142,3 +142,18 @@ test "no other wrong choices would meet the preferences better" (
   card = Card(bil, words, in_lists, count, 0, edit rng)
   expect drawbacks(bil, card.wrong, in_lists) == best
 }
+
+test "a card is mixed just when that was foreseen, among homophones and second readings too" (
+  samples: List<Sample>,
+  seed: u8,
+) {
+  words = samples.map(sample => sample.word())
+  candidates = unambiguous(words)
+  var rng = random.new(seed)
+  for count in 1..=3 {
+    usable = words.filter(word => can_fill_card(word, candidates, count))
+    expect need_mixed_cards(usable, candidates, count) == usable.map(word => {
+      drawbacks(word, Card(word, candidates, Set(), count, 0, edit rng).wrong, Set()).0
+    })
+  }
+}

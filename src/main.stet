@@ -40,6 +40,7 @@ data Options {
   length_weight: Weight = 1,  // how much word length counts
   difficulty_weight: Weight = 1,  // how much difficulty counts
   familiarity_weight: Weight = 1,  // how much familiarity counts
+  mixed_weight: Weight = 1,  // how much cards count whose wrong choices mix positions
 }
 
 Options is cli.Cli {
@@ -61,6 +62,7 @@ fn Options.request(self) -> Request {
       length: @length_weight,
       difficulty: @difficulty_weight,
       familiarity: @familiarity_weight,
+      mixed: @mixed_weight,
     },
   }
 }

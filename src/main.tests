@@ -349,9 +349,9 @@ test "each list's mixed cards are counted by themselves" with scenarios {
 test "each option reaches the results" with scenarios {
   with_tool(() => {
     weights = "--sounds-weight 2 --length-weight 3 --difficulty-weight 4 --familiarity-weight 5"
-    run = run_command("{usual} --seed 7 --csv swedish {weights}")
+    run = run_command("{usual} --seed 7 --csv swedish {weights} --mixed-weight 6")
     expect run.stdout.starts_with("2 lists of 4 words, from seed 7.\n")
-    expect run.stdout.contains("sounds 2, length 3, difficulty 4, familiarity 5.")
+    expect run.stdout.contains("sounds 2, length 3, difficulty 4, familiarity 5, mixed 6.")
     expect csv.rows(saved("imbalance.csv"), ';')[1].join("|")
       == "1|mean difficulty|-5,7778|-6,0000|-0,2222|0,8000"
   })
@@ -393,6 +393,8 @@ test "a number that's out of range is a usage error" with scenarios {
     "--lists 1 --size -1",
     "--lists 1 --size 1 --wrong-choices 26",
     "--lists 1 --size 1 --sounds-weight 1001",
+    "--lists 1 --size 1 --mixed-weight 1001",
+    "--lists 1 --size 1 --mixed-weight -1",
   )
   with_tool(() => {
     expect run_command("{inputs} --out out {wrong}").exit_code == 2

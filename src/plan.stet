@@ -20,6 +20,9 @@ pub data Request {
 
 pub fn Request.has_cards(self) -> Bool { @wrong_count > 0 }
 
+// A single wrong choice is as far from the answer as the answer is from it, so it gives no hint.
+pub fn Request.counts_mixed_cards(self) -> Bool { @wrong_count > 1 }
+
 pub data Item { recording: Recording, card: Card }
 
 // `lists` has the lineup's recordings, with their cards, in the order in which they're played.
@@ -110,7 +113,15 @@ pub fn Plan.new(vocabulary: Vocabulary, inventory: Inventory, request: Request) 
   }
 
   claim if succeeds {
-    identical(result.measures, balance.measures(result.lineup.pool, inventory, request.weights))
+    identical(
+      result.measures,
+      balance.measures(
+        result.lineup.pool,
+        mixed_cards(result.lineup.pool, cards.unambiguous(vocabulary.words), request),
+        inventory,
+        request.weights,
+      ),
+    )
   }
 
   // The score to beat is that of the real deal.
@@ -161,11 +172,18 @@ pub fn Plan.new(vocabulary: Vocabulary, inventory: Inventory, request: Request) 
     }
   }
 
-  measures = balance.measures(lineup.pool, inventory, request.weights)
+  mixed = mixed_cards(lineup.pool, candidates, request)
+  measures = balance.measures(lineup.pool, mixed, inventory, request.weights)
   dealt_score = balance.score(measures, lineup.lists)
   swap_count = search.improve(edit lineup, measures, edit rng)
   lists = add_cards(lineup, candidates, request.wrong_count, edit rng)
   Plan { request, lists, lineup, measures, without_card, dealt_score, swap_count }
+}
+
+// The cards are made after the swaps, so the score has to know beforehand which will be mixed.
+fn mixed_cards(pool: [Recording], candidates: [Word], request: Request) -> List<Bool>? {
+  if not request.counts_mixed_cards() { return none }
+  cards.need_mixed_cards(pool.map(recording => recording.word), candidates, request.wrong_count)
 }
 
 fn add_cards(

@@ -28,13 +28,13 @@ fn fixed(number: F64, places: Int) -> Text {
 }
 
 // How a list stands on one measure: in means for difficulty and familiarity, and otherwise in
-// sounds.
+// sounds or cards.
 data Standing { kind: Kind, step: F64, target: F64, actual: F64 }
 
 fn Standing.new(measure: Measure, list: [Size]) -> Standing {
   divisor = match measure.kind {
     :difficulty | :familiarity => F64(list.size)
-    :length | :sound(_) => 1.0
+    :length | :mixed | :sound(_) => 1.0
   }
 
   Standing {
@@ -60,6 +60,7 @@ fn label(kind: Kind, inventory: Inventory) -> Text {
     :difficulty => "mean difficulty"
     :familiarity => "mean familiarity"
     :length => "number of sounds"
+    :mixed => "mixed cards"
     :sound(sound) => "sound {inventory.targets[sound].symbol}"
   }
 }
@@ -122,12 +123,13 @@ pub fn items_csv(plan: Plan, inventory: Inventory, dialect: Dialect) -> Text {
 pub fn summary(plan: Plan, inventory: Inventory) -> Text {
   request = plan.request
   weights = request.weights
+  mixed_weight = if request.counts_mixed_cards() { ", mixed {weights.mixed}" } else { "" }
   used = request.list_count * request.list_size
   score = balance.score(plan.measures, plan.lineup.lists)
   """
     {request.list_count.with_noun("list", "lists")} of {request.list_size.with_noun("word", "words")}, from seed {request.seed}.
     Recordings: {used} used, {plan.lineup.pool.size - used} spare, {plan.without_card.size} with too few neighbors for a card.
-    Weights: sounds {weights.sounds}, length {weights.length}, difficulty {weights.difficulty}, familiarity {weights.familiarity}.
+    Weights: sounds {weights.sounds}, length {weights.length}, difficulty {weights.difficulty}, familiarity {weights.familiarity}{mixed_weight}.
     Balance score: {fixed(points(plan.dealt_score), 2)} as dealt, {fixed(points(score), 2)} after {plan.swap_count.with_noun("swap", "swaps")}.
 
     {overview(plan, inventory)}
@@ -135,9 +137,11 @@ pub fn summary(plan: Plan, inventory: Inventory) -> Text {
 }
 
 fn overview(plan: Plan, inventory: Inventory) -> Text {
-  var rows: List<List<Text>> = [
-    ["List", "Difficulty", "Familiarity", "Sounds", "Score", "Furthest sound"],
-  ]
+  var header: List<Text> = ["List", "Difficulty", "Familiarity", "Sounds"]
+  if plan.request.counts_mixed_cards() { header.push("Mixed") }
+  header.append(["Score", "Furthest sound"])
+
+  var rows: List<List<Text>> = [header]
   for at, list in plan.lineup.lists {
     standings = plan.measures.map(measure => Standing(measure, list))
     overall = standings.filter(standing => standing.kind is not :sound(_))
@@ -156,7 +160,9 @@ fn overview(plan: Plan, inventory: Inventory) -> Text {
     )
   }
 
-  unicode.format_table(rows, [:left, :right, :right, :right, :right, :left])
+  unicode.format_table(rows, List.filled_by(header.size, column => {
+    if 0 < column < header.size - 1 { :right } else { :left }
+  }))
 }
 
 // Names the words that were left out, so that the researcher can add neighbors for them.

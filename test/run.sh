@@ -12,3 +12,8 @@ cp -R "$project/example" .
 sed -n '/^4 lists of 25 words/,/^4  /p' "$project/README.md" | diff - printed
 grep -q '100 recordings are missing' warnings
 test "$(ls lists | wc -l)" -eq 15
+
+# Studies that were made before mixed cards counted have to be repeatable, down to their cards.
+"$PROGRAM" --words example/words.csv --sounds example/sounds.csv --recordings example \
+  --lists 4 --size 25 --mixed-weight 0 --out unweighted > /dev/null 2>&1
+test "$(cksum < unweighted/items.csv)" = '2328176106 8046'
