@@ -381,9 +381,27 @@ test "a shortage of words is explained" with scenarios {
   with_tool(() => {
     expect run_command("{inputs} --out out --lists 3 --size 3") == refusal(
       "too few words: the lists need 9, but 8 of the 10 recorded can be used. "
-        + "Spelled or pronounced like another: 1. Too few neighbors to fill a card: 1. "
+        + "Spelled or pronounced like another: 1. Too few neighbors to fill a card: 1 (tak). "
         + "Add unrecorded words that are one sound from those, or lower --wrong-choices."
     )
+  })
+}
+
+test "a word that's left out is named once, however many recordings it has" with scenarios {
+  with_tool(() => {
+    write_dis_and_bil("""
+      spik,s p iː k,5,-7,spik-1.wav
+      duk,d ʉː k,6,-5,duk.wav
+      spik,s p iː k,5,-8,spik-2.wav
+      """)
+    expect run_command("{inputs} --out out --lists 1 --size 3") == refusal(
+      "too few words: the lists need 3, but 2 of the 5 recorded can be used. "
+        + "Too few neighbors to fill a card: 3 (spik, duk). "
+        + "Add unrecorded words that are one sound from those, or lower --wrong-choices."
+    )
+
+    expect run_command("{inputs} --out out --lists 1 --size 2").exit_code == 0
+    expect saved("summary.txt").ends_with("\nToo few neighbors for a card: spik, duk\n")
   })
 }
 

@@ -17,3 +17,9 @@ test "$(ls lists | wc -l)" -eq 15
 "$PROGRAM" --words example/words.csv --sounds example/sounds.csv --recordings example \
   --lists 4 --size 25 --mixed-weight 0 --out unweighted > /dev/null 2>&1
 test "$(cksum < unweighted/items.csv)" = '2328176106 8046'
+
+status=0
+"$PROGRAM" --words example/words.csv --sounds example/sounds.csv --recordings example \
+  --lists 7 --size 25 --out too-many 2> refusal || status=$?
+test "$status" -eq 1
+grep -qF 'Too few neighbors to fill a card: 7 (spik, duk, nav, stol, död, nöd, skör).' refusal
