@@ -405,6 +405,39 @@ test "a word that's left out is named once, however many recordings it has" with
   })
 }
 
+// A row that's left out, unless it's said like bil, which has the neighbors for a card.
+data Stray { spelling: StraySpelling, is_capital: Bool, is_said_like_bil: Bool }
+
+type StraySpelling = Int where 0 <= it < 30
+
+test "every spelling that's left out is named once, and a message has up to 20" (
+  strays: List<Stray>,
+) with scenarios {
+  // These take the number of names to the limit, and past it.
+  more = List.filled_by(each(1, 19, 20, 21), spelling => {
+    Stray { spelling, is_capital: false, is_said_like_bil: false }
+  })
+
+  var rows = "", row_count = 0, seen = Set<Int>(), names = List<Text>()
+  for at, stray in strays + more {
+    name = "{if stray.is_capital { "Ö" } else { "ö" }}verraskning {stray.spelling}"
+    rows.add("{name},{if stray.is_said_like_bil { "b iː l" } else { "t" }},5,-6,{at}.wav\n")
+    if stray.is_said_like_bil { continue }
+    row_count += 1
+    if seen.add(stray.spelling) { names.push(name) }
+  }
+
+  with_tool(() => {
+    write_dis_and_bil(rows)
+    rest = if names.size > 20 { " and {names.size - 20} more" } else { "" }
+    expect run_command("{inputs} --out out --lists 1 --size 3").stderr
+      .contains(" fill a card: {row_count} ({names.first_items(20).join(", ")}{rest}). Add ")
+
+    expect run_command("{inputs} --out out --lists 1 --size 2").exit_code == 0
+    expect saved("summary.txt").ends_with(" for a card: {names.join(", ")}\n")
+  })
+}
+
 test "a number that's out of range is a usage error" with scenarios {
   wrong = each(
     "--lists 0 --size 1",

@@ -115,7 +115,8 @@ def neighbor_count(sounds):
 unambiguous = {tuple(ways[0]) for ways in readings.values() if all(way == ways[0] for way in ways)}
 has_card = [neighbor_count(tuple(word["sounds"].split())) >= 3 for word in words[:RECORDED]]
 pool = [word for word, is_usable in zip(words, has_card) if is_usable]
-assert left_out == [word["word"] for word, is_usable in zip(words, has_card) if not is_usable]
+unusable = [word["word"] for word, is_usable in zip(words, has_card) if not is_usable]
+assert left_out == list(dict.fromkeys(unusable))
 
 
 def is_mixed(item):
