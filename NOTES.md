@@ -15,7 +15,7 @@ None.
 ## Other rules
 - "Used twice" covers spoken words only. A wrong choice may be on several cards, and may be spoken elsewhere.
 - An added or a dropped sound is one sound, so *ris* may be a wrong choice for *gris*.
-- A word that has too few neighbors to fill a card is left out of the lists.
+- A word that has too few neighbors to fill a card is left out of the lists. summary.txt and the "too few words" message count recordings, but name each spelling once, as its first left-out row has it, in the file's order. The message stops after 20 names, and says how many more names there are.
 - A list may mix speakers. Each of a word's recordings is as likely to be dealt, whoever speaks it.
 - Spellings are compared without regard to case, and any run of spaces in one is read as a single plain space. Sounds are compared exactly, so `s` and `S` differ, and so do `a` and `aː`.
 - A word may have several recordings or pronunciations, and at most one of them is spoken. Two rows can't name the same file, and names that differ only in case or in how an accent was typed count as the same, as they do on a Mac. A link to another row's recording, or a copy of it, isn't noticed.

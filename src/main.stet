@@ -84,19 +84,25 @@ fn real_folder(path: Path) -> Text {
 
 fn explain(shortage: Shortage, request: Request) -> Failure {
   needed = i128(request.list_count) * i128(request.list_size)
-  repeats = shortage.recorded - shortage.without_card - shortage.available
+  repeats = shortage.recorded - shortage.without_card.size - shortage.available
   var message = "too few words: the lists need {needed}, but {shortage.available} of the "
     + "{shortage.recorded} recorded can be used."
   if repeats > 0 {
     message.add(" Spelled or pronounced like another: {repeats}.")
   }
 
-  if shortage.without_card > 0 {
-    message.add(" Too few neighbors to fill a card: {shortage.without_card}.")
+  if not shortage.without_card.is_empty() {
+    names = first_names(words.spellings(shortage.without_card), 20)
+    message.add(" Too few neighbors to fill a card: {shortage.without_card.size} ({names}).")
     message.add(" Add unrecorded words that are one sound from those, or lower --wrong-choices.")
   }
 
   Failure { message }
+}
+
+fn first_names(names: [Text], limit: Size) -> Text {
+  rest = if names.size > limit { " and {names.size - limit} more" } else { "" }
+  names.first_items(limit).join(", ") + rest
 }
 
 // Returns each file's name and text.

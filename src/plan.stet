@@ -85,7 +85,7 @@ spec fn has_one_reading(word: Word, words: [Word]) -> Bool {
 }
 
 // Of `recorded` words, `without_card` can't fill a card, and `available` can be used together.
-pub data Shortage { recorded: Size, without_card: Size, available: Size }
+pub data Shortage { recorded: Size, without_card: List<Recording>, available: Size }
 
 pub fn Plan.new(vocabulary: Vocabulary, inventory: Inventory, request: Request) -> Plan {
   claim if succeeds { result.request == request }
@@ -165,11 +165,7 @@ pub fn Plan.new(vocabulary: Vocabulary, inventory: Inventory, request: Request) 
 
   var rng = random.new(request.seed)
   var lineup = Lineup.deal(pool, request.list_count, request.list_size, edit rng) catch e {
-    fail Shortage {
-      recorded: vocabulary.recordings.size,
-      without_card: without_card.size,
-      available: e.available,
-    }
+    fail Shortage { recorded: vocabulary.recordings.size, without_card, available: e.available }
   }
 
   mixed = mixed_cards(lineup.pool, candidates, request)

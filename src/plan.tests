@@ -9,6 +9,16 @@ fn plan_for(request: Request, words_file: Str = samples.words_file) -> Plan {
   Plan(Vocabulary.parse(words_file, inventory), inventory, request)
 }
 
+// How many words were recorded, those that can't fill a card, and how many can be used.
+fn shortage_for(request: Request, words_file: Str = samples.words_file) -> (Size, Text, Size) {
+  _ = plan_for(request, words_file) catch Shortage(shortage) {
+    names = shortage.without_card.map(recording => recording.word.spelling).join(" ")
+    return (shortage.recorded, names, shortage.available)
+  }
+
+  panic("there were enough words")
+}
+
 fn spellings(plan: Plan) -> List<List<Text>> {
   plan.lists.map(list => list.map(item => item.recording.word.spelling))
 }
@@ -24,7 +34,7 @@ test "an unrecorded word can be a wrong choice, unless it can be said in two way
     Sil,b iː l,,,
     """
   expect wrong_spellings(plan_for(request(1, 1, 1, seed), file).lists[0][0]) == ["pil"]
-  expect plan_for(request(1, 1, 2, seed), file) fails Shortage { without_card: 1, .. }
+  expect shortage_for(request(1, 1, 2, seed), file) == (1, "bil", 0)
 }
 
 test "a word with too few neighbors is left out, unless there are no cards" {
@@ -35,8 +45,8 @@ test "a word with too few neighbors is left out, unless there are no cards" {
 }
 
 test "a shortage says where the words went" {
-  expect plan_for(request(3, 3, 3)) fails Shortage { recorded: 10, without_card: 1, available: 8 }
-  expect plan_for(request(1, 1, 25)) fails Shortage { recorded: 10, without_card: 10, available: 0 }
+  expect shortage_for(request(3, 3, 3)) == (10, "tak", 8)
+  expect shortage_for(request(1, 1, 25)) == (10, "bil pil sil mil jul hjul kul gul ful tak", 0)
 }
 
 test "lists that can be matched exactly are" (seed: Int) {

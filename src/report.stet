@@ -5,6 +5,7 @@ import ./balance { Kind, Measure, points }
 import ./inventory { Inventory }
 import ./pages
 import ./plan { Plan }
+import ./words
 
 // How a spreadsheet expects its CSV.
 pub table Dialect | separator: csv.Separator | decimal_mark: Str {
@@ -168,6 +169,6 @@ fn overview(plan: Plan, inventory: Inventory) -> Text {
 // Names the words that were left out, so that the researcher can add neighbors for them.
 pub fn left_out(plan: Plan) -> Text {
   if plan.without_card.is_empty() { return "" }
-  names = plan.without_card.map(recording => recording.word.spelling).join(", ")
+  names = words.spellings(plan.without_card).join(", ")
   "\nToo few neighbors for a card: {names}\n"
 }

@@ -21,6 +21,16 @@ pub fn Word.repeats(self, other: Word) -> Bool { @key == other.key or @sounds ==
 // `file` is a path inside the folder of recordings.
 pub data Recording { word: Word, file: Text, familiarity: F64, difficulty: F64 }
 
+// Each spelling once, in order, as the first of these recordings to have it writes it.
+pub fn spellings(recordings: [Recording]) -> List<Text> {
+  var by_key = Map<Text, Text>()
+  for recording in recordings {
+    _ = by_key.get_or_insert(recording.word.key, recording.word.spelling)
+  }
+
+  by_key.values()
+}
+
 // `words` has every row's word, including those that have no recording.
 pub data Vocabulary { words: List<Word>, recordings: List<Recording> }
 
