@@ -1,5 +1,7 @@
 // These tests run the real main on a simulated machine.
 import csv
+import file_details
+import io
 import server/scenarios {
   CommandResult, check_all_or_nothing, check_concurrent, read_file, run_command, write_file,
 }
@@ -543,6 +545,52 @@ test "nothing else that's at --out is overwritten either" with scenarios {
     write_file(file, "mine")
     expect run_command(usual) == refusal(message)
     expect read_file(file) == "mine" and read_file("out/summary.txt") is none
+  })
+}
+
+// What --out may name, and what's wrong with it however it's spelled.
+table Out       | path: Str      | refused_as: Str? {
+  current       | "."            | "the current folder"
+  new_folder    | "new"          | none
+  empty_folder  | "empty"        | none
+  beyond_link   | "to-empty/new" | none
+  link_to_empty | "to-empty"     | "a link"
+  link_to_full  | "to-audio"     | "a link"
+  link_to_file  | "to-words"     | "a link"
+  broken_link   | "to-nothing"   | "a link"
+  circular_link | "to-itself"    | "a link"
+}
+
+fn make_links() {
+  io.make_folders("empty")
+  file_details.make_symlink("empty", "to-empty")
+  file_details.make_symlink("audio", "to-audio")
+  file_details.make_symlink("words.csv", "to-words")
+  file_details.make_symlink("nothing", "to-nothing")
+  file_details.make_symlink("to-itself", "to-itself")
+}
+
+fn entry_count() -> Size {
+  scenarios.main_host().run_function(() => io.walk(".", _ => true).size catch e { panic("{e}") })
+}
+
+test "any --out gets the lists, or else is left alone with a reason and advice" with scenarios {
+  (out, start, end) = (each(Out.all), each("", "./"), each("", "/", "//", "/.", "/./"))
+  reason: Text? = if end.has('.') and out != :current {
+    "end with /."
+  } else {
+    out.refused_as.map(what => "be {what}")
+  }
+
+  with_tool(() => {
+    scenarios.main_host().run_function(() => make_links() catch e { panic("{e}") })
+    before = entry_count()
+    run = run_command("{inputs} --out {start}{out.path}{end} --lists 2 --size 4")
+    if reason is some(why) {
+      expect run == refusal("--out can't {why}, so name a new folder") and entry_count() == before
+    } else {
+      expect run.exit_code == 0 and read_file("{out.path}/list-2.m3u8") is not none
+    }
   })
 }
 
