@@ -1,7 +1,7 @@
 # Notes
 
 ## Open questions about the spec
-None.
+- **Should the current folder be refused as `--out` under its full name too?** `.` is, but `--out "$PWD"` saves the lists if the folder is empty, and the shell then has to enter it again to see them. To recognize it, the program would need leave to read the current folder, which package.stet doesn't give.
 
 ## Rules that must always hold
 1. I get as many lists as I asked for, each with the number of words that I asked for.
@@ -31,4 +31,4 @@ None.
 - A recording is a plain relative path with forward slashes, and no `.` or `..` as a name.
 - The folder of recordings has to exist, but a missing recording only gets a warning. The audio itself is never read.
 - A run is refused if a folder on the way from `--out` to the recordings has a name that a playlist can't hold: one with a line break, a control character or a mark of text direction, or one that isn't UTF-8.
-- `--out` can't be `.` or a link, since the finished folder takes its place. A run that fails after it has made its lists may leave it empty. If only printing the summary fails, the folder is complete, but the exit code is 1 and missing recordings aren't reported.
+- An `--out` that's `.`, ends with `/.` or is a link of any kind is refused with that reason, and the advice to name a new folder. A link on the way to it is followed. A run that fails after it has made its lists may leave it empty. If only printing the summary fails, the folder is complete, but the exit code is 1 and missing recordings aren't reported.

@@ -1,5 +1,6 @@
 // The command: it reads the researcher's files, makes a plan and saves it as a new folder.
 import cli
+import file_details
 import file_trees
 import io
 import system
@@ -132,6 +133,21 @@ fn results(
   files
 }
 
+// The finished folder is renamed to `out`, so that has to end with a folder's own name.
+fn check_out_name(out: Path, as_typed: Str) {
+  names = as_typed.split('/').filter(name => not name.is_empty())
+  problem = if names.last() == "." {
+    is_current = names.all(name => name == ".") and not as_typed.starts_with("/")
+    if is_current { "be the current folder" } else { "end with /." }
+  } else if file_details.metadata(out, follow: false)?.kind is some(:link) {
+    "be a link"
+  } else {
+    return
+  }
+
+  fail Failure { message: "--out can't {problem}, so name a new folder" }
+}
+
 // The folder appears whole or not at all, and only where there's nothing to lose. Otherwise one
 // run's scoring sheet could end up beside another's playlist.
 fn save(out: Path, files: [(Text, Text)]) {
@@ -178,6 +194,7 @@ fn run(options: Options) {
   request = options.request()
   plan = Plan(vocabulary, inventory, request) catch e { fail explain(e, request) }
 
+  check_out_name(options.out.path(), options.out.text())
   io.make_folders(options.out.path())
   if not io.list_names(options.out.path()).is_empty() {
     fail Failure { message: "{options.out.text()} isn't empty, so choose another folder" }

@@ -589,7 +589,8 @@ test "any --out gets the lists, or else is left alone with a reason and advice" 
     if reason is some(why) {
       expect run == refusal("--out can't {why}, so name a new folder") and entry_count() == before
     } else {
-      expect run.exit_code == 0 and read_file("{out.path}/list-2.m3u8") is not none
+      folder = out.path.trim_prefix("to-")  // read_file follows no links.
+      expect run.exit_code == 0 and read_file("{folder}/list-2.m3u8") is not none
     }
   })
 }
