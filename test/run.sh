@@ -23,3 +23,12 @@ status=0
   --lists 7 --size 25 --out too-many 2> refusal || status=$?
 test "$status" -eq 1
 grep -qF 'Too few neighbors to fill a card: 7 (spik, duk, nav, stol, död, nöd, skör).' refusal
+
+# A summary that can't be printed doesn't hide that the lists were saved, or what's missing.
+status=0
+"$PROGRAM" --words example/words.csv --sounds example/sounds.csv --recordings example \
+  --lists 4 --size 25 --out unprinted > /dev/full 2> complaints || status=$?
+test "$status" -eq 1
+diff -r lists unprinted
+grep -q 'the lists were saved in unprinted, .*standard output: the disk is full' complaints
+grep -q '100 recordings are missing' complaints
