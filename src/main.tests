@@ -468,6 +468,19 @@ test "a missing recording gets a warning" with scenarios {
   })
 }
 
+test "losing the summary changes only the exit code and a last message" with scenarios {
+  extension = each(".wav", ".flac")
+  with_tool(() => {
+    write_file("words.csv", samples.words_file.replace(".wav", extension))
+    printed = run_command(usual.replace("--out out", "--out printed"))
+    run = scenarios.start_command(usual)
+    run.close_output()
+    expect run.wait_for_exit(1m) == 1
+    expect run.stderr().starts_with("{printed.stderr}wordlists: the lists were saved in out, but ")
+    expect saved("items.csv") == read_file("printed/items.csv")
+  })
+}
+
 test "a folder of recordings that a playlist can't name is refused" with scenarios {
   folder = each("two\nlines", "two\rlines")
   with_tool(() => {
