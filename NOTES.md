@@ -31,4 +31,4 @@
 - A recording is a plain relative path with forward slashes, and no `.` or `..` as a name.
 - The folder of recordings has to exist, but a missing recording only gets a warning. The audio itself is never read.
 - A run is refused if a folder on the way from `--out` to the recordings has a name that a playlist can't hold: one with a line break, a control character or a mark of text direction, or one that isn't UTF-8.
-- An `--out` that's `.`, ends with `/.` or is a link of any kind is refused with that reason, and the advice to name a new folder. A link on the way to it is followed. A run that fails after it has made its lists may leave it empty. If only printing the summary fails, the folder is complete, but the exit code is 1 and missing recordings aren't reported.
+- An `--out` that's `.`, ends with `/.` or is a link of any kind is refused with that reason, and the advice to name a new folder. A link on the way to it is followed. A run that fails after it has made its lists may leave it empty. If only printing the summary fails, the exit code is 1, but the run says where the lists were saved, and still warns of missing recordings.

@@ -212,7 +212,14 @@ fn run(options: Options) {
   }
 
   save(options.out.path(), results(plan, inventory, way_to_recordings, options.csv))
-  io.write_stdout(report.summary(plan, inventory))
+  io.write_stdout(report.summary(plan, inventory)) catch e {
+    warn_of_missing(plan, options.recordings.path())
+    fail Failure {
+      message: "the lists were saved in {options.out.text()}, but the summary couldn't be printed: "
+        + "{e.unquoted()}",
+    }
+  }
+
   warn_of_missing(plan, options.recordings.path())
 }
 
