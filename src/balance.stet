@@ -3,7 +3,7 @@ import ./inventory { Inventory, Sound }
 import ./words { Recording }
 
 // A word's gap is a whole number of millionths, so that scores are added and compared exactly.
-const gap_unit = 1e6
+pub const gap_unit = 1_000_000
 
 pub type Weight = Int where 0 <= it <= 1000
 
@@ -36,6 +36,14 @@ pub fn measures(
   inventory: Inventory,
   weights: Weights,
 ) -> List<Measure> {
+  claim result.count(measure => measure.kind is :mixed) == Int(mixed is not none)
+  claim every measure in result {
+    if measure.kind is :mixed and mixed is some(flags) {
+      measure.weight == weights.mixed
+        and measure.gaps == flags.map(is_mixed => gap_unit * Int(is_mixed))
+    }
+  }
+
   lengths = pool.map(recording => F64(recording.word.sounds.size))
   var all: List<Measure> = [
     standardized(:difficulty, weights.difficulty, pool.map(recording => recording.difficulty)),
@@ -43,10 +51,7 @@ pub fn measures(
     measure(:length, weights.length, lengths, List.filled(pool.size, mean(lengths)), 1.0),
   ]
 
-  if mixed is some(flags) {
-    amounts = flags.map(is_mixed => if is_mixed { 1.0 } else { 0.0 })
-    all.push(measure(:mixed, weights.mixed, amounts, List.filled(pool.size, 0.0), 1.0))
-  }
+  if mixed is some(flags) { all.push(mixed_measure(weights.mixed, flags)) }
 
   matched_counts = pool.map(recording => {
     F64(recording.word.sounds.count(sound => inventory.targets[sound].share is not none))
@@ -63,6 +68,17 @@ pub fn measures(
   all
 }
 
+// The target is 0, so each mixed card adds a whole gap.
+fn mixed_measure(weight: Weight, flags: [Bool]) -> Measure {
+  Measure {
+    kind: :mixed,
+    weight,
+    amounts: flags.map(is_mixed => F64(Int(is_mixed))),
+    targets: List.filled(flags.size, 0.0),
+    gaps: flags.map(is_mixed => gap_unit * Int(is_mixed)),
+  }
+}
+
 // Counts gaps in standard deviations, so that it doesn't matter what scale the researcher used.
 fn standardized(kind: Kind, weight: Weight, amounts: [F64]) -> Measure {
   center = mean(amounts)
@@ -72,7 +88,7 @@ fn standardized(kind: Kind, weight: Weight, amounts: [F64]) -> Measure {
 fn measure(kind: Kind, weight: Weight, amounts: [F64], targets: [F64], step: F64) -> Measure {
   gaps = List.filled_by(amounts.size, at => {
     if step == 0.0 { return 0 }
-    ((amounts[at] - targets[at]) / step * gap_unit).round().to_int()
+    ((amounts[at] - targets[at]) / step * F64(gap_unit)).round().to_int()
       else panic("a gap is at most the size of a word or of the pool")
   })
 
@@ -104,8 +120,12 @@ pub spec fn stated_list_score(measures: [Measure], list: [Size]) -> Int {
 }
 
 pub spec fn stated_cost(measure: Measure, list: [Size]) -> Int {
-  gap = list.sum(pick => measure.gaps.get(pick) else 0)
+  gap = stated_gap(measure, list)
   measure.weight * gap * gap
+}
+
+pub spec fn stated_gap(measure: Measure, list: [Size]) -> Int {
+  list.sum(pick => measure.gaps.get(pick) else 0)
 }
 
 // This measure's part of a list's score.
@@ -134,4 +154,4 @@ pub fn score(measures: [Measure], lists: [List<Size>]) -> i128 {
 }
 
 // Converts a score from squared millionths to the unit that people see.
-pub fn points(score: i128) -> F64 { F64(score) / (gap_unit * gap_unit) }
+pub fn points(score: i128) -> F64 { F64(score) / F64(gap_unit * gap_unit) }

@@ -1,6 +1,7 @@
 // Multiple-choice cards, whose wrong choices are one sound from the spoken word.
 import random
 import ./inventory { Sound }
+import ./mixing { has_one_reading_each, is_mixed, no_position_fills, replacements, replaces_only }
 import ./words { Word }
 
 // One sound is replaced, dropped or added, and the others stay as they are.
@@ -54,6 +55,11 @@ fn wrong_choices(spoken: Word, candidates: [Word], count: Size) -> List<Word> {
 
   claim every word in result { candidates.has(word) }
   claim result.all_distinct(word => word.key) and result.all_distinct(word => word.sounds)
+  claim result.size == count or every word in candidates {
+    not one_sound_apart(spoken.sounds, word.sounds)
+      or word.key == spoken.key
+      or any other in result { other.repeats(word) }
+  }
 
   var chosen = List<Word>()
   for word in candidates {
@@ -74,28 +80,56 @@ type Frame = (Size, List<Sound>)
 
 fn frame(word: Word, at: Size) -> Frame { (at, word.sounds[..at] + word.sounds[at + 1..]) }
 
-fn by_frame(words: [Word]) -> Map<Frame, List<Word>> {
+// Finds the words that differ from another at one position, without going through them all.
+type Frames { groups: Map<Frame, List<Word>>, words: ProofOnly<List<Word>> }
+  claim every key, group in @groups {
+    every word in group {
+      @words.has(word) and key.0 < word.sounds.size and key == frame(word, key.0)
+    }
+  }
+
+  claim every word in @words {
+    every at in 0..word.sounds.size {
+      @groups.get(frame(word, at)) is some(group) and group.has(word)
+    }
+  }
+
+fn Frames.new(words: [Word]) -> Frames {
+  claim result.words == words
+
   var groups = Map<Frame, List<Word>>()
   for word in words {
     for at in 0..word.sounds.size { groups.get_or_insert(frame(word, at), []).push(word) }
   }
 
-  groups
+  Frames { groups, words: proof_only(words) }
 }
 
-// Says of each of `words` whether its card will be mixed, because no one position can fill it.
-pub fn need_mixed_cards(words: [Word], candidates: [Word], wrong_count: Size) -> List<Bool> {
-  groups = by_frame(candidates)
-  words.map(word => not fills_at_one_position(word, groups, wrong_count))
-}
+fn Frames.can_fill_card(self, spoken: Word, wrong_count: Size) -> Bool {
+  proved require has_one_reading_each(@words) and wrong_count > 0
+  claim result == not no_position_fills(spoken, @words, wrong_count)
 
-fn fills_at_one_position(spoken: Word, groups: Map<Frame, List<Word>>, wrong_count: Size) -> Bool {
   for at in 0..spoken.sounds.size {
-    group = groups.get(frame(spoken, at)) else continue
+    invariant every done in 0..at { replacements(spoken, @words, done).size < wrong_count }
+
+    group = @groups.get(frame(spoken, at)) else continue
+    proof mixing.counts_choices(spoken, @words, at, wrong_choices(spoken, group, wrong_count))
     if can_fill_card(spoken, group, wrong_count) { return true }
   }
 
   false
+}
+
+// Says of each of `words` whether its card will be mixed, because no one position can fill it.
+pub fn need_mixed_cards(words: [Word], candidates: [Word], wrong_count: Size) -> List<Bool> {
+  proved require has_one_reading_each(candidates) and wrong_count > 0
+  claim result.size == words.size
+  claim every at, word in words {
+    result[at] == no_position_fills(word, candidates, wrong_count)
+  }
+
+  frames = Frames(candidates)
+  words.map(word => not frames.can_fill_card(word, wrong_count))
 }
 
 // `answer` is the position of the spoken word among the choices.
@@ -123,15 +157,33 @@ pub fn Card.new(
 ) -> Card {
   require answer <= wrong_count
   claim result.spoken == spoken and result.wrong.size == wrong_count and result.answer == answer
+  proved require has_one_reading_each(candidates)
   claim every word in result.wrong { candidates.has(word) }
+  claim is_mixed(spoken, result.wrong) == no_position_fills(spoken, candidates, wrong_count)
 
   var neighbors = candidates.filter(word => are_neighbors(spoken.sounds, word.sounds))
   rng.shuffle(edit neighbors)
   neighbors.sort_by(
     word => (spoken_sounds.has(word.sounds), word.sounds.size != spoken.sounds.size)
   )
+  prove every at in 0..spoken.sounds.size {
+    replacements(spoken, neighbors, at).size == replacements(spoken, candidates, at).size
+  } by {
+    mixing.same_replacements(spoken, neighbors, candidates, at)
+  }
+
   narrow_to_one_position(edit neighbors, spoken, spoken_sounds, wrong_count, edit rng)
   var wrong = wrong_choices(spoken, neighbors, wrong_count)
+  prove every at in 0..spoken.sounds.size {
+    if every word in wrong { replaces_only(word, spoken, at) } {
+      wrong.size <= replacements(spoken, candidates, at).size
+    }
+  } by {
+    if every word in wrong { replaces_only(word, spoken, at) } {
+      mixing.counts_choices(spoken, candidates, at, wrong)
+    }
+  }
+
   if wrong.size != wrong_count { panic("only words that can fill a card are dealt") }
 
   // Otherwise the preferred choices would come first, which hints at where the answer is.
@@ -149,16 +201,26 @@ fn narrow_to_one_position(
   wrong_count: Size,
   edit rng: random.Rng,
 ) {
+  proved require has_one_reading_each(neighbors)
   claim every word in neighbors { (old neighbors).has(word) }
+  claim no_position_fills(spoken, old neighbors, wrong_count) or not is_mixed(spoken, neighbors)
 
-  var groups = List.filled_by(spoken.sounds.size, at => {
-    wrong_choices(spoken, neighbors.filter(word => replaces(word, spoken, at)), wrong_count)
-  })
-
+  var groups =
+    List.filled_by(spoken.sounds.size, at => choices_at(spoken, neighbors, at, wrong_count))
   groups.retain(group => group.size == wrong_count)
   rng.shuffle(edit groups)
   best = groups.min_by(group => group.count(word => spoken_sounds.has(word.sounds))) else return
   neighbors = copy best
+}
+
+fn choices_at(spoken: Word, neighbors: [Word], at: Size, count: Size) -> List<Word> {
+  proved require has_one_reading_each(neighbors)
+  claim every word in result { neighbors.has(word) and replaces_only(word, spoken, at) }
+  claim result.size == min(count, replacements(spoken, neighbors, at).size)
+
+  chosen = wrong_choices(spoken, neighbors.filter(word => replaces(word, spoken, at)), count)
+  proof mixing.counts_choices(spoken, neighbors, at, chosen)
+  chosen
 }
 
 fn replaces(neighbor: Word, spoken: Word, at: Size) -> Bool {

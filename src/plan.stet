@@ -4,6 +4,7 @@ import ./balance { Measure, Weights, stated_score }
 import ./cards { Card }
 import ./inventory { Inventory }
 import ./lineup { Count, Lineup }
+import ./mixing { has_one_reading_each, is_mixed, no_position_fills }
 import ./search
 import ./words { Recording, Vocabulary, Word }
 
@@ -56,6 +57,15 @@ pub type Plan {
   claim 0 <= @swap_count <= @dealt_score - stated_score(@measures, @lineup.lists)
   claim @swap_count > 0 or @dealt_score == stated_score(@measures, @lineup.lists)
 
+  // A list is charged for just the mixed cards that it has, once, and at the weight asked for.
+  claim @measures.count(measure => measure.kind is :mixed) == Int(@request.wrong_count >= 2)
+  claim every measure in @measures {
+    measure.kind is not :mixed
+      or (measure.weight == @request.weights.mixed and every l, items in @lists {
+        balance.stated_gap(measure, @lineup.lists[l]) == balance.gap_unit * mixed_count(items)
+      })
+  }
+
   // Nobody hears a word twice, under any spelling.
   claim every l, list in @lists {
     every m, other in @lists {
@@ -70,6 +80,10 @@ pub type Plan {
 spec fn are_unlike(a: Word, b: Word) -> Bool { a.key != b.key and a.sounds != b.sounds }
 
 spec fn answers_of(items: [Item]) -> [Size] { items.map(item => item.card.answer) }
+
+spec fn mixed_count(items: [Item]) -> Int {
+  items.count(item => is_mixed(item.card.spoken, item.card.wrong))
+}
 
 spec fn times(answers: [Size], position: Int) -> Int { answers.count(answer => answer == position) }
 
@@ -173,11 +187,47 @@ pub fn Plan.new(vocabulary: Vocabulary, inventory: Inventory, request: Request) 
   dealt_score = balance.score(measures, lineup.lists)
   swap_count = search.improve(edit lineup, measures, edit rng)
   lists = add_cards(lineup, candidates, request.wrong_count, edit rng)
+  prove every measure in measures {
+    measure.kind is not :mixed or every l, items in lists {
+      balance.stated_gap(measure, lineup.lists[l]) == balance.gap_unit * mixed_count(items)
+    }
+  } by {
+    if measure.kind is :mixed {
+      prove every l, items in lists {
+        balance.stated_gap(measure, lineup.lists[l]) == balance.gap_unit * mixed_count(items)
+      } by {
+        gaps_add_up(measure, lineup.lists[l], items)
+      }
+    }
+  }
+
   Plan { request, lists, lineup, measures, without_card, dealt_score, swap_count }
+}
+
+proof fn gaps_add_up(measure: Measure, picks: [Size], items: [Item]) {
+  require picks.size == items.size,
+    every at, item in items {
+      measure.gaps.get(picks[at])
+        == balance.gap_unit * Int(is_mixed(item.card.spoken, item.card.wrong))
+    }
+
+  claim balance.stated_gap(measure, picks) == balance.gap_unit * mixed_count(items)
+
+  if items.size > 0 {
+    gaps_add_up(measure, picks[..items.size - 1], items[..items.size - 1])
+  }
 }
 
 // The cards are made after the swaps, so the score has to know beforehand which will be mixed.
 fn mixed_cards(pool: [Recording], candidates: [Word], request: Request) -> List<Bool>? {
+  proved require has_one_reading_each(candidates)
+  claim (result is not none) == request.counts_mixed_cards()
+  claim if result is some(flags) {
+    flags.size == pool.size and every at, recording in pool {
+      flags[at] == no_position_fills(recording.word, candidates, request.wrong_count)
+    }
+  }
+
   if not request.counts_mixed_cards() { return none }
   cards.need_mixed_cards(pool.map(recording => recording.word), candidates, request.wrong_count)
 }
@@ -188,6 +238,7 @@ fn add_cards(
   wrong_count: WrongCount,
   edit rng: random.Rng,
 ) -> List<List<Item>> {
+  proved require has_one_reading_each(candidates)
   claim result.size == lineup.lists.size
   claim every l, items in result {
     are_items_of(items, lineup.pool, lineup.lists[l], wrong_count)
@@ -196,6 +247,13 @@ fn add_cards(
   claim every items in result {
     every item in items {
       every word in item.card.wrong { candidates.has(word) }
+    }
+  }
+
+  claim every items in result {
+    every item in items {
+      is_mixed(item.card.spoken, item.card.wrong)
+        == no_position_fills(item.card.spoken, candidates, wrong_count)
     }
   }
 
