@@ -1,7 +1,7 @@
 # Notes
 
 ## Open questions about the spec
-- **Should the current folder be refused as `--out` under its full name too?** `.` is, but `--out "$PWD"` saves the lists if the folder is empty, and the shell then has to enter it again to see them. To recognize it, the program would need leave to read the current folder, which package.stet doesn't give.
+- **Should the current folder be refused as `--out` under its full name too?** `.` is, but `--out "$PWD"` saves the lists if the folder is empty, and the shell then has to enter it again to see them. To recognize it, the program would need permission to read the current folder, which package.stet doesn't give.
 
 ## Rules that must always hold
 1. I get as many lists as I asked for, each with the number of words that I asked for.

@@ -156,8 +156,8 @@ pub fn Card.new(
   edit rng: random.Rng,
 ) -> Card {
   require answer <= wrong_count
-  claim result.spoken == spoken and result.wrong.size == wrong_count and result.answer == answer
   proved require has_one_reading_each(candidates)
+  claim result.spoken == spoken and result.wrong.size == wrong_count and result.answer == answer
   claim every word in result.wrong { candidates.has(word) }
   claim is_mixed(spoken, result.wrong) == no_position_fills(spoken, candidates, wrong_count)
 
@@ -166,6 +166,8 @@ pub fn Card.new(
   neighbors.sort_by(
     word => (spoken_sounds.has(word.sounds), word.sounds.size != spoken.sounds.size)
   )
+
+  // Each position has as many choices among the shuffled neighbors as among all the candidates.
   prove every at in 0..spoken.sounds.size {
     replacements(spoken, neighbors, at).size == replacements(spoken, candidates, at).size
   } by {
@@ -174,6 +176,8 @@ pub fn Card.new(
 
   narrow_to_one_position(edit neighbors, spoken, spoken_sounds, wrong_count, edit rng)
   var wrong = wrong_choices(spoken, neighbors, wrong_count)
+
+  // If the card keeps to one position, that position had enough choices to fill it.
   prove every at in 0..spoken.sounds.size {
     if every word in wrong { replaces_only(word, spoken, at) } {
       wrong.size <= replacements(spoken, candidates, at).size

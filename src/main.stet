@@ -189,7 +189,7 @@ fn run(options: Options) {
   claim if succeeds { file_trees.save_tree_with returned _ }
 
   // Lists that were saved may be played, so their recordings are checked whatever else goes wrong.
-  claim after save(_, _) returned _ { warn_of_missing called }
+  claim after file_trees.save_tree_with(_, _, _) returned _ { warn_of_missing called }
 
   inventory = read_input(options.sounds.path(), bytes => Inventory.parse(bytes))
   vocabulary = read_input(options.words.path(), bytes => Vocabulary.parse(bytes, inventory))

@@ -54,22 +54,24 @@ pub proof fn same_replacements(spoken: Word, part: [Word], whole: [Word], at: In
   pigeonhole(replacements(spoken, whole, at), sounds => sounds, replacements(spoken, part, at))
 }
 
+spec fn leaves_none_out(spoken: Word, words: [Word], at: Int, chosen: [Word]) -> Bool {
+  every word in words {
+    not replaces_only(word, spoken, at) or any other in chosen { other.repeats(word) }
+  }
+}
+
 // With one reading for each spelling, the order in which choices were taken can't change their
 // number.
 pub proof fn counts_choices(spoken: Word, words: [Word], at: Int, chosen: [Word]) {
   require has_one_reading_each(words) and chosen.all_distinct(word => word.sounds)
   require every word in chosen { words.has(word) and replaces_only(word, spoken, at) }
   claim chosen.size <= replacements(spoken, words, at).size
-  claim if every word in words {
-    not replaces_only(word, spoken, at) or any other in chosen { other.repeats(word) }
-  } {
+  claim if leaves_none_out(spoken, words, at, chosen) {
     chosen.size == replacements(spoken, words, at).size
   }
 
   pigeonhole(chosen, word => word.sounds, replacements(spoken, words, at))
-  if every word in words {
-    not replaces_only(word, spoken, at) or any other in chosen { other.repeats(word) }
-  } {
+  if leaves_none_out(spoken, words, at, chosen) {
     pigeonhole(replacements(spoken, words, at), sounds => sounds, chosen.map(word => word.sounds))
   }
 }
