@@ -1,16 +1,18 @@
 # Notes
 
 ## Open questions about the spec
-- **Should the current folder be refused as `--out` under its full name too?** `.` is, but `--out "$PWD"` saves the lists if the folder is empty, and the shell then has to enter it again to see them. To recognize it, the program would need permission to read the current folder, which package.stet doesn't give.
+None.
 
 ## Rules that must always hold
 1. I get as many lists as I asked for, each with the number of words that I asked for.
-2. No word is spoken twice, in one list or across lists, and nor are two words that sound alike, such as *jul* and *hjul*.
+2. No word is spoken twice, in one list or across lists, and nor are two words that sound alike, such as *jul* and *hjul*, whether they're kept or new.
 3. A swap is kept only if it lowers the balance score that README.md states, mixed cards included.
 4. Every wrong choice on a card is exactly one sound from the spoken word, so a card has just one right answer.
 5. A list's playlist, scoring sheet and cards have the same words in the same order, and the table of imbalance describes those words.
 6. A run never overwrites the lists of an earlier one, and never leaves half a set of files.
-7. The number of mixed cards that's scored and shown for a list is the number on its printed cards.
+7. The number of mixed cards that's scored and shown for a list is the number on its printed cards, kept ones included.
+8. A kept recording never moves, and its card is unchanged unless the summary calls it new.
+9. With the same words, sounds and options, keeping a run's own items.csv gives the same playlists, sheets, cards and tables, whatever the seed.
 
 ## Other rules
 - "Used twice" covers spoken words only. A wrong choice may be on several cards, and may be spoken elsewhere.
@@ -20,15 +22,21 @@
 - Spellings are compared without regard to case, and any run of spaces in one is read as a single plain space. Sounds are compared exactly, so `s` and `S` differ, and so do `a` and `aː`.
 - A word may have several recordings or pronunciations, and at most one of them is spoken. Two rows can't name the same file, and names that differ only in case or in how an accent was typed count as the same, as they do on a Mac. A link to another row's recording, or a copy of it, isn't noticed.
 - A spelling that's listed with two pronunciations is never a wrong choice, since it could be read as the spoken word.
-- Where it can, a card has choices that all replace the sound at the same position, so that the answer can't be told by looking. Next it has as few spoken words as it can, and then as many replaced sounds.
-- Within a list, each letter is the right answer equally often, to within one. The order of the answers, and of a card's wrong choices, is random.
+- Where it can, a new card has choices that all replace the sound at the same position, so that the answer can't be told by looking. Next it has as few spoken words as it can, and then as many replaced sounds.
+- Within a list, each letter is the right answer equally often, to within one. The order of the new answers, and of a new card's wrong choices, is random.
 - A playlist's titles give only the list and the item, and never the word.
 - The same files, options and seed give the same results. With `--mixed-weight 0`, a seed gives the lists and cards that it gave before that option existed.
 - The first mistake in an input stops the run, with its file and line. That includes a sound that the table of sounds lacks, an invisible character in a cell, and a number beyond ±1e15. Other columns and empty rows are ignored, but any other row needs as many cells as the header.
 - A number is refused if it may have a thousands separator, as 12,400 may between tabs and 12.400 between semicolons. It's read as a decimal if every number in its column has that mark, or if one such as 2,5 shows what the mark is. Between tabs or commas, a point is always decimal.
 - The tables give difficulty or familiarity more decimals if its standard deviation is 0.1 or less.
-- In the CSV files that are written, a cell that a spreadsheet would take for a formula, such as the sounds `@ n`, begins with `'`.
+- In the CSV files that are written, a cell that a spreadsheet would take for a formula, such as the sounds `@ n`, begins with `'`. `--keep` reads a cell with or without that mark.
 - A recording is a plain relative path with forward slashes, and no `.` or `..` as a name.
 - The folder of recordings has to exist, but a missing recording only gets a warning. The audio itself is never read.
 - A run is refused if a folder on the way from `--out` to the recordings has a name that a playlist can't hold: one with a line break, a control character or a mark of text direction, or one that isn't UTF-8.
-- An `--out` that's `.`, ends with `/.` or is a link of any kind is refused with that reason, and the advice to name a new folder. A link on the way to it is followed. A run that fails after it has made its lists may leave it empty. If only printing the summary fails, the exit code is 1, but the run says where the lists were saved, and still warns of missing recordings.
+- An `--out` that's `.`, ends with `/.` or is a link of any kind is refused with that reason, and the advice to name a new folder. A link on the way to it is followed. The current folder is accepted under its full name, as in `--out "$PWD"`, if it's empty, and the shell then has to enter it again to see the lists. A run that fails after it has made its lists may leave it empty. If only printing the summary fails, the exit code is 1, but the run says where the lists were saved, and still warns of missing recordings.
+- In a `--keep` file, every row needs a place of its own within `--lists` and `--size`, even a row that isn't kept. `2.0` is a whole number. A blank recording leaves its place open, but one that isn't a plain path is refused.
+- A kept word and its card's choices are printed as today's words write them. A difference only in case, spacing or how an accent was typed doesn't make a card new.
+- A kept card's choices are under `A`, `B` and so on, up to the first letter that the header lacks, and its answer may be in either case. A card with more or fewer choices than `--wrong-choices` calls for, or a blank among them, is made anew.
+- Uneven answers are looked for once the rest of a `--keep` file has been accepted. The refusal has the line of the first card that its list has no room for.
+- A recording that repeats a kept word still counts as a spare, and in the means and standard deviations.
+- A `--keep` file that keeps nothing gives the lists and cards that the seed gives without it.
