@@ -32,3 +32,9 @@ test "$status" -eq 1
 diff -r lists unprinted
 grep -q 'the lists were saved in unprinted, .*standard output: the disk is full' complaints
 grep -q '100 recordings are missing' complaints
+
+# The current folder is accepted under its full name.
+mkdir current
+(cd current && "$PROGRAM" --words ../example/words.csv --sounds ../example/sounds.csv \
+  --recordings ../example --lists 4 --size 25 --out "$PWD" > /dev/null 2>&1)
+diff -r lists current
