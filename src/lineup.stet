@@ -18,10 +18,16 @@ pub type Lineup {
   pub readonly pool: List<Recording>,
   pub readonly list_size: Count,
   pub readonly lists: List<List<Pick>>,
+  pub readonly kept: Map<Place, Pick> = Map(),  // Every other place is open.
 }
   claim every list in @lists { list.size == @list_size }
   claim every list in @lists {
     every pick in list { pick < @pool.size }
+  }
+
+  // A kept recording never moves.
+  claim every place, pick in @kept {
+    place.list < @lists.size and place.item < @list_size and @lists[place.list][place.item] == pick
   }
 
   // No two places have the same spelling or the same sounds.
@@ -55,43 +61,70 @@ fn fits(pool: [Recording], lists: [List<Pick>], place: Place, word: Word) -> Boo
   true
 }
 
-// Deals out lists at random.
+// Deals out the open places at random. No word in `kept` may repeat another.
 pub fn Lineup.deal(
   take pool: List<Recording>,
   list_count: Count,
   list_size: Count,
   edit rng: random.Rng,
+  kept: Map<Place, Pick> = Map(),
 ) -> Lineup {
+  require every place, _ in kept { place.list < list_count and place.item < list_size }
   claim if succeeds {
     result.lists.size == list_count and result.list_size == list_size
   }
 
-  claim if succeeds { identical(result.pool, old pool) }
+  claim if succeeds {
+    identical(result.pool, old pool) and identical(result.kept, kept)
+  }
+
+  kept_keys = Set.of(kept.map((_, pick) => pool[pick].word.key))
+  kept_sounds = Set.of(kept.map((_, pick) => pool[pick].word.sounds))
+  var order = List.filled_by(pool.size, at => Pick(at))
+  order.retain(pick => {
+    not kept_keys.has(pool[pick].word.key) and not kept_sounds.has(pool[pick].word.sounds)
+  })
 
   // Of words that repeat each other, the largest set favors the one that it meets first.
-  var order = List.filled_by(pool.size, at => Pick(at))
   rng.shuffle(edit order)
   var picks = distinct.largest_set(order.map(pick => pool[pick].word)).map(at => order[at])
-  if picks.size / list_count < list_size { fail TooFewWords { available: picks.size } }
+  available = kept.size + picks.size
+  if available / list_count < list_size { fail TooFewWords { available } }
 
   // Otherwise a word with many takes would tend to come first, and be dealt more often.
   rng.shuffle(edit picks)
 
-  lists = List.filled_by(list_count, l => List.filled_by(list_size, i => picks[l * list_size + i]))
+  var lists = List<List<Pick>>(), dealt_count = 0
+  for l in 0..list_count {
+    var list = List<Pick>()
+    for i in 0..list_size {
+      if kept.get(Place { list: l, item: i }) is some(pick) {
+        list.push(pick)
+      } else {
+        list.push(picks[dealt_count])
+        dealt_count += 1
+      }
+    }
+
+    lists.push(list)
+  }
+
   for l, list in lists {
     for i, pick in list {
       if not fits(pool, lists, Place { list: l, item: i }, pool[pick].word) {
-        panic("no word of a distinct set repeats another")
+        panic("no word that's kept or dealt repeats another")
       }
     }
   }
 
-  Lineup { pool, list_size, lists }
+  Lineup { pool, list_size, lists, kept }
 }
 
 pub fn Lineup.at(self, place: Place) -> Pick { @lists[place.list][place.item] }
 
-// Swaps two lists' words if that lowers the score, and returns whether it did.
+pub fn Lineup.is_open(self, place: Place) -> Bool { not @kept.has(place) }
+
+// Swaps two lists' words if neither is kept and that lowers the score, and returns whether it did.
 pub fn Lineup.try_exchange(edit self, measures: [Measure], a: Place, b: Place) -> Bool {
   require a.list != b.list
   claim if result {
@@ -101,6 +134,7 @@ pub fn Lineup.try_exchange(edit self, measures: [Measure], a: Place, b: Place) -
   claim result or @lists == old @lists
   claim @lists.size == old @lists.size
 
+  if not @is_open(a) or not @is_open(b) { return false }
   var first = copy @lists[a.list], second = copy @lists[b.list]
   before = list_score(measures, first) + list_score(measures, second)
   swap(edit first[a.item], edit second[b.item])
@@ -111,8 +145,8 @@ pub fn Lineup.try_exchange(edit self, measures: [Measure], a: Place, b: Place) -
   true
 }
 
-// Swaps a list's word for a spare one if that lowers the score and repeats nothing, and returns
-// whether it did.
+// Swaps an open place's word for a spare one if that lowers the score and repeats nothing, and
+// returns whether it did.
 pub fn Lineup.try_spare(edit self, measures: [Measure], place: Place, spare: Pick) -> Bool {
   claim if result {
     stated_score(measures, @lists) < stated_score(measures, old @lists)
@@ -121,7 +155,7 @@ pub fn Lineup.try_spare(edit self, measures: [Measure], place: Place, spare: Pic
   claim result or @lists == old @lists
   claim @lists.size == old @lists.size
 
-  if not fits(@pool, @lists, place, @pool[spare].word) { return false }
+  if not @is_open(place) or not fits(@pool, @lists, place, @pool[spare].word) { return false }
   var list = copy @lists[place.list]
   before = list_score(measures, list)
   list[place.item] = spare

@@ -84,3 +84,23 @@ test "a better spare may only take the place of the word that it sounds like" {
   expect lineup.try_spare(only([5, 5, 0]), Place { list: 0, item: 0 }, 2)
   expect lineup.lists == [[2], [1]]
 }
+
+test "open places are dealt from the words that repeat no kept word" (seed: u8) {
+  // Without the first word, the next two could both be used.
+  pool = pool_of([Word("kort", [0]), Word("kort", [1]), Word("kårt", [0]), Word("dis", [2])])
+  kept = Map.of_pairs([(Place { list: 0, item: 1 }, Pick(0))])
+  var rng = random.new(seed)
+  expect Lineup.deal(pool, 1, 2, edit rng, kept).lists == [[3, 0]]
+  expect Lineup.deal(pool, 1, 3, edit rng, kept) fails TooFewWords { available: 2 }
+}
+
+test "a kept word isn't swapped, however much that would help" {
+  pool = pool_of(List.filled_by(5, n => Word("w{n}", [Size(n)])))
+  (a, b) = (Place { list: 0, item: 0 }, Place { list: 1, item: 0 })
+  kept = Map.of_pairs([(a, Pick(0))])
+  var lineup = Lineup { pool, list_size: 2, lists: [[0, 1], [2, 3]], kept }
+  measures = only([1, 1, -1, -1, -1])
+  expect not lineup.try_exchange(measures, a, b) and not lineup.try_exchange(measures, b, a)
+  expect not lineup.try_spare(measures, a, 4)
+  expect lineup.try_exchange(measures, Place { list: 0, item: 1 }, b)
+}

@@ -140,7 +140,7 @@ pub fn Plan.new(vocabulary: Vocabulary, inventory: Inventory, request: Request) 
 
   // The score to beat is that of the real deal.
   claim if succeeds {
-    any Lineup.deal(_, _, _, _) returned dealt {
+    any Lineup.deal(_, _, _, _, _) returned dealt {
       result.dealt_score == stated_score(result.measures, dealt.lists)
     }
   }

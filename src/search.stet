@@ -6,7 +6,8 @@ import ./inventory { Sound }
 import ./lineup { Lineup, Pick, Place }
 import ./words { Word }
 
-// Swaps words until no single swap lowers the score, and returns how many it kept.
+// Swaps words among open places and spares until no single swap lowers the score, and returns how
+// many swaps it kept.
 pub fn improve(edit lineup: Lineup, measures: [Measure], edit rng: random.Rng) -> Int {
   claim result >= 0
   claim stated_score(measures, lineup.lists) + result <= stated_score(measures, old lineup.lists)
@@ -16,9 +17,11 @@ pub fn improve(edit lineup: Lineup, measures: [Measure], edit rng: random.Rng) -
 
   var tally = Tally(lineup, measures), kept = 0
 
-  // In a fixed order, the words that mend the most would gather at the start of each list.
-  var places = tally.places.filter_map(place => place)
   var picks = List.filled_by(lineup.pool.size, at => Pick(at))
+  picks.retain(pick => tally.places[pick].map(place => lineup.is_open(place)) else true)
+  var places = picks.filter_map(pick => tally.places[pick])
+
+  // In a fixed order, the words that mend the most would gather at the start of each list.
   rng.shuffle(edit places)
   rng.shuffle(edit picks)
 

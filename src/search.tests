@@ -57,6 +57,31 @@ test "the search ends where no allowed swap would lower the score" (
   }
 }
 
+test "around kept words, it ends where no swap of the others would lower the score" (
+  samples: List<Sample>,
+  is_kept: [[Bool; 3]; 2],
+  weights: Weights,
+  seed: u8,
+) {
+  pool = with_basics(samples)
+  measures = measures_of(pool, weights)
+  var rng = random.new(seed), kept = Map<Place, Pick>()
+  for list, picks in Lineup.deal(pool, 2, 3, edit rng).lists {
+    for item, pick in picks {
+      if is_kept[list][item] { kept[Place { list, item }] = pick }
+    }
+  }
+
+  var dealt = Lineup.deal(pool, 2, 3, edit rng, kept)
+  _ = improve(edit dealt, measures, edit rng)
+  expect kept.all((place, pick) => dealt.at(place) == pick)
+  for lists in neighbors(dealt.lists, pool.size) {
+    expect score(measures, lists) >= score(measures, dealt.lists)
+      or has_repeats(lists.flat_map(list => list.map(pick => pool[pick].word)))
+      or kept.any((place, pick) => lists[place.list][place.item] != pick)
+  }
+}
+
 test "a word that mends a list is as likely to end up at one place as at another" {
   // Only a list with the last word is balanced, so it's swapped in whenever it wasn't dealt.
   measure = Measure {
