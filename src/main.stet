@@ -6,9 +6,10 @@ import io
 import system
 import ./balance { Weight, Weights }
 import ./inventory { Inventory }
-import ./lineup { Count }
+import ./keep
+import ./lineup { Count, Place }
 import ./pages
-import ./plan { Plan, Request, Shortage, WrongCount }
+import ./plan { Kept, Plan, Request, Shortage, WrongCount }
 import ./playlist
 import ./report { Dialect }
 import ./sheet { Mistake }
@@ -34,6 +35,7 @@ data Options {
   out: cli.File,  // a new or empty folder for the results
   lists: Count,  // how many lists to make
   size: Count,  // how many words each list has
+  keep: cli.File?,  // an earlier run's items.csv, whose items stay where they are
   wrong_choices: WrongCount = 3,  // wrong choices on each card, or 0 for no cards
   seed: Int = 1,  // another number gives other lists
   csv: Dialect = :english,  // swedish writes semicolons and decimal commas
@@ -49,6 +51,7 @@ Options is cli.Cli {
   sounds as "--sounds FILE",
   recordings as "--recordings FOLDER",
   out as "--out FOLDER",
+  keep as "--keep FILE",
   csv as "--csv"
 }
 
@@ -195,7 +198,13 @@ fn run(options: Options) {
   vocabulary = read_input(options.words.path(), bytes => Vocabulary.parse(bytes, inventory))
   recordings = real_folder(options.recordings.path())
   request = options.request()
-  plan = Plan(vocabulary, inventory, request) catch e { fail explain(e, request) }
+  kept = if options.keep is some(file) {
+    read_input(file.path(), bytes => keep.parse(bytes, vocabulary, request))
+  } else {
+    Map<Place, Kept>()
+  }
+
+  plan = Plan(vocabulary, inventory, request, kept) catch e { fail explain(e, request) }
 
   check_out_name(options.out.path(), options.out.text())
   io.make_folders(options.out.path())

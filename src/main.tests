@@ -615,3 +615,81 @@ test "two runs into one folder don't mix their lists" with scenarios {
 test "whatever fails, there's a whole set of files or none" with scenarios {
   with_tool(() => check_all_or_nothing(usual))
 }
+
+// The words that the examples of --keep choose from.
+const keep_rows = """
+  dis,d iː s,5,-6,dis.wav
+  bil,b iː l,6,-8,bil.wav
+  ris,r iː s,4,-5,ris.wav
+  pil,p iː l,7,-9,pil.wav
+  vis,v iː s,5,-7.5,vis.wav
+  mil,m iː l,3,-6.5,mil.wav
+  sil,s iː l,6,-7,sil.wav
+  dit,d iː t,5,-6,dit.wav
+  jul,j ʉː l,7,-7,jul.wav
+  hjul,j ʉː l,6,-8,hjul.wav
+  kort,k ɔ ʈ,6,-7,kort-1.wav
+  kort,k ʊ ʈ,6,-6,kort-2.wav
+  kårt,k ɔ ʈ,2,-5,kårt.wav
+  """
+
+const with_keep = "{inputs} --out out --keep keep.csv"
+
+// A name that ends with ? is listed without its recording.
+fn write_study(names: Str, keep_file: Str, t_frequency: Int = 1) {
+  var text = "word,sounds,familiarity,difficulty,recording\n"
+  for name in names.words() {
+    for row in keep_rows.lines().filter(row => row.starts_with("{name.trim_suffix("?")},")) {
+      cells = row.split(',').list()
+      text.add(if name.ends_with("?") { "{cells[0]},{cells[1]},,,\n" } else { "{row}\n" })
+      write_file("audio/{cells[4]}", "")
+    }
+  }
+
+  unmatched = "d b r p v m j ʉː k ɔ ʈ ʊ".words().map(sound => "{sound},\n").join("")
+  write_file("sounds.csv", "sound,frequency\niː,5\ns,2\nl,3\nt,{t_frequency}\n{unmatched}")
+  write_file("words.csv", text)
+  write_file("keep.csv", keep_file)
+}
+
+test "a withdrawn recording's place gets a word that repeats no kept one" with scenarios {
+  with_tool(() => {
+    write_study(
+      "dis bil? jul hjul pil vis",
+      "list,item,word,recording\n1,1,dis,dis.wav\n1,2,Jul,jul.wav\n2,1,bil,bil.wav\n2,2,pil,pil.wav\n",
+    )
+    run = run_command("{with_keep} --lists 2 --size 2 --wrong-choices 0")
+    expect run.exit_code == 0
+    expect played(1) == ["dis", "jul"] and played(2) == ["vis", "pil"]
+  })
+}
+
+test "two kept words that sound alike are refused at the later line" with scenarios {
+  with_tool(() => {
+    write_study(
+      "dis jul hjul pil vis",
+      "list,item,word,recording\n1,1,jul,jul.wav\n1,2,dis,dis.wav\n2,1,hjul,hjul.wav\n",
+    )
+    before = entry_count()
+    expect run_command("{with_keep} --lists 2 --size 2 --wrong-choices 0")
+      == refusal("keep.csv, line 4: the kept word hjul is pronounced like the one on line 2")
+    expect entry_count() == before
+  })
+}
+
+test "a shortage counts the kept words, and not those that they shut out" with scenarios {
+  (count, needed) = each((1, "3"), (Int.max_value(), "27670116110564327421"))
+  with_tool(() => {
+    write_study("kort kårt dis", "list,item,word,recording\n1,1,kort,kort-1.wav\n")
+    expect run_command("{with_keep} --lists {count} --size 3 --wrong-choices 0") == refusal(
+      "too few words: the lists need {needed}, but 2 of the 4 recorded can be used. "
+        + "Spelled or pronounced like another: 2."
+    )
+  })
+}
+
+test "a --keep file that's missing isn't taken for one that keeps nothing" with scenarios {
+  with_tool(() => {
+    expect run_command("{usual} --keep x") == refusal("x: no such file or folder")
+  })
+}

@@ -3,7 +3,7 @@ import random
 import ./balance { Measure, Weights, stated_score }
 import ./cards { Card }
 import ./inventory { Inventory }
-import ./lineup { Count, Lineup }
+import ./lineup { Count, Lineup, Pick, Place }
 import ./mixing { has_one_reading_each, is_mixed, no_position_fills }
 import ./search
 import ./words { Recording, Vocabulary, Word }
@@ -26,10 +26,14 @@ pub fn Request.counts_mixed_cards(self) -> Bool { @wrong_count > 1 }
 
 pub data Item { recording: Recording, card: Card }
 
+// What stays of an earlier run's item.
+pub data Kept { recording: Recording }
+
 // `lists` has the lineup's recordings, with their cards, in the order in which they're played.
 pub type Plan {
   pub readonly request: Request,
   pub readonly lists: List<List<Item>>,
+  pub readonly kept: Map<Place, Kept>,
   pub readonly lineup: Lineup,
   pub readonly measures: List<Measure>,
   pub readonly without_card: List<Recording>,
@@ -51,6 +55,13 @@ pub type Plan {
   claim @lists.size == @lineup.lists.size
   claim every l, items in @lists {
     are_items_of(items, @lineup.pool, @lineup.lists[l], @request.wrong_count)
+  }
+
+  // A kept recording never moves.
+  claim every place, kept in @kept {
+    place.list < @lists.size
+      and place.item < @lists[place.list].size
+      and @lists[place.list][place.item].recording == kept.recording
   }
 
   // Each swap that's reported took something off the score, and nothing else changed it.
@@ -101,8 +112,14 @@ spec fn has_one_reading(word: Word, words: [Word]) -> Bool {
 // Of `recorded` words, `without_card` can't fill a card, and `available` can be used together.
 pub data Shortage { recorded: Size, without_card: List<Recording>, available: Size }
 
-pub fn Plan.new(vocabulary: Vocabulary, inventory: Inventory, request: Request) -> Plan {
-  claim if succeeds { result.request == request }
+// `kept` comes from `keep.parse`, for the same words and request.
+pub fn Plan.new(
+  vocabulary: Vocabulary,
+  inventory: Inventory,
+  request: Request,
+  kept: Map<Place, Kept> = Map(),
+) -> Plan {
+  claim if succeeds { result.request == request and identical(result.kept, kept) }
 
   // The researcher's own recordings are balanced, by their own numbers and the weights asked for.
   claim if succeeds {
@@ -178,7 +195,8 @@ pub fn Plan.new(vocabulary: Vocabulary, inventory: Inventory, request: Request) 
   }
 
   var rng = random.new(request.seed)
-  var lineup = Lineup.deal(pool, request.list_count, request.list_size, edit rng) catch e {
+  picks = kept_picks(pool, kept)
+  var lineup = Lineup.deal(pool, request.list_count, request.list_size, edit rng, picks) catch e {
     fail Shortage { recorded: vocabulary.recordings.size, without_card, available: e.available }
   }
 
@@ -201,7 +219,16 @@ pub fn Plan.new(vocabulary: Vocabulary, inventory: Inventory, request: Request) 
     }
   }
 
-  Plan { request, lists, lineup, measures, without_card, dealt_score, swap_count }
+  Plan { request, lists, kept, lineup, measures, without_card, dealt_score, swap_count }
+}
+
+fn kept_picks(pool: [Recording], kept: Map<Place, Kept>) -> Map<Place, Pick> {
+  var picks = Map<Place, Pick>()
+  for place, item in kept {
+    picks[place] = pool.find(item.recording) else panic("a kept recording can fill a card")
+  }
+
+  picks
 }
 
 proof fn gaps_add_up(measure: Measure, picks: [Size], items: [Item]) {

@@ -107,6 +107,14 @@ fn has_decimals(cell: Str, mark: Ascii) -> Bool {
 
 pub fn Row.mistake(self, message: Str) -> Mistake { Mistake { line: @line, message } }
 
+// Takes out the ' that this program's tables put before what a spreadsheet would run as a formula.
+pub fn Row.without_formula_marks(self) -> Row {
+  Row {
+    ..self,
+    cells: Map.of_pairs(@cells.map((column, cell) => (column, csv.unescape_formula(cell)))),
+  }
+}
+
 fn Row.cell(self, column: Str) -> Str {
   @cells.get(column) else panic("the column was passed to read_rows")
 }

@@ -37,7 +37,7 @@ pub data Vocabulary { words: List<Word>, recordings: List<Recording> }
 pub fn Vocabulary.parse(bytes: [u8], inventory: Inventory) -> Vocabulary {
   var words = List<Word>(), recordings = List<Recording>(), by_file = Map<Text, (Int, Text)>()
   for row in sheet.read_rows(bytes, ["word", "sounds", "familiarity", "difficulty", "recording"]) {
-    word = Word(parse_spelling(row), parse_sounds(row, inventory))
+    word = Word(parse_spelling(row, "word"), parse_sounds(row, inventory))
     words.push(word)
     if row.is_blank("recording") { continue }
 
@@ -62,7 +62,7 @@ pub fn Vocabulary.parse(bytes: [u8], inventory: Inventory) -> Vocabulary {
 }
 
 // A page shows any run of spaces as one, so a stray space could make one word pass for two.
-fn parse_spelling(row: Row) -> Text { unicode.words(row.text("word")).join(" ") }
+pub fn parse_spelling(row: Row, column: Str) -> Text { unicode.words(row.text(column)).join(" ") }
 
 // An unknown sound is refused, since a slip such as : for ː would hide that two words sound alike.
 fn parse_sounds(row: Row, inventory: Inventory) -> List<Sound> {
@@ -77,7 +77,7 @@ fn parse_sounds(row: Row, inventory: Inventory) -> List<Sound> {
 }
 
 // Each file has only one way to be written, so that ./a.wav can't pass for another than a.wav.
-fn parse_file(row: Row) -> Text {
+pub fn parse_file(row: Row) -> Text {
   file = row.text("recording")
   if file.contains("\\") or file.split('/').any(name => name is "" | "." | "..") {
     fail row.mistake("the recording {file} isn't a plain path, such as bil.wav or anna/bil.wav")

@@ -1,0 +1,61 @@
+import ./balance { Weights }
+import ./inventory { Inventory }
+import ./plan { WrongCount }
+import ./samples
+import ./sheet { Mistake }
+
+const more_words = """
+  Bil,p ʉː,6,-8,Å.wav
+  -i fil,f iː,6,-8,-i.wav
+  """
+
+// Reads a file for two lists of three words.
+fn read_file(text: Str, wrong_count: WrongCount) -> Map<Place, Kept> {
+  inventory = Inventory.parse(samples.sounds_file)
+  vocabulary = Vocabulary.parse("{samples.words_file}\n{more_words}", inventory)
+  request = Request { list_count: 2, list_size: 3, wrong_count, weights: Weights {}, seed: 1 }
+  parse(text, vocabulary, request)
+}
+
+fn kept_files(rows: Str, wrong_count: WrongCount = 0) -> List<Text> {
+  read_file("list,item,word,recording\n{rows}", wrong_count)
+    .map((place, kept) => "{place.list + 1}:{place.item + 1} {kept.recording.file}")
+}
+
+test kept_files {
+  "", 0                                         => []
+  "2,3,pil,pil.wav\n1,1,sil,sil.wav", 0         => ["2:3 pil.wav", "1:1 sil.wav"]
+  "1,1,fil,fil.wav\n1,2,pil,\n1,3,,gone.wav", 0 => []
+  "1,1,pil,gone.wav\n2.0,01,PIL,Pil.WAV", 0     => ["2:1 pil.wav"]
+  "1,1,bil,a\u{30a}.wav", 0                     => ["1:1 Å.wav"]
+  "1,1,'-i fil,'-i.wav", 0                      => ["1:1 -i.wav"]
+  "1,1,-i \u{a0}fil,-i.wav", 0                  => ["1:1 -i.wav"]
+  "1,1,tak,tak.wav", 0                          => ["1:1 tak.wav"]
+  "1,1,jul,gone.wav\n1,2,hjul,hjul.wav\n1,3,tak,x", 2 => ["1:2 hjul.wav"]
+}
+
+// Why a row is refused, after one that keeps jul.
+fn refusal(row: Str) -> Text {
+  _ = kept_files("1,1,jul,jul.wav\n{row}", 1) catch e { return "{e.line}: {e.message}" }
+  "accepted"
+}
+
+test refusal {
+  "3,1,pil,pil.wav"   => "3: the list 3 isn't a whole number from 1 to 2 (--lists)"
+  "0,1,pil,pil.wav"   => "3: the list 0 isn't a whole number from 1 to 2 (--lists)"
+  "1,4,pil,gone.wav"  => "3: the item 4 isn't a whole number from 1 to 3 (--size)"
+  "1,2.5,pil,pil.wav" => "3: the item 2.5 isn't a whole number from 1 to 3 (--size)"
+  "1,two,pil,pil.wav" => "3: the item \"two\" isn't a number"
+  ",2,pil,pil.wav"    => "3: the list cell is empty"
+  "1,1,pil,gone.wav"  => "3: item 1 of list 1 is on line 2 too"
+  "1,2,sil,pil.wav"   => "3: the recording pil.wav is pil in today's words, not sil"
+  "1,2,,pil.wav"      => "3: the word cell is empty"
+  "2,1,jul,jul.wav"   => "3: the kept word jul is spelled like the one on line 2"
+  "2,1,hjul,hjul.wav" => "3: the kept word hjul is pronounced like the one on line 2"
+  "2,1,tak,tak.wav"   => "3: the kept word tak has too few neighbors for a card"
+}
+
+expect kept_files("1,1,bil,bil.wav\n1,2,bil,Å.wav") fails Mistake { line: 3, .. }
+expect kept_files("1,1,pil,gone.wav\n1,1,pil,pil.wav") fails Mistake { line: 3, .. }
+expect kept_files("1,1,pil,./pil.wav") fails Mistake { line: 2, .. }
+expect read_file("list,item,word\n", 0) fails Mistake { line: 1, .. }
