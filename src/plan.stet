@@ -1,5 +1,6 @@
 // Makes a study's lists, from the researcher's words to each item's card.
 import random
+import ./answers { are_even }
 import ./balance { Measure, Weights, stated_score }
 import ./cards { Card }
 import ./inventory { Inventory }
@@ -94,14 +95,6 @@ spec fn answers_of(items: [Item]) -> [Size] { items.map(item => item.card.answer
 
 spec fn mixed_count(items: [Item]) -> Int {
   items.count(item => is_mixed(item.card.spoken, item.card.wrong))
-}
-
-spec fn times(answers: [Size], position: Int) -> Int { answers.count(answer => answer == position) }
-
-spec fn are_even(answers: [Size], choice_count: Int) -> Bool {
-  every a in 0..choice_count {
-    every b in 0..choice_count { times(answers, a) <= times(answers, b) + 1 }
-  }
 }
 
 // Whether `word` is one of `words`, and they give its spelling no other pronunciation.
@@ -290,10 +283,10 @@ fn add_cards(
   var lists = List<List<Item>>()
   for list in lineup.lists {
     var items = List<Item>()
-    answers = even_answers(list.size, wrong_count + 1, edit rng)
+    letters = answers.deal(List.filled(list.size, none), wrong_count + 1, edit rng)
     for at, pick in list {
       recording = lineup.pool[pick]
-      card = Card(recording.word, candidates, spoken, wrong_count, answers[at], edit rng)
+      card = Card(recording.word, candidates, spoken, wrong_count, letters[at], edit rng)
       items.push(Item { recording, card })
     }
 
@@ -310,26 +303,4 @@ spec fn are_items_of(items: [Item], pool: [Recording], picks: [Size], wrong_coun
       and item.card.spoken == item.recording.word
       and item.card.wrong.size == wrong_count
   }
-}
-
-// Each position is right as often as the others, so a favorite letter helps on no list.
-fn even_answers(item_count: Size, choice_count: Count, edit rng: random.Rng) -> List<Size> {
-  claim result.size == item_count and are_even(result, choice_count)
-
-  start = rng.below(choice_count)
-  var answers = List.filled_by(item_count, at => Size((start + at) % choice_count))
-  proof counts_in_rotation(answers, start, choice_count)
-  rng.shuffle(edit answers)
-  answers
-}
-
-// Going around from `start`, a position has come up once for each round that has passed it.
-proof fn counts_in_rotation(answers: [Size], start: Int, n: Int) {
-  require 0 <= start < n, every at, answer in answers { answer == (start + at) % n }
-  claim every a in 0..n {
-    times(answers, a)
-      == (start + answers.size) / n + Int(a < (start + answers.size) % n) - Int(a < start)
-  }
-
-  if answers.size > 0 { counts_in_rotation(answers[..answers.size - 1], start, n) }
 }
