@@ -1,5 +1,6 @@
 // Multiple-choice cards, whose wrong choices are one sound from the spoken word.
 import random
+import unicode
 import ./inventory { Sound }
 import ./mixing { has_one_reading_each, is_mixed, no_position_fills, replacements, replaces_only }
 import ./words { Word }
@@ -195,6 +196,41 @@ pub fn Card.new(
   Card { spoken, wrong, answer }
 }
 
+// Returns the card that prints these spellings in this order, if it's valid with today's words.
+// `candidates` come from `unambiguous`.
+pub fn Card.restore(spoken: Word, printed: [Text], answer: Size, candidates: [Word]) -> Card? {
+  claim if result is some(card) {
+    card.spoken == spoken
+      and card.answer == answer
+      and card.wrong.size + 1 == printed.size
+      and every word in card.wrong { candidates.has(word) }
+  }
+
+  // Every choice is still at its letter.
+  claim if result is some(card) {
+    every at, word in card.choices() { word.key == unicode.name_key(printed[at]) }
+  }
+
+  if unicode.name_key(try printed.get(answer)) != spoken.key { return none }
+  neighbors = candidates.filter(word => are_neighbors(spoken.sounds, word.sounds))
+  var wrong = List<Word>()
+  for at, spelling in printed {
+    if at == answer { continue }
+    word = try find_spelling(neighbors, spelling)
+    if word.repeats(spoken) or wrong.any(other => other.repeats(word)) { return none }
+    wrong.push(word)
+  }
+
+  Card { spoken, wrong, answer }
+}
+
+// If the words have both Sten and sten, a card goes on showing the one that it showed.
+fn find_spelling(words: [Word], spelling: Str) -> Word? {
+  key = unicode.name_key(spelling)
+  matches = words.filter(word => word.key == key)
+  matches.first_where(word => word.spelling == spelling) else matches.first()
+}
+
 // Among bok, bak, rock and bock, only bock is one sound from all the others, so a listener could
 // pick it unheard. Choices that all differ at the same position give no such hint. Of the positions
 // that can fill the card, this takes one whose first neighbors give away the fewest spoken words.
@@ -239,4 +275,14 @@ pub fn Card.choices(self) -> List<Word> {
   var choices = copy @wrong
   choices.insert(@answer, @spoken)
   choices
+}
+
+pub fn Card.mixes_positions(self) -> Bool {
+  claim result == is_mixed(@spoken, @wrong)
+
+  for at in 0..@spoken.sounds.size {
+    if @wrong.all(word => replaces(word, @spoken, at)) { return false }
+  }
+
+  true
 }

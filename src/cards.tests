@@ -157,3 +157,50 @@ test "a card is mixed just when that was foreseen, among homophones and second r
     })
   }
 }
+
+// The choices of a card for bil that was printed so, or "" if it's no longer valid.
+fn restored(printed: Str, answer: Size) -> Text {
+  words = "bil pil sil bal bild sal".words().map(spelling => plain(spelling))
+    + [said("Sil", "sil"), said("pihl", "pil"), said("mil", "mil"), said("mil", "mul")]
+  spellings = printed.words().map(spelling => Text(spelling))
+  card = Card.restore(plain("bil"), spellings, answer, unambiguous(words)) else return ""
+  card.choices().map(word => word.spelling).join(" ")
+}
+
+test restored {
+  "pil bil sil", 1  => "pil bil sil"
+  "bild bal bil", 2 => "bild bal bil"
+  "BIL PIL Sil", 0  => "bil pil Sil"
+  "pil bil sil", 0  => ""
+  "pil bil sil", 3  => ""
+  "bil pil bil", 0  => ""
+  "bil pil pil", 0  => ""
+  "bil pil pihl", 0 => ""
+  "bil pil kil", 0  => ""
+  "bil pil sal", 0  => ""
+  "bil pil mil", 0  => ""
+}
+
+test "any card is restored just when it's valid, and is mixed just when it looks so" (
+  first: Sample,
+  more: List<Sample>,
+  chosen: [u8; 3],
+  count: WrongCount,
+  position: u8,
+) {
+  spoken = first.word()
+  words = ([first] + more).map(sample => sample.word())
+  near = words.filter(word => edit_distance(word.sounds, spoken.sounds) <= 1)
+  wrong = chosen[..count].map(n => near[Int(n) % near.size])
+  answer = Int(position) % (count + 1)
+  choices = wrong[..answer] + [spoken] + wrong[answer..]
+  is_valid = not has_repeats(choices) and wrong.all(word => {
+    words.all(other => other.spelling != word.spelling or other.sounds == word.sounds)
+  })
+
+  card = Card.restore(spoken, choices.map(word => word.spelling), answer, unambiguous(words))
+  expect card.map(made => made.choices()) == if is_valid { choices } else { none }
+  if card is some(made) {
+    expect made.mixes_positions() == drawbacks(spoken, wrong, Set()).0
+  }
+}

@@ -17,11 +17,12 @@ pub type Row {
   unclear_columns: List<Text> = [],  // where this row's number may have a thousands separator
 }
 
-// Returns the rows under the header, which has to name each of `columns`. Other columns, and rows
-// with nothing in those, are ignored.
-pub fn read_rows(bytes: [u8], columns: [Str]) -> List<Row> {
+// Returns the rows under the header, which has to name each of `columns`. Those in `series` are
+// read too, up to the first that it lacks. Other columns, and rows with nothing in the ones that
+// are read, are ignored.
+pub fn read_rows(bytes: [u8], columns: [Str], series: [Text] = []) -> List<Row> {
   text = bytes.utf8() else fail not_utf8(bytes)
-  parse_rows(text, columns) catch csv.ParseError(e) {
+  parse_rows(text, columns, series) catch csv.ParseError(e) {
     fail Mistake { line: e.line, message: "{e.kind.message()}" }
   }
 }
@@ -32,10 +33,12 @@ fn not_utf8(bytes: [u8]) -> Mistake {
   Mistake { line: good_lines + 1, message: "this isn't UTF-8, so save the file as CSV UTF-8" }
 }
 
-fn parse_rows(text: Str, columns: [Str]) -> List<Row> {
-  separator = find_separator(text, columns)
+fn parse_rows(text: Str, required: [Str], series: [Text]) -> List<Row> {
+  separator = find_separator(text, required)
   var reader = csv.reader(text, separator), rows = List<Row>()
   header = read_header(edit reader)
+  present = series.find_where(column => not header.has(column)) else series.size
+  columns = required.map(column => Text(column)) + series[..present]
   positions = columns.map(column => {
     if header.count(name => name == column) > 1 {
       fail Mistake { line: reader.line, message: "the header has two columns named {column}" }
@@ -118,6 +121,8 @@ pub fn Row.without_formula_marks(self) -> Row {
 fn Row.cell(self, column: Str) -> Str {
   @cells.get(column) else panic("the column was passed to read_rows")
 }
+
+pub fn Row.has(self, column: Str) -> Bool { @cells.has(column) }
 
 pub fn Row.is_blank(self, column: Str) -> Bool { @cell(column).is_empty() }
 

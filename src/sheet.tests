@@ -130,3 +130,10 @@ test "a damaged file is refused with its line" {
   expect first_row("name,value,Value\na,1,2\n") fails Mistake { line: 1, .. }
   expect read_rows(concat(["name\nb", [u8(0xe5)], "t\n"]), ["name"]) fails Mistake { line: 2, .. }
 }
+
+test "a series of columns is read up to the first that the header lacks" {
+  rows = read_rows("B,name,d,A,d\n2,x,4,1,4\n,,4,,\n", ["name"], ["a", "b", "c", "d"])
+  expect rows.size == 1 and rows[0].text("a") == "1" and rows[0].text("b") == "2"
+  expect not rows[0].has("c") and not rows[0].has("d")
+  expect read_rows("name,a,A\n", ["name"], ["a"]) fails Mistake { line: 1, .. }
+}
