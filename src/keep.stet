@@ -1,18 +1,27 @@
 // Reads an earlier run's items.csv, and finds what today's words let a run keep of it.
 import unicode
-import ./cards
+import ./answers
+import ./cards { Card }
 import ./inventory { Sound }
 import ./lineup { Count, Place }
+import ./pages
 import ./plan { Kept, Request }
-import ./sheet { Row }
-import ./words { Recording, Vocabulary }
+import ./sheet { Mistake, Row }
+import ./words { Recording, Vocabulary, Word }
+
+// As `sheet` names them, in lower case.
+const letters = List.filled_by(26, position => pages.letter(position).lower_ascii())
 
 pub fn parse(bytes: [u8], vocabulary: Vocabulary, request: Request) -> Map<Place, Kept> {
   candidates = cards.unambiguous(vocabulary.words)
   by_file =
     Map.of(vocabulary.recordings, recording => (unicode.name_key(recording.file), recording))
   var kept = Map<Place, Kept>(), lines = Map<Place, Int>(), heard = Heard {}
-  for written in sheet.read_rows(bytes, ["list", "item", "word", "recording"]) {
+  for written in sheet.read_rows(
+    bytes,
+    ["list", "item", "word", "recording"],
+    [Text("answer")] + letters,
+  ) {
     row = written.without_formula_marks()
     place = Place {
       list: parse_position(row, "list", request.list_count, "--lists"),
@@ -32,9 +41,10 @@ pub fn parse(bytes: [u8], vocabulary: Vocabulary, request: Request) -> Map<Place
       fail row.mistake("the kept word {recording.word.spelling} has too few neighbors for a card")
     }
 
-    kept[place] = Kept { recording }
+    kept[place] = Kept { recording, card: parse_card(row, recording.word, candidates, request) }
   }
 
+  check_answers(kept, lines, request)
   kept
 }
 
@@ -53,6 +63,31 @@ fn check_spelling(row: Row, recording: Recording) {
     fail row.mistake(
       "the recording {recording.file} is {recording.word.spelling} in today's words, not {spelling}"
     )
+  }
+}
+
+// Returns none if the row's card is missing or invalid.
+fn parse_card(row: Row, spoken: Word, candidates: [Word], request: Request) -> Card? {
+  if not request.has_cards() { return none }
+  filled = letters.filter(letter => row.has(letter) and not row.is_blank(letter))
+  if filled != letters[..request.wrong_count + 1] or row.is_blank("answer") { return none }
+  answer = try filled.find(row.text("answer").lower_ascii())
+  Card.restore(spoken, filled.map(letter => words.parse_spelling(row, letter)), answer, candidates)
+}
+
+fn check_answers(kept: Map<Place, Kept>, lines: Map<Place, Int>, request: Request) {
+  var by_list = Map<Size, List<Int>>()
+  for place, item in kept {
+    card = item.card else continue
+    edit counts = by_list.get_or_insert(place.list, List.filled(request.wrong_count + 1, 0))
+    counts[card.answer] += 1
+    if not answers.can_even_out(counts, request.list_size) {
+      fail Mistake {
+        line: lines.get(place) else panic("a kept item has a row"),
+        message: "the kept cards of list {place.list + 1} leave no way to even out its answers, "
+          + "since too many have {pages.letter(card.answer)}",
+      }
+    }
   }
 }
 

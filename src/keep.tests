@@ -59,3 +59,33 @@ expect kept_files("1,1,bil,bil.wav\n1,2,bil,Å.wav") fails Mistake { line: 3, ..
 expect kept_files("1,1,pil,gone.wav\n1,1,pil,pil.wav") fails Mistake { line: 3, .. }
 expect kept_files("1,1,pil,./pil.wav") fails Mistake { line: 2, .. }
 expect read_file("list,item,word\n", 0) fails Mistake { line: 1, .. }
+
+// The card that pil keeps, of these cells under answer, A, B, C and D.
+fn kept_card(cells: Str, wrong_count: WrongCount) -> Text {
+  kept = read_file("list,item,word,recording,answer,A,B,C,D\n1,1,pil,pil.wav,{cells}", wrong_count)
+  card = kept.values()[0].card else return ""
+  card.choices().map(word => word.spelling).join(" ")
+}
+
+test kept_card {
+  "B,sil,pil,mil,fil", 3 => "sil pil mil fil"
+  "c,FIL,mil,Pil,", 2    => "fil mil pil"
+  "B,sil,pil,mil,fil", 2 => ""
+  "B,sil,pil,mil,", 3    => ""
+  "B,sil,pil,,mil", 2    => ""
+  "A,sil,pil,mil,", 2    => ""
+  "D,sil,pil,mil,", 2    => ""
+  "2,sil,pil,mil,", 2    => ""
+  ",pil,sil,mil,", 2     => ""
+  "A,pil,bil,mil,", 2    => ""
+  ",,,,", 2              => ""
+  "A,pil,,,", 0          => ""
+}
+
+test "only valid cards in one list count against its answers" {
+  start = "list,item,word,recording,answer,A,B,C\n2,1,pil,pil.wav,A,pil,sil,mil\n"
+  expect read_file("{start}1,2,sil,sil.wav,A,sil,pil,mil", 2).size == 2
+  expect read_file("{start}2,2,sil,sil.wav,A,sil,pil,kul", 2).size == 2
+  expect read_file("{start}2,2,fil,fil.wav,A,fil,pil,mil", 2).size == 1
+  expect read_file("{start}2,2,sil,sil.wav,A,sil,pil,mil", 2) fails Mistake { line: 3, .. }
+}

@@ -693,3 +693,45 @@ test "a --keep file that's missing isn't taken for one that keeps nothing" with 
     expect run_command("{usual} --keep x") == refusal("x: no such file or folder")
   })
 }
+
+const with_cards = "list,item,word,recording,answer,A,B,C\n"
+
+// The answer and the choices of each item, in the order of items.csv.
+fn saved_cards() -> List<Text> {
+  csv.rows(saved("items.csv"), ',')[1..].map(row => row[7..].join(" "))
+}
+
+test "a valid card stays though it's mixed, and one with a deleted choice is made anew"
+    with scenarios {
+  rows = """
+    1,1,dis,dis.wav,A,dis,ris,dit
+    1,3,bil,bil.wav,B,pil,bil,kil
+    1,4,pil,pil.wav,C,mil,bil,pil
+    """
+  with_tool(() => {
+    write_study("dis bil ris pil vis? mil? sil dit?", with_cards + rows, t_frequency: 2)
+    run = run_command("{with_keep} --lists 1 --size 5 --wrong-choices 2")
+    expect run.stdout.contains("15.00   1.00   5.96")
+    cards = saved_cards()
+    expect cards[0] == "A dis ris dit" and cards[3] == "C mil bil pil"
+    expect cards[2].contains("bil") and not cards[2].contains("kil")
+  })
+}
+
+test "kept cards whose answers can't be evened out are refused" with scenarios {
+  rows = """
+    1,1,dis,dis.wav,A,dis,ris,vis
+    2,1,bil,bil.wav,A,bil,pil,mil
+    2,3,pil,pil.wav,A,pil,bil,mil
+    """
+  with_tool(() => {
+    write_study("dis bil ris pil vis mil", with_cards + rows)
+    before = entry_count()
+    expect run_command("{with_keep} --lists 2 --size 3 --wrong-choices 2") == refusal(
+      "keep.csv, line 4: the kept cards of list 2 leave no way to even out its answers, "
+        + "since too many have A"
+    )
+
+    expect entry_count() == before
+  })
+}

@@ -27,8 +27,8 @@ pub fn Request.counts_mixed_cards(self) -> Bool { @wrong_count > 1 }
 
 pub data Item { recording: Recording, card: Card }
 
-// What stays of an earlier run's item.
-pub data Kept { recording: Recording }
+// What stays of an earlier run's item. `card` is none if it needs a new one.
+pub data Kept { recording: Recording, card: Card? }
 
 // `lists` has the lineup's recordings, with their cards, in the order in which they're played.
 pub type Plan {
@@ -58,11 +58,12 @@ pub type Plan {
     are_items_of(items, @lineup.pool, @lineup.lists[l], @request.wrong_count)
   }
 
-  // A kept recording never moves.
+  // A kept recording never moves, and a kept card never changes.
   claim every place, kept in @kept {
     place.list < @lists.size
       and place.item < @lists[place.list].size
       and @lists[place.list][place.item].recording == kept.recording
+      and (kept.card is none or kept.card == @lists[place.list][place.item].card)
   }
 
   // Each swap that's reported took something off the score, and nothing else changed it.
@@ -141,7 +142,12 @@ pub fn Plan.new(
       result.measures,
       balance.measures(
         result.lineup.pool,
-        mixed_cards(result.lineup.pool, cards.unambiguous(vocabulary.words), request),
+        mixed_cards(
+          result.lineup.pool,
+          cards_by_pick(result.lineup.kept, kept),
+          cards.unambiguous(vocabulary.words),
+          request,
+        ),
         inventory,
         request.weights,
       ),
@@ -193,11 +199,12 @@ pub fn Plan.new(
     fail Shortage { recorded: vocabulary.recordings.size, without_card, available: e.available }
   }
 
-  mixed = mixed_cards(lineup.pool, candidates, request)
+  kept_cards = cards_by_pick(picks, kept)
+  mixed = mixed_cards(lineup.pool, kept_cards, candidates, request)
   measures = balance.measures(lineup.pool, mixed, inventory, request.weights)
   dealt_score = balance.score(measures, lineup.lists)
   swap_count = search.improve(edit lineup, measures, edit rng)
-  lists = add_cards(lineup, candidates, request.wrong_count, edit rng)
+  lists = add_cards(lineup, kept_cards, candidates, request.wrong_count, edit rng)
   prove every measure in measures {
     measure.kind is not :mixed or every l, items in lists {
       balance.stated_gap(measure, lineup.lists[l]) == balance.gap_unit * mixed_count(items)
@@ -224,6 +231,15 @@ fn kept_picks(pool: [Recording], kept: Map<Place, Kept>) -> Map<Place, Pick> {
   picks
 }
 
+fn cards_by_pick(picks: Map<Place, Pick>, kept: Map<Place, Kept>) -> Map<Pick, Card> {
+  var by_pick = Map<Pick, Card>()
+  for place, pick in picks {
+    if kept.get(place)?.card is some(card) { by_pick[pick] = card }
+  }
+
+  by_pick
+}
+
 proof fn gaps_add_up(measure: Measure, picks: [Size], items: [Item]) {
   require picks.size == items.size,
     every at, item in items {
@@ -238,22 +254,41 @@ proof fn gaps_add_up(measure: Measure, picks: [Size], items: [Item]) {
   }
 }
 
-// The cards are made after the swaps, so the score has to know beforehand which will be mixed.
-fn mixed_cards(pool: [Recording], candidates: [Word], request: Request) -> List<Bool>? {
+// A kept card counts as it is, even if a better one could be made.
+spec fn gets_mixed_card(word: Word, kept: Card?, candidates: [Word], wrong_count: Int) -> Bool {
+  match kept {
+    some(card) => is_mixed(card.spoken, card.wrong)
+    none => no_position_fills(word, candidates, wrong_count)
+  }
+}
+
+// New cards are made after the swaps, so the score has to know beforehand which will be mixed.
+fn mixed_cards(
+  pool: [Recording],
+  kept_cards: Map<Pick, Card>,
+  candidates: [Word],
+  request: Request,
+) -> List<Bool>? {
   proved require has_one_reading_each(candidates)
   claim (result is not none) == request.counts_mixed_cards()
   claim if result is some(flags) {
     flags.size == pool.size and every at, recording in pool {
-      flags[at] == no_position_fills(recording.word, candidates, request.wrong_count)
+      flags[at]
+        == gets_mixed_card(recording.word, kept_cards.get(at), candidates, request.wrong_count)
     }
   }
 
   if not request.counts_mixed_cards() { return none }
-  cards.need_mixed_cards(pool.map(recording => recording.word), candidates, request.wrong_count)
+  if_new =
+    cards.need_mixed_cards(pool.map(recording => recording.word), candidates, request.wrong_count)
+  List.filled_by(pool.size, pick => {
+    if kept_cards.get(pick) is some(card) { card.mixes_positions() } else { if_new[pick] }
+  })
 }
 
 fn add_cards(
   lineup: Lineup,
+  kept_cards: Map<Pick, Card>,
   candidates: [Word],
   wrong_count: WrongCount,
   edit rng: random.Rng,
@@ -270,10 +305,14 @@ fn add_cards(
     }
   }
 
-  claim every items in result {
-    every item in items {
-      is_mixed(item.card.spoken, item.card.wrong)
-        == no_position_fills(item.card.spoken, candidates, wrong_count)
+  claim every l, items in result {
+    every at, item in items {
+      is_mixed(item.card.spoken, item.card.wrong) == gets_mixed_card(
+        item.card.spoken,
+        kept_cards.get(lineup.lists[l][at]),
+        candidates,
+        wrong_count,
+      )
     }
   }
 
@@ -283,10 +322,12 @@ fn add_cards(
   var lists = List<List<Item>>()
   for list in lineup.lists {
     var items = List<Item>()
-    letters = answers.deal(List.filled(list.size, none), wrong_count + 1, edit rng)
+    letters =
+      answers.deal(list.map(pick => kept_cards.get(pick)?.answer), wrong_count + 1, edit rng)
     for at, pick in list {
       recording = lineup.pool[pick]
-      card = Card(recording.word, candidates, spoken, wrong_count, letters[at], edit rng)
+      card = kept_cards.get(pick)
+        else Card(recording.word, candidates, spoken, wrong_count, letters[at], edit rng)
       items.push(Item { recording, card })
     }
 
