@@ -61,6 +61,7 @@ fn Options.request(self) -> Request {
     list_size: @size,
     wrong_count: @wrong_choices,
     seed: @seed,
+    has_keep_file: @keep is not none,
     weights: Weights {
       sounds: @sounds_weight,
       length: @length_weight,

@@ -658,8 +658,23 @@ test "a withdrawn recording's place gets a word that repeats no kept one" with s
       "dis bil? jul hjul pil vis",
       "list,item,word,recording\n1,1,dis,dis.wav\n1,2,Jul,jul.wav\n2,1,bil,bil.wav\n2,2,pil,pil.wav\n",
     )
-    run = run_command("{with_keep} --lists 2 --size 2 --wrong-choices 0")
-    expect run.exit_code == 0
+    expect run_command("{with_keep} --lists 2 --size 2 --wrong-choices 0") == CommandResult {
+      stdout: """
+        2 lists of 2 words, from seed 1.
+        Recordings: 4 used, 1 spare, 0 with too few neighbors for a card.
+        Items kept: 3 of 4.
+        List 2: new words at 1.
+        Weights: sounds 1, length 1, difficulty 1, familiarity 1.
+        Balance score: 6.94 as dealt, 6.94 after 0 swaps.
+
+        List    Difficulty  Familiarity  Sounds  Score  Furthest sound
+        target       -7.50         6.00    6.00
+        1            -6.50         6.00    6.00   4.45  sound s: 1 for 0.55
+        2            -8.25         6.00    6.00   2.50  sound t: 0 for 0.36
+
+        """,
+    }
+
     expect played(1) == ["dis", "jul"] and played(2) == ["vis", "pil"]
   })
 }
@@ -710,8 +725,22 @@ test "a valid card stays though it's mixed, and one with a deleted choice is mad
     """
   with_tool(() => {
     write_study("dis bil ris pil vis? mil? sil dit?", with_cards + rows, t_frequency: 2)
-    run = run_command("{with_keep} --lists 1 --size 5 --wrong-choices 2")
-    expect run.stdout.contains("15.00   1.00   5.96")
+    expect run_command("{with_keep} --lists 1 --size 5 --wrong-choices 2") == CommandResult {
+      stdout: """
+        1 list of 5 words, from seed 1.
+        Recordings: 5 used, 0 spare, 0 with too few neighbors for a card.
+        Items kept: 3 of 5.
+        List 1: new words at 2, 5; new cards at 3.
+        Weights: sounds 1, length 1, difficulty 1, familiarity 1, mixed 1.
+        Balance score: 5.96 as dealt, 5.96 after 0 swaps.
+
+        List    Difficulty  Familiarity  Sounds  Mixed  Score  Furthest sound
+        target       -7.00         5.60   15.00   0.00
+        1            -7.00         5.60   15.00   1.00   5.96  sound t: 0 for 1.83
+
+        """,
+    }
+
     cards = saved_cards()
     expect cards[0] == "A dis ris dit" and cards[3] == "C mil bil pil"
     expect cards[2].contains("bil") and not cards[2].contains("kil")
@@ -733,5 +762,75 @@ test "kept cards whose answers can't be evened out are refused" with scenarios {
     )
 
     expect entry_count() == before
+  })
+}
+
+test "a study is extended from a file that has no cards" with scenarios {
+  rows = "1,1,dis,dis.wav\n1,2,bil,bil.wav\n1,3,ris,ris.wav\n"
+  with_tool(() => {
+    write_study("dis bil ris pil vis mil", "list,item,word,recording\n{rows}")
+    run = run_command("{with_keep} --lists 2 --size 3 --wrong-choices 2")
+    expect saved("summary.txt") == run.stdout
+    expect run == CommandResult {
+      stdout: """
+        2 lists of 3 words, from seed 1.
+        Recordings: 6 used, 0 spare, 0 with too few neighbors for a card.
+        Items kept: 3 of 6.
+        List 1: new cards at 1-3.
+        List 2: new words at 1-3.
+        Weights: sounds 1, length 1, difficulty 1, familiarity 1, mixed 1.
+        Balance score: 6.69 as dealt, 6.69 after 0 swaps.
+
+        List    Difficulty  Familiarity  Sounds  Mixed  Score  Furthest sound
+        target       -7.00         5.00    9.00   0.00
+        1            -6.33         5.00    9.00   0.00   3.89  sound s: 2 for 1.09
+        2            -7.67         5.00    9.00   0.00   2.80  sound t: 0 for 0.55
+
+        """,
+    }
+  })
+}
+
+test "handwritten lists are kept, and so is the Swedish items.csv that they give" with scenarios {
+  rows = """
+    2,2,pil,pil.wav,A,pil,sil,mil
+    1,1,dis,-dis.wav,B,ris,dis,vis
+    2,1,bil,bil.wav,C,mil,pil,bil
+    1,2,ris,ris.wav,A,ris,vis,dis
+    """
+  summary = """
+    2 lists of 2 words, from seed 1.
+    Recordings: 4 used, 1 spare, 0 with too few neighbors for a card.
+    Items kept: 4 of 4.
+    Weights: sounds 1, length 1, difficulty 1, familiarity 1, mixed 1.
+    Balance score: 21.13 as dealt, 21.13 after 0 swaps.
+
+    List    Difficulty  Familiarity  Sounds  Mixed  Score  Furthest sound
+    target       -7.10         5.40    6.00   0.00
+    1            -5.50         4.50    6.00   0.00  11.11  sound s: 2 for 0.73
+    2            -8.50         6.50    6.00   0.00  10.02  sound l: 2 for 1.09
+
+    """
+  shape = "--lists 2 --size 2 --wrong-choices 2"
+  with_tool(() => {
+    write_study("dis bil ris pil vis mil? sil?", with_cards + rows)
+    words_file = read_file("words.csv") else panic("it was just written")
+    write_file("words.csv", words_file.replace("dis.wav", "-dis.wav"))
+    write_file("audio/-dis.wav", "")
+    expect run_command("{with_keep} {shape} --csv swedish") == CommandResult { stdout: summary }
+    expect run_command("{inputs} --out again {shape} --seed 9 --keep out/items.csv")
+      == CommandResult { stdout: summary.replace("seed 1", "seed 9") }
+  })
+}
+
+test "a file that keeps nothing gives the seed's usual lists, and calls them new" with scenarios {
+  rows = each("", "2,4,fil,fil.wav,,,,\n")
+  with_tool(() => {
+    write_file("keep.csv", with_cards + rows)
+    plain = run_command(usual.replace("--out out", "--out plain")).stdout
+    news = "Items kept: 0 of 8.\nList 1: new words at 1-4.\nList 2: new words at 1-4.\n"
+    expect run_command("{usual} --keep keep.csv").stdout
+      == plain.replace("Weights", "{news}Weights")
+    expect saved("items.csv") == read_file("plain/items.csv")
   })
 }

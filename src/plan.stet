@@ -18,6 +18,7 @@ pub data Request {
   wrong_count: WrongCount,
   weights: Weights,
   seed: Int,
+  has_keep_file: Bool = false,
 }
 
 pub fn Request.has_cards(self) -> Bool { @wrong_count > 0 }

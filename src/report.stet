@@ -3,6 +3,7 @@ import csv
 import unicode
 import ./balance { Kind, Measure, points }
 import ./inventory { Inventory }
+import ./lineup { Place }
 import ./pages
 import ./plan { Plan }
 import ./words
@@ -129,12 +130,53 @@ pub fn summary(plan: Plan, inventory: Inventory) -> Text {
   score = balance.score(plan.measures, plan.lineup.lists)
   """
     {request.list_count.with_noun("list", "lists")} of {request.list_size.with_noun("word", "words")}, from seed {request.seed}.
-    Recordings: {used} used, {plan.lineup.pool.size - used} spare, {plan.without_card.size} with too few neighbors for a card.
+    Recordings: {used} used, {plan.lineup.pool.size - used} spare, {plan.without_card.size} with too few neighbors for a card.{kept_lines(plan)}
     Weights: sounds {weights.sounds}, length {weights.length}, difficulty {weights.difficulty}, familiarity {weights.familiarity}{mixed_weight}.
     Balance score: {fixed(points(plan.dealt_score), 2)} as dealt, {fixed(points(score), 2)} after {plan.swap_count.with_noun("swap", "swaps")}.
 
     {overview(plan, inventory)}
     """
+}
+
+// Says what to reprint. Each line comes after a line break.
+fn kept_lines(plan: Plan) -> Text {
+  request = plan.request
+  if not request.has_keep_file { return "" }
+  var text = "\nItems kept: {plan.kept.size} of {request.list_count * request.list_size}."
+  for list in 0..plan.lists.size {
+    (new_words, new_cards) = whats_new(plan, list)
+    var halves = List<Text>()
+    if not new_words.is_empty() { halves.push("new words at {ranges(new_words)}") }
+    if not new_cards.is_empty() { halves.push("new cards at {ranges(new_cards)}") }
+    if not halves.is_empty() { text.add("\nList {list + 1}: {halves.join("; ")}.") }
+  }
+
+  text
+}
+
+// The numbers of a list's items that have new words, and of the kept ones that have new cards.
+fn whats_new(plan: Plan, list: Size) -> (List<Int>, List<Int>) {
+  var new_words = List<Int>(), new_cards = List<Int>()
+  for item in 0..plan.request.list_size {
+    match plan.kept.get(Place { list, item }) {
+      none => new_words.push(item + 1)
+      some(kept) => if kept.card is none and plan.request.has_cards() { new_cards.push(item + 1) }
+    }
+  }
+
+  (new_words, new_cards)
+}
+
+// Writes rising numbers as in 7, 20-25.
+fn ranges(numbers: [Int]) -> Text {
+  var parts = List<Text>(), start = 0
+  for at, number in numbers {
+    if numbers.get(at + 1) == number + 1 { continue }
+    parts.push(if start == at { "{number}" } else { "{numbers[start]}-{number}" })
+    start = at + 1
+  }
+
+  parts.join(", ")
 }
 
 fn overview(plan: Plan, inventory: Inventory) -> Text {

@@ -118,3 +118,11 @@ test "on any scale, the tables show a list's means to a small part of the words'
     }
   }
 }
+
+test ranges {
+  [3]                         => "3"
+  [1, 2]                      => "1-2"
+  [1, 3]                      => "1, 3"
+  [7, 20, 21, 22, 23, 24, 25] => "7, 20-25"
+  [1, 2, 4, 5, 6, 8]          => "1-2, 4-6, 8"
+}
