@@ -130,6 +130,29 @@ type FewLists = Int where 1 <= it <= 3
 type FewItems = Int where 1 <= it <= 6
 type FewChoices = Int where 0 <= it <= 5
 
+fn check_files(summary: Str, takes: [Take], list_count: Int, list_size: Int, wrong_count: Int) {
+  var spoken = List<Take>()
+  for number in 1..=list_count {
+    list = readback.read_playlist(saved("list-{number}.m3u8"), number, takes)
+    cards = readback.read_items(saved("items.csv"), number, list)
+    expect list.size == list_size
+    readback.check_scoring_sheet(saved("list-{number}-scoring.html"), number, list, cards)
+    mixed: Int? = if wrong_count > 1 { readback.count_mixed(list, cards, takes) } else { none }
+    readback.check_imbalance(saved("imbalance.csv"), number, list, mixed)
+    readback.check_summary(summary, number, mixed)
+    if wrong_count > 0 {
+      expect cards.all(card => card[1..].size == wrong_count + 1)
+      readback.check_cards(saved("list-{number}-cards.html"), number, list, cards, takes)
+    }
+
+    spoken.extend(list)
+  }
+
+  expect read_file("out/list-{list_count + 1}.m3u8") is none
+  expect Set.of(spoken.map(row => row.word.lower_ascii())).size == spoken.size
+  expect Set.of(spoken.map(row => row.sounds)).size == spoken.size
+}
+
 test "every file describes the recordings that its list's playlist plays" (
   more: List<Sample>,
   list_count: FewLists,
@@ -145,27 +168,7 @@ test "every file describes the recordings that its list's playlist plays" (
     shape = "--lists {list_count} --size {list_size} --wrong-choices {wrong_count}"
     run = run_command("{inputs} --out out {shape} --sounds-weight {sounds_weight} --seed {seed}")
     expect run.exit_code == 0
-
-    var spoken = List<Take>()
-    for number in 1..=list_count {
-      list = readback.read_playlist(saved("list-{number}.m3u8"), number, takes)
-      cards = readback.read_items(saved("items.csv"), number, list)
-      expect list.size == list_size
-      readback.check_scoring_sheet(saved("list-{number}-scoring.html"), number, list, cards)
-      mixed: Int? = if wrong_count > 1 { readback.count_mixed(list, cards, takes) } else { none }
-      readback.check_imbalance(saved("imbalance.csv"), number, list, mixed)
-      readback.check_summary(run.stdout, number, mixed)
-      if wrong_count > 0 {
-        expect cards.all(card => card[1..].size == wrong_count + 1)
-        readback.check_cards(saved("list-{number}-cards.html"), number, list, cards, takes)
-      }
-
-      spoken.extend(list)
-    }
-
-    expect read_file("out/list-{list_count + 1}.m3u8") is none
-    expect Set.of(spoken.map(row => row.word.lower_ascii())).size == spoken.size
-    expect Set.of(spoken.map(row => row.sounds)).size == spoken.size
+    check_files(run.stdout, takes, list_count, list_size, wrong_count)
   })
 }
 
@@ -832,5 +835,123 @@ test "a file that keeps nothing gives the seed's usual lists, and calls them new
     expect run_command("{usual} --keep keep.csv").stdout
       == plain.replace("Weights", "{news}Weights")
     expect saved("items.csv") == read_file("plain/items.csv")
+  })
+}
+
+// What a spreadsheet could take for a formula, a number or the end of a cell.
+table Prefix | text: Str {
+  nothing    | ""
+  minus      | "-"
+  marked     | "'-"
+  quote      | "'"
+  formula    | "="
+  inner      | "a,+;@"
+  quoted     | "\"a\" "
+}
+
+test "keeping a run's own items.csv gives the same files, whatever the seed" (
+  more: List<Sample>,
+  prefixes: [Prefix; 3],
+  list_count: FewLists,
+  list_size: FewItems,
+  wrong_count: FewChoices,
+  dialect: Dialect,
+  seeds: (Int, Int),
+) with scenarios {
+  var writer = csv.Writer.for_programs(',')
+  writer.write_row(["word", "sounds", "familiarity", "difficulty", "recording"])
+  for at, row in csv.rows(readback.words_file(takes_with(more)), ',')[1..] {
+    // A word's two takes differ in case, and its cards may show either.
+    word = if at < 27 { row[0].lower_ascii() } else { row[0] }
+    (before_word, before_file) = (prefixes[at % 27 % 3].text, prefixes[at % 2].text)
+    writer.write_row(["{before_word}{word}", row[1], row[2], row[3], "{before_file}{row[4]}"])
+  }
+
+  words_file = writer.take_text()
+  shape =
+    "--lists {list_count} --size {list_size} --wrong-choices {wrong_count} --csv {dialect.name}"
+  with_tool(() => {
+    write_file("sounds.csv", readback.sounds_file)
+    write_file("words.csv", words_file)
+    expect run_command("{inputs} --out first {shape} --seed {seeds.0}").exit_code == 0
+    run = run_command("{inputs} --out out {shape} --seed {seeds.1} --keep first/items.csv")
+    count = list_count * list_size
+    expect run.stdout.contains("\nItems kept: {count} of {count}.\nWeights")
+
+    var names: List<Text> = ["items.csv", "imbalance.csv"]
+    for number in 1..=list_count {
+      for end in [".m3u8", "-scoring.html", "-cards.html"] { names.push("list-{number}{end}") }
+    }
+
+    for name in names { expect read_file("out/{name}") == read_file("first/{name}") }
+  })
+}
+
+// The item numbers that a summary lists after `label`, on this list's line.
+fn called_new(summary: Str, number: Int, label: Str) -> List<Int> {
+  line = summary.lines().first_where(line => line.starts_with("List {number}: ")) else return []
+  (_, some(rest)) = line.cut_text(label) else return []
+  rest.cut(';').0.trim_suffix(".").split(',').list().flat_map(range => {
+    ends = range.trim().split('-').map(end => end.to_int() else panic("it's a number"))
+    List.filled_by(ends[ends.size - 1] - ends[0] + 1, n => ends[0] + n)
+  })
+}
+
+// Words come and go between two runs, so some cards lose a choice and others could be bettered.
+data Study { added: FewTriples, list_count: FewLists, list_size: FewItems }
+
+type UpToThree = Int where 0 <= it <= 3
+
+test "when words change and a study grows, just what the summary calls new is new" (
+  first: Study,
+  second: Study,
+  recorded_again: FewTriples,
+  wrong_count: UpToThree,
+  other_wrong_count: UpToThree?,
+  seed: Int,
+) with scenarios {
+  (list_count, list_size) =
+    (max(first.list_count, second.list_count), max(first.list_size, second.list_size))
+  earlier_wrong_count = other_wrong_count else wrong_count
+  var takes = takes_with_mixed_cards(second.added)
+  for edit row in takes {
+    if recorded_again.any(n => row.file == "{n}.wav") { row.file = "new-{row.file}" }
+  }
+
+  with_tool(() => {
+    write_file("sounds.csv", readback.sounds_file)
+    write_file("words.csv", readback.words_file(takes_with_mixed_cards(first.added)))
+    earlier_shape =
+      "--lists {first.list_count} --size {first.list_size} --wrong-choices {earlier_wrong_count}"
+    expect run_command("{inputs} --out first {earlier_shape}").exit_code == 0
+    earlier = csv.rows(read_file("first/items.csv") else panic("the run succeeded"), ',')
+    kept = earlier[1..].filter(row => takes.any(today => today.file == row[6]))
+
+    write_file("words.csv", readback.words_file(takes))
+    shape = "--lists {list_count} --size {list_size} --wrong-choices {wrong_count}"
+    run = run_command("{inputs} --out out {shape} --seed {seed} --keep first/items.csv")
+    expect run.stdout.contains("\nItems kept: {kept.size} of {list_count * list_size}.\n")
+    usual_lines = run.stdout.lines()
+      .filter(line => not line.contains(" kept: ") and not line.contains(": new "))
+    check_files(usual_lines.join("\n"), takes, list_count, list_size, wrong_count)
+
+    for number in 1..=list_count {
+      var new_words = List<Int>(), new_cards = List<Int>()
+      for at, row in csv.rows(saved("items.csv"), ',').filter(row => row[0] == "{number}") {
+        before = kept.first_where(other => other[..2] == row[..2]) else {
+          new_words.push(at + 1)
+          continue
+        }
+
+        expect row[..7] == before[..7]
+        if wrong_count == 0 { continue }
+        is_valid = earlier_wrong_count == wrong_count
+          and before[8..].all(choice => takes.any(today => today.word == choice))
+        if is_valid { expect row == before } else { new_cards.push(at + 1) }
+      }
+
+      expect called_new(run.stdout, number, "new words at ") == new_words
+      expect called_new(run.stdout, number, "new cards at ") == new_cards
+    }
   })
 }

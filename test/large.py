@@ -1,6 +1,7 @@
 #!/usr/bin/env python3
 """Runs the built program on a large vocabulary, and checks its files by README.md's words alone."""
 import csv
+import filecmp
 import math
 import os
 import random
@@ -24,12 +25,17 @@ for n in range(RECORDED + UNRECORDED):
         "recording": f"{n}.wav" if n < RECORDED else "",
     })
 
+
+def write_words():
+    with open("words.csv", "w", newline="") as file:
+        writer = csv.DictWriter(file, words[0].keys())
+        writer.writeheader()
+        writer.writerows(words)
+
+
 with open("sounds.csv", "w", newline="") as file:
     csv.writer(file).writerows([("sound", "frequency"), *frequency.items()])
-with open("words.csv", "w", newline="") as file:
-    writer = csv.DictWriter(file, words[0].keys())
-    writer.writeheader()
-    writer.writerows(words)
+write_words()
 os.mkdir("audio")
 for word in words[:RECORDED]:
     open(f"audio/{word['recording']}", "w").close()
@@ -149,3 +155,26 @@ for number, played in enumerate(lists, 1):
         assert math.isclose(float(rows[name]["score"]), gaps[name]**2, abs_tol=0.001)
         for column, value in ("target", target), ("actual", actual), ("difference", actual - target):
             assert math.isclose(float(rows[name][column]), value, abs_tol=0.0001)
+
+
+def run_keeping(out, list_count):
+    options = f"--keep study/lists/items.csv --seed 2 --lists {list_count} --size {SIZE}"
+    command = [os.environ["PROGRAM"], *f"{arguments.replace('study/lists', out)} {options}".split()]
+    return subprocess.run(command, capture_output=True, text=True, check=True).stdout
+
+
+# Keeping everything changes nothing but the summary.
+assert "Items kept: 1000 of 1000.\nWeights" in run_keeping("study/same", LISTS)
+names = set(os.listdir("study/lists")) - {"summary.txt"}
+assert set(filecmp.cmpfiles("study/lists", "study/same", names, shallow=False)[0]) == names
+
+# Each list loses its seventh recording, and there are two more lists.
+for played in lists:
+    played[6]["recording"] = ""
+write_words()
+news = [f"List {n}: new words at {'7' if n <= LISTS else '1-50'}." for n in range(1, LISTS + 3)]
+printed = run_keeping("study/more", LISTS + 2).splitlines()
+assert printed[2:25] == ["Items kept: 980 of 1100.", *news]
+more = read_table("../more/items.csv")
+assert all((before == after) == (before["item"] != "7") for before, after in zip(items, more))
+assert len({item["word"] for item in more}) == len({item["sounds"] for item in more}) == 1100
