@@ -25,38 +25,75 @@ pub fn deal(kept: [Size?], choice_count: Count, edit rng: random.Rng) -> List<Si
   claim result.size == kept.size and are_even(result, choice_count)
   claim every at, answer in kept { answer is none or answer == result[at] }
 
-  taken = kept.filter_map(answer => answer)
-  order = extras_first(taken, kept.size / choice_count, choice_count, edit rng)
-  var left = List.filled_by(kept.size, at => order[at % choice_count])
-  for answer in taken {
-    _ = left.remove(left.find(answer) else panic("the kept answers can be evened out"))
+  even = in_turns(extras_first(kept, choice_count, edit rng), kept.size)
+
+  // The kept answers sit out the shuffle, and then go back in at their own places.
+  var answers = copy even
+  for at, answer in kept {
+    invariant answers.size + kept_count(kept[..at]) == kept.size
+    invariant every a in 0..choice_count {
+      times(answers, a) + times_kept(kept[..at], a) == times(even, a)
+    }
+
+    position = answer else continue
+    _ = answers.remove(answers.find(position) else panic("the kept answers can be evened out"))
   }
 
-  rng.shuffle(edit left)
-  var answers = List<Size>(), next = 0
-  for answer in kept {
-    if answer is some(position) {
-      answers.push(position)
-    } else {
-      answers.push(left[next])
-      next += 1
+  rng.shuffle(edit answers)
+  for at, answer in kept {
+    invariant answers.size + kept_count(kept) == kept.size + kept_count(kept[..at])
+    invariant every a in 0..choice_count {
+      times(answers, a) + times_kept(kept, a) == times(even, a) + times_kept(kept[..at], a)
     }
+
+    invariant every done in 0..at {
+      kept[done] is none or (done < answers.size and kept[done] == answers[done])
+    }
+
+    if answer is some(position) { answers.insert(at, position) }
   }
 
   answers
 }
 
-// Every position once, in the order in which they get an answer beyond their `share`. Those that
+spec fn kept_count(kept: [Size?]) -> Int { kept.count(answer => answer is not none) }
+
+spec fn times_kept(kept: [Size?], position: Int) -> Int {
+  kept.count(answer => answer is some(letter) and letter == position)
+}
+
+fn in_turns(order: [Size], item_count: Size) -> List<Size> {
+  proved require order.size > 0 and every a in 0..order.size { times(order, a) == 1 }
+  claim result.size == item_count and are_even(result, order.size)
+
+  answers = List.filled_by(item_count, at => order[at % order.size])
+  proof counts_in_turns(answers, order)
+  prove every a in 0..order.size { 0 <= times(order[..item_count % order.size], a) <= 1 }
+  answers
+}
+
+// A position has come up once for each whole round, and again if the last round has reached it.
+proof fn counts_in_turns(answers: [Size], order: [Size]) {
+  require order.size > 0, every a in 0..order.size { times(order, a) == 1 }
+  require every at, answer in answers { answer == order[at % order.size] }
+  claim every a in 0..order.size {
+    times(answers, a) == answers.size / order.size + times(order[..answers.size % order.size], a)
+  }
+
+  if answers.size > 0 { counts_in_turns(answers[..answers.size - 1], order) }
+}
+
+// Every position once, in the order in which they get an answer beyond their share. Those that
 // kept cards have already given one come first, and any of the others is as likely to be next.
-fn extras_first(
-  taken: [Size],
-  share: Int,
-  choice_count: Count,
-  edit rng: random.Rng,
-) -> List<Size> {
+fn extras_first(kept: [Size?], choice_count: Count, edit rng: random.Rng) -> List<Size> {
+  claim result.size == choice_count and every a in 0..choice_count { times(result, a) == 1 }
+
   var ahead = List<Size>(), others = List<Size>()
   for position in 0..choice_count {
-    is_ahead = taken.count(answer => answer == position) > share
+    invariant ahead.size + others.size == position
+    invariant every a in 0..choice_count { times(ahead, a) + times(others, a) == Int(a < position) }
+
+    is_ahead = kept.count(answer => answer == position) > kept.size / choice_count
     if is_ahead { ahead.push(position) } else { others.push(position) }
   }
 

@@ -215,6 +215,11 @@ pub fn Card.restore(spoken: Word, printed: [Text], answer: Size, candidates: [Wo
   neighbors = candidates.filter(word => are_neighbors(spoken.sounds, word.sounds))
   var wrong = List<Word>()
   for at, spelling in printed {
+    invariant wrong.size == at - Int(at > answer)
+    invariant every i, word in wrong {
+      neighbors.has(word) and word.key == unicode.name_key(printed[i + Int(i >= answer)])
+    }
+
     if at == answer { continue }
     word = try find_spelling(neighbors, spelling)
     if word.repeats(spoken) or wrong.any(other => other.repeats(word)) { return none }
@@ -226,6 +231,8 @@ pub fn Card.restore(spoken: Word, printed: [Text], answer: Size, candidates: [Wo
 
 // If the words have both Sten and sten, a card goes on showing the one that it showed.
 fn find_spelling(words: [Word], spelling: Str) -> Word? {
+  claim if result is some(word) { words.has(word) and word.key == unicode.name_key(spelling) }
+
   key = unicode.name_key(spelling)
   matches = words.filter(word => word.key == key)
   matches.first_where(word => word.spelling == spelling) else matches.first()

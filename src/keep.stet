@@ -5,7 +5,7 @@ import ./cards { Card }
 import ./inventory { Sound }
 import ./lineup { Count, Place }
 import ./pages
-import ./plan { Kept, Request }
+import ./plan { Kept, Request, is_card_for }
 import ./sheet { Mistake, Row }
 import ./words { Recording, Vocabulary, Word }
 
@@ -13,15 +13,25 @@ import ./words { Recording, Vocabulary, Word }
 const letters = List.filled_by(26, position => pages.letter(position).lower_ascii())
 
 pub fn parse(bytes: [u8], vocabulary: Vocabulary, request: Request) -> Map<Place, Kept> {
+  claim if succeeds {
+    every _, item in result {
+      if item.card is some(card) {
+        is_card_for(
+          card,
+          item.recording.word,
+          cards.unambiguous(vocabulary.words),
+          request.wrong_count,
+        )
+      }
+    }
+  }
+
   candidates = cards.unambiguous(vocabulary.words)
   by_file =
     Map.of(vocabulary.recordings, recording => (unicode.name_key(recording.file), recording))
   var kept = Map<Place, Kept>(), lines = Map<Place, Int>(), heard = Heard {}
-  for written in sheet.read_rows(
-    bytes,
-    ["list", "item", "word", "recording"],
-    [Text("answer")] + letters,
-  ) {
+  card_columns = [Text("answer")] + letters
+  for written in sheet.read_rows(bytes, ["list", "item", "word", "recording"], card_columns) {
     row = written.without_formula_marks()
     place = Place {
       list: parse_position(row, "list", request.list_count, "--lists"),
@@ -68,6 +78,10 @@ fn check_spelling(row: Row, recording: Recording) {
 
 // Returns none if the row's card is missing or invalid.
 fn parse_card(row: Row, spoken: Word, candidates: [Word], request: Request) -> Card? {
+  claim if succeeds {
+    if result is some(card) { is_card_for(card, spoken, candidates, request.wrong_count) }
+  }
+
   if not request.has_cards() { return none }
   filled = letters.filter(letter => row.has(letter) and not row.is_blank(letter))
   if filled != letters[..request.wrong_count + 1] or row.is_blank("answer") { return none }

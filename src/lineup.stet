@@ -94,21 +94,7 @@ pub fn Lineup.deal(
   // Otherwise a word with many takes would tend to come first, and be dealt more often.
   rng.shuffle(edit picks)
 
-  var lists = List<List<Pick>>(), dealt_count = 0
-  for l in 0..list_count {
-    var list = List<Pick>()
-    for i in 0..list_size {
-      if kept.get(Place { list: l, item: i }) is some(pick) {
-        list.push(pick)
-      } else {
-        list.push(picks[dealt_count])
-        dealt_count += 1
-      }
-    }
-
-    lists.push(list)
-  }
-
+  lists = lay_out(kept, picks, list_count, list_size)
   for l, list in lists {
     for i, pick in list {
       if not fits(pool, lists, Place { list: l, item: i }, pool[pick].word) {
@@ -118,6 +104,36 @@ pub fn Lineup.deal(
   }
 
   Lineup { pool, list_size, lists, kept }
+}
+
+// Puts `dealt` in the open places, in order.
+fn lay_out(
+  kept: Map<Place, Pick>,
+  dealt: [Pick],
+  list_count: Count,
+  list_size: Count,
+) -> List<List<Pick>> {
+  claim result.size == list_count and every list in result { list.size == list_size }
+  claim every l, list in result {
+    every i, pick in list { (kept.get(Place { list: l, item: i }) else pick) == pick }
+  }
+
+  var lists = List<List<Pick>>(), next = 0
+  for l in 0..list_count {
+    var list = List<Pick>()
+    for i in 0..list_size {
+      if kept.get(Place { list: l, item: i }) is some(pick) {
+        list.push(pick)
+      } else {
+        list.push(dealt[next])
+        next += 1
+      }
+    }
+
+    lists.push(list)
+  }
+
+  lists
 }
 
 pub fn Lineup.at(self, place: Place) -> Pick { @lists[place.list][place.item] }

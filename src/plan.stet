@@ -4,7 +4,7 @@ import ./answers { are_even }
 import ./balance { Measure, Weights, stated_score }
 import ./cards { Card }
 import ./inventory { Inventory }
-import ./lineup { Count, Lineup, Pick, Place }
+import ./lineup { Count, Lineup, Pick, Place, is_new_at }
 import ./mixing { has_one_reading_each, is_mixed, no_position_fills }
 import ./search
 import ./words { Recording, Vocabulary, Word }
@@ -30,6 +30,13 @@ pub data Item { recording: Recording, card: Card }
 
 // What stays of an earlier run's item. `card` is none if it needs a new one.
 pub data Kept { recording: Recording, card: Card? }
+
+// Whether `card` is a full card for this word, from these candidates.
+pub spec fn is_card_for(card: Card, word: Word, candidates: [Word], wrong_count: Int) -> Bool {
+  card.spoken == word
+    and card.wrong.size == wrong_count
+    and every choice in card.wrong { candidates.has(choice) }
+}
 
 // `lists` has the lineup's recordings, with their cards, in the order in which they're played.
 pub type Plan {
@@ -114,6 +121,17 @@ pub fn Plan.new(
   request: Request,
   kept: Map<Place, Kept> = Map(),
 ) -> Plan {
+  proved require every _, item in kept {
+    if item.card is some(card) {
+      is_card_for(
+        card,
+        item.recording.word,
+        cards.unambiguous(vocabulary.words),
+        request.wrong_count,
+      )
+    }
+  }
+
   claim if succeeds { result.request == request and identical(result.kept, kept) }
 
   // The researcher's own recordings are balanced, by their own numbers and the weights asked for.
@@ -201,6 +219,18 @@ pub fn Plan.new(
   }
 
   kept_cards = cards_by_pick(picks, kept)
+
+  // No recording is at two places, so none is given another place's card.
+  prove every place, pick in picks {
+    every other, same in picks { other == place or same != pick }
+  } by {
+    prove is_new_at(lineup.pool, lineup.lists, place.list, place.item, lineup.pool[pick].word)
+  }
+
+  prove every place, item in kept {
+    picks.get(place) is some(pick) and (item.card is none or kept_cards.get(pick) == item.card)
+  }
+
   mixed = mixed_cards(lineup.pool, kept_cards, candidates, request)
   measures = balance.measures(lineup.pool, mixed, inventory, request.weights)
   dealt_score = balance.score(measures, lineup.lists)
@@ -224,6 +254,11 @@ pub fn Plan.new(
 }
 
 fn kept_picks(pool: [Recording], kept: Map<Place, Kept>) -> Map<Place, Pick> {
+  claim every place, _ in kept { result.has(place) }
+  claim every place, pick in result {
+    pick < pool.size and kept.get(place) is some(item) and pool[pick] == item.recording
+  }
+
   var picks = Map<Place, Pick>()
   for place, item in kept {
     picks[place] = pool.find(item.recording) else panic("a kept recording can fill a card")
@@ -233,6 +268,16 @@ fn kept_picks(pool: [Recording], kept: Map<Place, Kept>) -> Map<Place, Pick> {
 }
 
 fn cards_by_pick(picks: Map<Place, Pick>, kept: Map<Place, Kept>) -> Map<Pick, Card> {
+  claim every pick, card in result {
+    any place, other in picks { other == pick and kept.get(place)?.card == card }
+  }
+
+  claim every place, pick in picks {
+    if kept.get(place)?.card is some(card) {
+      result.get(pick) == card or any other, same in picks { other != place and same == pick }
+    }
+  }
+
   var by_pick = Map<Pick, Card>()
   for place, pick in picks {
     if kept.get(place)?.card is some(card) { by_pick[pick] = card }
@@ -295,6 +340,10 @@ fn add_cards(
   edit rng: random.Rng,
 ) -> List<List<Item>> {
   proved require has_one_reading_each(candidates)
+  proved require every pick, card in kept_cards {
+    pick < lineup.pool.size and is_card_for(card, lineup.pool[pick].word, candidates, wrong_count)
+  }
+
   claim result.size == lineup.lists.size
   claim every l, items in result {
     are_items_of(items, lineup.pool, lineup.lists[l], wrong_count)
@@ -317,6 +366,12 @@ fn add_cards(
     }
   }
 
+  claim every l, items in result {
+    every at, item in items {
+      (kept_cards.get(lineup.lists[l][at]) else item.card) == item.card
+    }
+  }
+
   claim every items in result { are_even(answers_of(items), wrong_count + 1) }
 
   spoken = Set.of(lineup.lists.flat_map(list => list.map(pick => lineup.pool[pick].word.sounds)))
@@ -326,12 +381,15 @@ fn add_cards(
     letters =
       answers.deal(list.map(pick => kept_cards.get(pick)?.answer), wrong_count + 1, edit rng)
     for at, pick in list {
+      invariant items.size == at and every i, item in items { item.card.answer == letters[i] }
+
       recording = lineup.pool[pick]
       card = kept_cards.get(pick)
         else Card(recording.word, candidates, spoken, wrong_count, letters[at], edit rng)
       items.push(Item { recording, card })
     }
 
+    prove answers_of(items) == letters
     lists.push(items)
   }
 

@@ -156,14 +156,26 @@ fn kept_lines(plan: Plan) -> Text {
 
 // The numbers of a list's items that have new words, and of the kept ones that have new cards.
 fn whats_new(plan: Plan, list: Size) -> (List<Int>, List<Int>) {
-  var new_words = List<Int>(), new_cards = List<Int>()
-  for item in 0..plan.request.list_size {
-    match plan.kept.get(Place { list, item }) {
-      none => new_words.push(item + 1)
-      some(kept) => if kept.card is none and plan.request.has_cards() { new_cards.push(item + 1) }
-    }
+  claim every item in 0..plan.request.list_size {
+    result.0.has(item + 1) == not plan.kept.has(Place { list, item })
   }
 
+  claim every item in 0..plan.request.list_size {
+    result.1.has(item + 1)
+      == (plan.request.wrong_count > 0
+        and plan.kept.get(Place { list, item }) is some(kept)
+        and kept.card is none)
+  }
+
+  numbers = List.filled_by(plan.request.list_size, item => item + 1)
+  new_words = numbers.filter(number => not plan.kept.has(Place { list, item: number - 1 }))
+  new_cards = numbers.filter(number => {
+    plan.request.has_cards()
+      and plan.kept.get(Place { list, item: number - 1 }) is some(kept)
+      and kept.card is none
+  })
+
+  prove every item in 0..plan.request.list_size { numbers[item] == item + 1 }
   (new_words, new_cards)
 }
 
