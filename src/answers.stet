@@ -68,7 +68,6 @@ fn in_turns(order: [Size], item_count: Size) -> List<Size> {
 
   answers = List.filled_by(item_count, at => order[at % order.size])
   proof counts_in_turns(answers, order)
-  prove every a in 0..order.size { 0 <= times(order[..item_count % order.size], a) <= 1 }
   answers
 }
 

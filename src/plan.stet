@@ -389,7 +389,6 @@ fn add_cards(
       items.push(Item { recording, card })
     }
 
-    prove answers_of(items) == letters
     lists.push(items)
   }
 

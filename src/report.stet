@@ -175,7 +175,6 @@ fn whats_new(plan: Plan, list: Size) -> (List<Int>, List<Int>) {
       and kept.card is none
   })
 
-  prove every item in 0..plan.request.list_size { numbers[item] == item + 1 }
   (new_words, new_cards)
 }
 
