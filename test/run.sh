@@ -38,3 +38,10 @@ mkdir current
 (cd current && "$PROGRAM" --words ../example/words.csv --sounds ../example/sounds.csv \
   --recordings ../example --lists 4 --size 25 --out "$PWD" > /dev/null 2>&1)
 diff -r lists current
+
+# README.md also shows what's to be reprinted after a recording is withdrawn and a list is added.
+sed 's/gäst.wav//' example/words.csv > withdrawn.csv
+"$PROGRAM" --words withdrawn.csv --sounds example/sounds.csv --recordings example \
+  --lists 5 --size 25 --keep lists/items.csv --out more > printed 2> /dev/null
+grep -E '^(Items kept|List [0-9]+):' "$project/README.md" > shown
+grep -E '^(Items kept|List [0-9]+):' printed | diff shown -
