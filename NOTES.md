@@ -1,18 +1,20 @@
 # Notes
 
 ## Open questions about the spec
-None.
+- May a practice word repeat another word? The ticket for `--practice` takes the most familiar spares, but a spare may be a second recording of a list's word, or sound like one, or like another spare. Rule 2 and SPEC.md forbid playing both, so such a spare is passed over, and doesn't count among those that can be used.
 
 ## Rules that must always hold
 1. I get as many lists as I asked for, each with the number of words that I asked for.
-2. No word is spoken twice, in one list or across lists, and nor are two words that sound alike, such as *jul* and *hjul*, whether they're kept or new.
+2. No word is spoken twice, in one list, across lists or in the practice, and nor are two words that sound alike, such as *jul* and *hjul*, whether they're kept or new.
 3. A swap is kept only if it lowers the balance score that README.md states, mixed cards included.
 4. Every wrong choice on a card is exactly one sound from the spoken word, so a card has just one right answer.
 5. A list's playlist, scoring sheet and cards have the same words in the same order, and the table of imbalance describes those words.
 6. A run never overwrites the lists of an earlier one, and never leaves half a set of files.
 7. The number of mixed cards that's scored and shown for a list is the number on its printed cards, kept ones included.
 8. A kept recording never moves, and its card is unchanged unless the summary calls it new.
-9. With the same words, sounds and options, keeping a run's own items.csv gives the same playlists, sheets, cards and tables, whatever the seed.
+9. With the same words, sounds and options, keeping a run's own items.csv gives the same playlists, sheets, cards and tables, whatever the seed. That includes the practice's.
+10. For the same files, seed and other options, `--practice` changes no list's playlist, sheet or cards, and neither table.
+11. The practice playlist, sheet and cards have the words that the summary names, in that order.
 
 ## Other rules
 - "Used twice" covers spoken words only. A wrong choice may be on several cards, and may be spoken elsewhere.
@@ -22,9 +24,9 @@ None.
 - Spellings are compared without regard to case, and any run of spaces in one is read as a single plain space. Sounds are compared exactly, so `s` and `S` differ, and so do `a` and `aː`.
 - A word may have several recordings or pronunciations, and at most one of them is spoken. Two rows can't name the same file, and names that differ only in case or in how an accent was typed count as the same, as they do on a Mac. A link to another row's recording, or a copy of it, isn't noticed.
 - A spelling that's listed with two pronunciations is never a wrong choice, since it could be read as the spoken word.
-- Where it can, a new card has choices that all replace the sound at the same position, so that the answer can't be told by looking. Next it has as few spoken words as it can, and then as many replaced sounds.
-- Within a list, each letter is the right answer equally often, to within one. The order of the new answers, and of a new card's wrong choices, is random.
-- A playlist's titles give only the list and the item, and never the word.
+- Where it can, a new card has choices that all replace the sound at the same position, so that the answer can't be told by looking. Next it has as few spoken words as it can, and then as many replaced sounds. Practice words count as spoken on practice cards only, because of rule 10.
+- Within a list or the practice, each letter is the right answer equally often, to within one. The order of the new answers, and of a new card's wrong choices, is random.
+- A playlist's titles give only the list, or `Practice`, and the item, and never the word.
 - The same files, options and seed give the same results. With `--mixed-weight 0`, a seed gives the lists and cards that it gave before that option existed.
 - The first mistake in an input stops the run, with its file and line. That includes a sound that the table of sounds lacks, an invisible character in a cell, and a number beyond ±1e15. Other columns and empty rows are ignored, but any other row needs as many cells as the header.
 - A number is refused if it may have a thousands separator, as 12,400 may between tabs and 12.400 between semicolons. It's read as a decimal if every number in its column has that mark, or if one such as 2,5 shows what the mark is. Between tabs or commas, a point is always decimal.
@@ -40,3 +42,5 @@ None.
 - Uneven answers are looked for once the rest of a `--keep` file has been accepted. The refusal has the line of the first card that its list has no room for.
 - A recording that repeats a kept word still counts as a spare, and in the means and standard deviations.
 - A `--keep` file that keeps nothing gives the lists and cards that the seed gives without it.
+- A run has too few practice words only if no N spares can be played together. So a familiar spare is also passed over if taking it would leave too few: *kör* said as *tjör* shuts out both *tjör* and the other *kör*.
+- The practice cards are drawn from the finished lists' recordings, and not from `--seed`, since items.csv doesn't hold them and rule 9 has to. Once the lists or the words change, so may the practice, and the summary doesn't say so.
