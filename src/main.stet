@@ -127,10 +127,12 @@ fn results(
   for at, items in plan.lists {
     number = at + 1
     name = "list-{number.zero_pad("{plan.lists.size}".size)}"
-    files.push(("{name}.m3u8", playlist.m3u(number, items, recordings_folder)))
-    files.push(("{name}-scoring.html", pages.scoring_sheet(number, items, inventory, has_cards)))
+    files.push(("{name}.m3u8", playlist.m3u(:list(number), items, recordings_folder)))
+    files.push(
+      ("{name}-scoring.html", pages.scoring_sheet(:list(number), items, inventory, has_cards))
+    )
     if has_cards {
-      files.push(("{name}-cards.html", pages.card_sheet(number, items)))
+      files.push(("{name}-cards.html", pages.card_sheet(:list(number), items)))
     }
   }
 

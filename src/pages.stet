@@ -2,6 +2,7 @@
 import markup
 import ./inventory { Inventory }
 import ./plan { Item }
+import ./playlist { Part }
 
 const style: Html = embed "style.html"
 const letters = "ABCDEFGHIJKLMNOPQRSTUVWXYZ"
@@ -25,12 +26,7 @@ fn page(title: Str, body: Html) -> Text {
   html.text()
 }
 
-pub fn scoring_sheet(
-  list_number: Int,
-  items: [Item],
-  inventory: Inventory,
-  has_cards: Bool,
-) -> Text {
+pub fn scoring_sheet(part: Part, items: [Item], inventory: Inventory, has_cards: Bool) -> Text {
   var rows = List<Html>()
   for at, item in items {
     word = item.recording.word
@@ -44,7 +40,7 @@ pub fn scoring_sheet(
   answer_heading: Html = if has_cards { "<th>Card answer</th>" } else { "" }
   sound_count = items.sum(item => item.recording.word.sounds.size)
   page(
-    "List {list_number}: scoring sheet",
+    "{part.title()}: scoring sheet",
     """
       <p class="fields"><span>Listener</span><span>Date</span><span>Setting</span><span>Tester</span></p>
       <table>
@@ -58,7 +54,7 @@ pub fn scoring_sheet(
 }
 
 // Only `Card.choices` is used here, so that nothing on the page can give the answer away.
-pub fn card_sheet(list_number: Int, items: [Item]) -> Text {
+pub fn card_sheet(part: Part, items: [Item]) -> Text {
   var sections = List<Html>()
   for at, item in items {
     var choices = List<Html>()
@@ -67,9 +63,9 @@ pub fn card_sheet(list_number: Int, items: [Item]) -> Text {
     }
 
     sections.push(
-      "<section class='card'><h2>{list_number}:{at + 1}</h2><ol>{choices}</ol></section>\n"
+      "<section class='card'><h2>{part.tag()}:{at + 1}</h2><ol>{choices}</ol></section>\n"
     )
   }
 
-  page("List {list_number}: cards", "{sections}")
+  page("{part.title()}: cards", "{sections}")
 }

@@ -1,12 +1,30 @@
 // Playlists in the M3U format, which most audio players read.
 import ./plan { Item }
 
+// What a playlist, its scoring sheet and its cards are for. Lists are numbered from 1.
+pub type Part = list(Int) | practice
+
+pub fn Part.title(self) -> Text {
+  match self {
+    :list(number) => "List {number}"
+    :practice => "Practice"
+  }
+}
+
+// What comes before the colon in a card's number.
+pub fn Part.tag(self) -> Text {
+  match self {
+    :list(number) => "{number}"
+    :practice => "P"
+  }
+}
+
 // `folder` leads from the playlist to the recordings, and ends with a slash. An item's title is
 // only its number, in case the listener can see the player.
-pub fn m3u(list_number: Int, items: [Item], folder: Str) -> Text {
+pub fn m3u(part: Part, items: [Item], folder: Str) -> Text {
   var text = "#EXTM3U\n"
   for at, item in items {
-    text.add("#EXTINF:-1,List {list_number} item {at + 1}\n{folder}{item.recording.file}\n")
+    text.add("#EXTINF:-1,{part.title()} item {at + 1}\n{folder}{item.recording.file}\n")
   }
 
   text
