@@ -1,11 +1,46 @@
 // A few words to learn the task on, which are picked from the spares once the lists are finished.
+import random
+import ./answers
+import ./cards { Card }
 import ./distinct
 import ./lineup { Pick, TooFewWords }
-import ./words { Recording, Word }
+import ./plan { Item, Plan }
+import ./words { Recording, Vocabulary, Word }
+
+// Returns the practice's items in playing order. `plan` was made from `vocabulary`.
+pub fn items(plan: Plan, vocabulary: Vocabulary, count: Size) -> List<Item> {
+  if count == 0 { return [] }
+  pool = plan.lineup.pool
+  listed = plan.lists.flat_map(list => list.map(item => item.recording.word))
+  picks = choose(pool, listed, count)
+
+  candidates = cards.unambiguous(vocabulary.words)
+  spoken = Set.of(listed.map(word => word.sounds) + picks.map(pick => pool[pick].word.sounds))
+  wrong_count = plan.request.wrong_count
+  var rng = rng_for(plan.lineup.lists), result = List<Item>()
+  letters = answers.deal(List<Size?>.filled(count, none), wrong_count + 1, edit rng)
+  for at, pick in picks {
+    card = Card(pool[pick].word, candidates, spoken, wrong_count, letters[at], edit rng)
+    result.push(Item { recording: pool[pick], card })
+  }
+
+  result
+}
+
+// Keeping a run's own items.csv has to give the same cards whatever the seed, and that file doesn't
+// have the practice's. So they're drawn from what it does have.
+fn rng_for(lists: [List<Pick>]) -> random.Rng {
+  var seed: u64 = 0
+  for list in lists {
+    for pick in list { seed = random.stream(seed, pick).next() }
+  }
+
+  random.new(seed)
+}
 
 // Returns the `count` most familiar recordings that repeat neither the lists' words nor each other,
 // from the highest down. `listed` has the lists' words.
-pub fn choose(pool: [Recording], listed: [Word], count: Size) -> List<Pick> {
+fn choose(pool: [Recording], listed: [Word], count: Size) -> List<Pick> {
   listed_keys = Set.of(listed.map(word => word.key))
   listed_sounds = Set.of(listed.map(word => word.sounds))
   var left = List.filled_by(pool.size, at => Pick(at))

@@ -1,4 +1,7 @@
-import ./samples { Sample, has_repeats }
+import ./balance { Weights }
+import ./inventory { Inventory }
+import ./plan { Request, WrongCount }
+import ./samples { Sample, are_even_odds, has_repeats }
 
 // Each row has a spelling, a word's only sound, and its familiarity.
 fn pool_of(rows: [(Str, Size, F64)]) -> List<Recording> {
@@ -57,4 +60,47 @@ test "no other choice of as many spares is more familiar, and a shortage is real
   }
 
   expect choose(pool, [listed], most + 1) fails TooFewWords(shortage) and shortage.available == most
+}
+
+// The words of one list, and then the practice's items. The first `recorded` of 40 rhymes have
+// recordings, and nothing tells them apart but their order.
+fn rhymes(
+  recorded: Size,
+  list_size: Size,
+  count: Size,
+  wrong_count: WrongCount,
+  seed: Int,
+) -> (List<Word>, List<Item>) {
+  all = List.filled_by(40, at => Word("w{at}", [at, 0]))
+  recordings = all[..recorded].map(word => {
+    Recording { word, file: "{word.spelling}.wav", familiarity: 0.0, difficulty: 0.0 }
+  })
+
+  onsets = List.filled_by(39, at => "s{at},\n").join("")
+  inventory = Inventory.parse("sound,frequency\na,1\n{onsets}")
+  vocabulary = Vocabulary { words: all, recordings }
+  weights = Weights { sounds: 0 }
+  plan =
+    Plan(vocabulary, inventory, Request { list_count: 1, list_size, wrong_count, weights, seed })
+  (plan.lists[0].map(item => item.recording.word), items(plan, vocabulary, count))
+}
+
+test "practice cards avoid the lists' words and the practice's, while there are others" (
+  seed: Int,
+) {
+  (listed, practice) = rhymes(recorded: 40, list_size: 27, count: 10, wrong_count: 3, seed)
+  spoken = listed + practice.map(item => item.recording.word)
+  expect practice.size == 10
+  for item in practice {
+    expect item.card.wrong.size == 3 and not item.card.wrong.any(word => spoken.has(word))
+  }
+}
+
+test "over many studies, the practice's answers come in every order equally often" {
+  answers_by_seed = List.filled_by(1200, seed => {
+    rhymes(recorded: 12, list_size: 6, count: 3, wrong_count: 2, seed).1
+      .map(item => item.card.answer)
+  })
+
+  expect are_even_odds(answers_by_seed, kinds: 6)
 }
