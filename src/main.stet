@@ -9,8 +9,9 @@ import ./inventory { Inventory }
 import ./keep
 import ./lineup { Count, Place }
 import ./pages
-import ./plan { Kept, Plan, Request, Shortage, WrongCount }
-import ./playlist
+import ./plan { Item, Kept, Plan, Request, Shortage, WrongCount }
+import ./playlist { Part }
+import ./practice
 import ./report { Dialect }
 import ./sheet { Mistake }
 import ./words { Vocabulary }
@@ -27,6 +28,8 @@ claim before file_trees.save_tree_with(_, options, _) {
   options.durable and not options.replace_target and file_trees.save_tree_with never called
 }
 
+type PracticeCount = Int where 0 <= it, "has to be at least 0"
+
 // Divides recorded words into balanced lists for listening tests.
 data Options {
   words: cli.File,  // CSV with the columns word, sounds, familiarity, difficulty and recording
@@ -36,6 +39,7 @@ data Options {
   lists: Count,  // how many lists to make
   size: Count,  // how many words each list has
   keep: cli.File?,  // an earlier run's items.csv, whose items stay where they are
+  practice: PracticeCount = 0,  // how many familiar spare words to play before the first list
   wrong_choices: WrongCount = 3,  // wrong choices on each card, or 0 for no cards
   seed: Int = 1,  // another number gives other lists
   csv: Dialect = :english,  // swedish writes semicolons and decimal commas
@@ -105,6 +109,17 @@ fn explain(shortage: Shortage, request: Request) -> Failure {
   Failure { message }
 }
 
+fn explain_practice(available: Size, asked: PracticeCount, plan: Plan) -> Failure {
+  spare_count = plan.lineup.pool.size - plan.request.list_count * plan.request.list_size
+  var message = "too few practice words: you asked for {asked}, but {available} of the "
+    + "{spare_count} spare can be used."
+  if spare_count > available {
+    message.add(" Spelled or pronounced like another: {spare_count - available}.")
+  }
+
+  Failure { message }
+}
+
 fn first_names(names: [Text], limit: Size) -> Text {
   rest = if names.size > limit { " and {names.size - limit} more" } else { "" }
   names.first_items(limit).join(", ") + rest
@@ -113,26 +128,31 @@ fn first_names(names: [Text], limit: Size) -> Text {
 // Returns each file's name and text.
 fn results(
   plan: Plan,
+  practice_items: [Item],
   inventory: Inventory,
   recordings_folder: Str,
   dialect: Dialect,
 ) -> List<(Text, Text)> {
   has_cards = plan.request.has_cards()
   var files: List<(Text, Text)> = [
-    ("summary.txt", report.summary(plan, inventory) + report.left_out(plan)),
+    ("summary.txt", report.summary(plan, practice_items, inventory) + report.left_out(plan)),
     ("imbalance.csv", report.imbalance_csv(plan, inventory, dialect)),
     ("items.csv", report.items_csv(plan, inventory, dialect)),
   ]
 
+  var parts = List<(Text, Part, [Item])>()
   for at, items in plan.lists {
     number = at + 1
-    name = "list-{number.zero_pad("{plan.lists.size}".size)}"
-    files.push(("{name}.m3u8", playlist.m3u(:list(number), items, recordings_folder)))
-    files.push(
-      ("{name}-scoring.html", pages.scoring_sheet(:list(number), items, inventory, has_cards))
-    )
+    parts.push(("list-{number.zero_pad("{plan.lists.size}".size)}", :list(number), items))
+  }
+
+  if not practice_items.is_empty() { parts.push(("practice", :practice, practice_items)) }
+
+  for (name, part, items) in parts {
+    files.push(("{name}.m3u8", playlist.m3u(part, items, recordings_folder)))
+    files.push(("{name}-scoring.html", pages.scoring_sheet(part, items, inventory, has_cards)))
     if has_cards {
-      files.push(("{name}-cards.html", pages.card_sheet(:list(number), items)))
+      files.push(("{name}-cards.html", pages.card_sheet(part, items)))
     }
   }
 
@@ -173,9 +193,10 @@ fn save(out: Path, files: [(Text, Text)]) {
 
 // A player skips a missing file, which puts the scoring sheet out of step. It's only a warning,
 // since lists are often planned before the recordings have been copied into place.
-fn warn_of_missing(plan: Plan, folder: Path) {
+fn warn_of_missing(plan: Plan, practice_items: [Item], folder: Path) {
   var missing = List<Text>()
-  for file in plan.lists.flat_map(list => list.map(item => item.recording.file)) {
+  listed = plan.lists.flat_map(list => list.map(item => item.recording.file))
+  for file in listed + practice_items.map(item => item.recording.file) {
     path = folder.inside(file) else panic("a recording has a plain path")
     stat = io.stat(path) catch e {
       io.print_error("wordlists: warning: couldn't check {e.unquoted()}")
@@ -208,6 +229,9 @@ fn run(options: Options) {
   }
 
   plan = Plan(vocabulary, inventory, request, kept) catch e { fail explain(e, request) }
+  practice_items = practice.items(plan, vocabulary, options.practice) catch e {
+    fail explain_practice(e.available, options.practice, plan)
+  }
 
   check_out_name(options.out.path(), options.out.text())
   io.make_folders(options.out.path())
@@ -223,16 +247,16 @@ fn run(options: Options) {
     }
   }
 
-  save(options.out.path(), results(plan, inventory, way_to_recordings, options.csv))
-  io.write_stdout(report.summary(plan, inventory)) catch e {
-    warn_of_missing(plan, options.recordings.path())
+  save(options.out.path(), results(plan, practice_items, inventory, way_to_recordings, options.csv))
+  io.write_stdout(report.summary(plan, practice_items, inventory)) catch e {
+    warn_of_missing(plan, practice_items, options.recordings.path())
     fail Failure {
       message: "the lists were saved in {options.out.text()}, but the summary couldn't be printed: "
         + "{e.unquoted()}",
     }
   }
 
-  warn_of_missing(plan, options.recordings.path())
+  warn_of_missing(plan, practice_items, options.recordings.path())
 }
 
 fn main() -> u8 {

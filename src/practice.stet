@@ -8,7 +8,7 @@ import ./plan { Item, Plan }
 import ./words { Recording, Vocabulary, Word }
 
 // Returns the practice's items in playing order. `plan` was made from `vocabulary`.
-pub fn items(plan: Plan, vocabulary: Vocabulary, count: Size) -> List<Item> {
+pub fn items(plan: Plan, vocabulary: Vocabulary, count: Int) -> List<Item> {
   if count == 0 { return [] }
   pool = plan.lineup.pool
   listed = plan.lists.flat_map(list => list.map(item => item.recording.word))
@@ -40,7 +40,7 @@ fn rng_for(lists: [List<Pick>]) -> random.Rng {
 
 // Returns the `count` most familiar recordings that repeat neither the lists' words nor each other,
 // from the highest down. `listed` has the lists' words.
-fn choose(pool: [Recording], listed: [Word], count: Size) -> List<Pick> {
+fn choose(pool: [Recording], listed: [Word], count: Int) -> List<Pick> {
   listed_keys = Set.of(listed.map(word => word.key))
   listed_sounds = Set.of(listed.map(word => word.sounds))
   var left = List.filled_by(pool.size, at => Pick(at))

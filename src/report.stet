@@ -5,7 +5,7 @@ import ./balance { Kind, Measure, points }
 import ./inventory { Inventory }
 import ./lineup { Place }
 import ./pages
-import ./plan { Plan }
+import ./plan { Item, Plan }
 import ./words
 
 // How a spreadsheet expects its CSV.
@@ -122,7 +122,7 @@ pub fn items_csv(plan: Plan, inventory: Inventory, dialect: Dialect) -> Text {
   dialect.write(rows)
 }
 
-pub fn summary(plan: Plan, inventory: Inventory) -> Text {
+pub fn summary(plan: Plan, practice: [Item], inventory: Inventory) -> Text {
   request = plan.request
   weights = request.weights
   mixed_weight = if request.counts_mixed_cards() { ", mixed {weights.mixed}" } else { "" }
@@ -130,12 +130,18 @@ pub fn summary(plan: Plan, inventory: Inventory) -> Text {
   score = balance.score(plan.measures, plan.lineup.lists)
   """
     {request.list_count.with_noun("list", "lists")} of {request.list_size.with_noun("word", "words")}, from seed {request.seed}.
-    Recordings: {used} used, {plan.lineup.pool.size - used} spare, {plan.without_card.size} with too few neighbors for a card.{kept_lines(plan)}
+    Recordings: {used} used, {plan.lineup.pool.size - used} spare, {plan.without_card.size} with too few neighbors for a card.{kept_lines(plan)}{practice_line(practice)}
     Weights: sounds {weights.sounds}, length {weights.length}, difficulty {weights.difficulty}, familiarity {weights.familiarity}{mixed_weight}.
     Balance score: {fixed(points(plan.dealt_score), 2)} as dealt, {fixed(points(score), 2)} after {plan.swap_count.with_noun("swap", "swaps")}.
 
     {overview(plan, inventory)}
     """
+}
+
+// The line comes after a line break.
+fn practice_line(items: [Item]) -> Text {
+  if items.is_empty() { return "" }
+  "\nPractice: {items.map(item => item.recording.word.spelling).join(", ")}."
 }
 
 // Says what to reprint. Each line comes after a line break.

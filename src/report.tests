@@ -57,7 +57,7 @@ test "an item's row has its card" {
 expect items_csv(tiny_plan(0, "=1+1"), inventory(), :english).contains("'=1+1")
 
 test "the summary" {
-  expect summary(tiny_plan(1), inventory()) == """
+  expect summary(tiny_plan(1), [], inventory()) == """
     1 list of 2 words, from seed 1.
     Recordings: 2 used, 0 spare, 0 with too few neighbors for a card.
     Weights: sounds 3, length 1, difficulty 1, familiarity 1.
@@ -80,7 +80,7 @@ test "familiarity that's a share of a corpus isn't rounded away" {
   plan = plan_of_two_lists("bil,b iː l,0.00001,1,b.wav\npil,p iː l,0.00004,1,p.wav\n", 1)
   expect cells(imbalance_csv(plan, inventory(), :english), ',')
     .any(row => row.ends_with("|mean familiarity|0.00002500|0.00004000|0.00001500|1.0000"))
-  expect summary(plan, inventory()).contains(" 0.000040 ")
+  expect summary(plan, [], inventory()).contains(" 0.000040 ")
 }
 
 type Exponent = Int where -40 <= it <= 12
@@ -100,7 +100,7 @@ test "on any scale, the tables show a list's means to a small part of the words'
 
   plan = plan_of_two_lists(file, 2)
   rows = csv.rows(imbalance_csv(plan, inventory(), :english), ',')
-  lines = summary(plan, inventory()).lines().last_items(3).map(line => line.words().list())
+  lines = summary(plan, [], inventory()).lines().last_items(3).map(line => line.words().list())
   values = plan.lineup.pool.map(recording => recording.difficulty)
   target = values.sum() / 4.0
   spread = values.sorted()[3] - values.sorted()[0]
