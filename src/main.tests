@@ -619,6 +619,10 @@ test "whatever fails, there's a whole set of files or none" with scenarios {
   with_tool(() => check_all_or_nothing(usual))
 }
 
+test "the practice is part of that whole set" with scenarios {
+  with_tool(() => check_all_or_nothing("{inputs} --out out --lists 1 --size 1 --practice 2"))
+}
+
 // The words that the examples of --keep choose from.
 const keep_rows = """
   dis,d iː s,5,-6,dis.wav
@@ -1160,5 +1164,78 @@ test "missing practice recordings are named after the lists'" with scenarios {
     unprinted = scenarios.start_command(command.replace("--out out", "--out unprinted"))
     unprinted.close_output()
     expect unprinted.wait_for_exit(1m) == 1 and unprinted.stderr().starts_with(warning)
+  })
+}
+
+type FewPractice = Int where 1 <= it <= 9
+
+const endings: List<Text> = [".m3u8", "-scoring.html", "-cards.html"]
+
+fn repeats(a: Take, b: Take) -> Bool { a.word.equals_no_case_ascii(b.word) or a.sounds == b.sounds }
+
+test "the practice's files have the words that the summary names, and no list changes" (
+  more: List<Sample>,
+  list_count: FewLists,
+  wrong_count: FewChoices,
+  count: FewPractice,
+  seed: Int,
+) with scenarios {
+  takes = takes_with(more)
+  shape = "--lists {list_count} --size 3 --wrong-choices {wrong_count} --seed {seed}"
+  with_tool(() => {
+    write_file("sounds.csv", readback.sounds_file)
+    write_file("words.csv", readback.words_file(takes))
+    plain = run_command("{inputs} --out plain {shape}")
+    run = run_command("{inputs} --out out {shape} --practice {count}")
+    expect run.exit_code == 0
+
+    var names: List<Text> = ["items.csv", "imbalance.csv"], heard = List<Take>()
+    for number in 1..=list_count {
+      names.append(endings.map(end => "list-{number}{end}"))
+      heard.append(readback.read_playlist(saved("list-{number}.m3u8"), number, takes))
+    }
+
+    for name in names { expect read_file("out/{name}") == read_file("plain/{name}") }
+
+    warm_up = readback.read_playlist(saved("practice.m3u8"), none, takes)
+    line = "Practice: {warm_up.map(row => row.word).join(", ")}.\n"
+    expect warm_up.size == count and run.stdout == plain.stdout.replace("Weights", "{line}Weights")
+    expect warm_up.map(row => -row.familiarity).is_sorted()
+    for row in warm_up {
+      expect not heard.any(other => repeats(row, other))
+      heard.push(row)
+    }
+
+    var cards = List<List<Text>>.filled(count, [])
+    if wrong_count > 0 {
+      cards = readback.read_practice_cards(saved("practice-cards.html"), warm_up)
+      readback.check_cards(saved("practice-cards.html"), none, warm_up, cards, takes)
+      expect cards.all(card => card[1..].size == wrong_count + 1)
+      times =
+        List.filled_by(wrong_count + 1, at => cards.count(card => card[0] == pages.letter(at)))
+      expect times.all(a => times.all(b => a <= b + 1))
+    }
+
+    readback.check_scoring_sheet(saved("practice-scoring.html"), none, warm_up, cards)
+  })
+}
+
+test "keeping a run's own items.csv gives the same practice too, whatever the seed" (
+  more: List<Sample>,
+  list_count: FewLists,
+  wrong_count: FewChoices,
+  count: FewPractice,
+  seeds: (Int, Int),
+) with scenarios {
+  shape = "--lists {list_count} --size 3 --wrong-choices {wrong_count} --practice {count}"
+  with_tool(() => {
+    write_file("sounds.csv", readback.sounds_file)
+    write_file("words.csv", readback.words_file(takes_with(more)))
+    first = run_command("{inputs} --out first {shape} --seed {seeds.0}")
+    run = run_command("{inputs} --out out {shape} --seed {seeds.1} --keep first/items.csv")
+    expect first.exit_code == 0 and run.exit_code == 0
+    for end in endings {
+      expect read_file("out/practice{end}") == read_file("first/practice{end}")
+    }
   })
 }

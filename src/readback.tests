@@ -17,13 +17,20 @@ pub fn words_file(takes: [Take]) -> Text {
   "word,sounds,familiarity,difficulty,recording\n{rows.join("\n")}\n"
 }
 
+// A list's number, or none for the practice.
+type Number = Int?
+
+fn title(number: Number) -> Text {
+  if number is some(n) { "List {n}" } else { "Practice" }
+}
+
 // The rows that a playlist plays. Its titles may have nothing but the list and the item.
-pub fn read_playlist(text: Str, number: Int, takes: [Take]) -> List<Take> {
+pub fn read_playlist(text: Str, number: Number, takes: [Take]) -> List<Take> {
   lines = text.lines()
   expect lines[0] == "#EXTM3U"
   var played = List<Take>()
   for at, entry in lines[1..].chunks(2).list() {
-    expect entry[0] == "#EXTINF:-1,List {number} item {at + 1}"
+    expect entry[0] == "#EXTINF:-1,{title(number)} item {at + 1}"
     played.push(
       takes.first_where(row => entry[1] == "../audio/{row.file}")
         else panic("no row has this recording")
@@ -56,8 +63,21 @@ pub fn read_items(text: Str, number: Int, played: [Take]) -> List<CardCells> {
   rows.map(row => copy row[7..])
 }
 
-pub fn check_scoring_sheet(page: Str, number: Int, played: [Take], cards: [CardCells]) {
-  expect visible(page, "<h1>") == ["List {number}: scoring sheet"]
+// The practice isn't in items.csv, so its answer is the letter at which a card has the played word.
+pub fn read_practice_cards(page: Str, played: [Take]) -> List<CardCells> {
+  var cards = List<CardCells>()
+  for at, line in visible(page, "<section") {
+    choices = line.words().list()[1..].chunks(2).map(pair => (Text(pair[0]), Text(pair[1])))
+    right = choices.filter(choice => choice.1 == played[at].word)
+    expect right.size == 1
+    cards.push([right[0].0] + choices.map(choice => choice.1))
+  }
+
+  cards
+}
+
+pub fn check_scoring_sheet(page: Str, number: Number, played: [Take], cards: [CardCells]) {
+  expect visible(page, "<h1>") == ["{title(number)}: scoring sheet"]
   expect visible(page, "<tr><td>") == List.filled_by(played.size, at => {
     answer = cards[at].first_items(1).map(letter => " {letter}").join("")
     "{at + 1} {played[at].word} {played[at].transcription()}{answer} / {played[at].sounds.size} ☐"
@@ -67,12 +87,13 @@ pub fn check_scoring_sheet(page: Str, number: Int, played: [Take], cards: [CardC
     == ["Total / {played.sum(row => row.sounds.size)} / {played.size}"]
 }
 
-pub fn check_cards(page: Str, number: Int, played: [Take], cards: [CardCells], takes: [Take]) {
-  expect visible(page, "<h1>") == ["List {number}: cards"]
+pub fn check_cards(page: Str, number: Number, played: [Take], cards: [CardCells], takes: [Take]) {
+  expect visible(page, "<h1>") == ["{title(number)}: cards"]
+  tag: Text = if number is some(n) { "{n}" } else { "P" }
   printed = visible(page, "<section")
   expect printed.size == played.size
   for at, card in cards {
-    var expected = "{number}:{at + 1}", right_count = 0
+    var expected = "{tag}:{at + 1}", right_count = 0
     for position, choice in card[1..] {
       letter = "{Char(u8('A' + position))}"
       expected.add(" {letter} {choice}")

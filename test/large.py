@@ -157,8 +157,8 @@ for number, played in enumerate(lists, 1):
             assert math.isclose(float(rows[name][column]), value, abs_tol=0.0001)
 
 
-def run_keeping(out, list_count):
-    options = f"--keep study/lists/items.csv --seed 2 --lists {list_count} --size {SIZE}"
+def run_keeping(out, list_count, more=""):
+    options = f"--keep study/lists/items.csv --seed 2 --lists {list_count} --size {SIZE} {more}"
     command = [os.environ["PROGRAM"], *f"{arguments.replace('study/lists', out)} {options}".split()]
     return subprocess.run(command, capture_output=True, text=True, check=True).stdout
 
@@ -167,6 +167,43 @@ def run_keeping(out, list_count):
 assert "Items kept: 1000 of 1000.\nWeights" in run_keeping("study/same", LISTS)
 names = set(os.listdir("study/lists")) - {"summary.txt"}
 assert set(filecmp.cmpfiles("study/lists", "study/same", names, shallow=False)[0]) == names
+
+
+def check_practice(out, count):
+    """Returns the practice's words, which have to repeat nothing and leave the lists alone."""
+    printed = run_keeping(f"study/{out}", LISTS, f"--practice {count}")
+    assert set(filecmp.cmpfiles("study/lists", f"study/{out}", names, shallow=False)[0]) == names
+    with open(f"study/{out}/practice.m3u8") as file:
+        played = [by_file[os.path.basename(line.strip())] for line in file if line[0] != "#"]
+    assert f"\nPractice: {', '.join(word['word'] for word in played)}.\nWeights" in printed
+    for column in "word", "sounds":
+        assert len({word[column] for word in spoken + played}) == LISTS * SIZE + count
+    sheet = read_page(f"../{out}/practice-scoring.html", "<tr><td>.*?</tr>")[1:]
+    cards = read_page(f"../{out}/practice-cards.html", "<section.*?</section>")[1:]
+    assert len(played) == len(sheet) == len(cards) == count
+    for word, row, card in zip(played, sheet, cards):
+        choices = dict(zip(card.split()[1::2], card.split()[2::2]))
+        assert row.split()[1] == choices.pop(row.split()[-4]) == word["word"] and len(choices) == 3
+        for choice in choices.values():
+            assert all(one_apart(word["sounds"].split(), other) for other in readings[choice])
+    return played
+
+
+# The practice has the most familiar spares that repeat nothing.
+heard = list(spoken)
+for word in sorted(pool, key=lambda word: -word["familiarity"]):
+    if not any(word["word"] == other["word"] or word["sounds"] == other["sounds"] for other in heard):
+        heard.append(word)
+assert check_practice("practice", 500) == heard[LISTS * SIZE:][:500]
+
+# A shortage names a number that can really be had.
+try:
+    run_keeping("study/short", LISTS, f"--practice {RECORDED}")
+    raise AssertionError("there can't be that many spares")
+except subprocess.CalledProcessError as refusal:
+    most = int(re.search(r"too few practice words: .* but (\d+) of", refusal.stderr)[1])
+assert most >= len(heard) - LISTS * SIZE and not os.path.exists("study/short")
+check_practice("most", most)
 
 # Each list loses its seventh recording, and there are two more lists.
 for played in lists:
