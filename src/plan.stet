@@ -98,16 +98,16 @@ pub type Plan {
     }
   }
 
-spec fn are_unlike(a: Word, b: Word) -> Bool { a.key != b.key and a.sounds != b.sounds }
+pub spec fn are_unlike(a: Word, b: Word) -> Bool { a.key != b.key and a.sounds != b.sounds }
 
-spec fn answers_of(items: [Item]) -> [Size] { items.map(item => item.card.answer) }
+pub spec fn answers_of(items: [Item]) -> [Size] { items.map(item => item.card.answer) }
 
 spec fn mixed_count(items: [Item]) -> Int {
   items.count(item => is_mixed(item.card.spoken, item.card.wrong))
 }
 
 // Whether `word` is one of `words`, and they give its spelling no other pronunciation.
-spec fn has_one_reading(word: Word, words: [Word]) -> Bool {
+pub spec fn has_one_reading(word: Word, words: [Word]) -> Bool {
   words.has(word) and every other in words { other.key != word.key or other.sounds == word.sounds }
 }
 

@@ -1,14 +1,55 @@
 // A few words to learn the task on, which are picked from the spares once the lists are finished.
 import random
-import ./answers
+import ./answers { are_even }
 import ./cards { Card }
 import ./distinct
 import ./lineup { Pick, TooFewWords }
-import ./plan { Item, Plan }
+import ./plan { Item, Plan, answers_of, are_unlike, has_one_reading }
 import ./words { Recording, Vocabulary, Word }
 
 // Returns the practice's items in playing order. `plan` was made from `vocabulary`.
 pub fn items(plan: Plan, vocabulary: Vocabulary, count: Int) -> List<Item> {
+  require count >= 0
+  claim count > 0 or succeeds
+  claim if succeeds { result.size == count }
+
+  // Each item is a recording that could have been dealt, with a full card of the researcher's
+  // words.
+  claim if succeeds {
+    every item in result {
+      (any recording in plan.lineup.pool { identical(item.recording, recording) })
+        and item.card.spoken == item.recording.word
+        and item.card.wrong.size == plan.request.wrong_count
+        and every word in item.card.wrong { has_one_reading(word, vocabulary.words) }
+    }
+  }
+
+  claim if succeeds { are_even(answers_of(result), plan.request.wrong_count + 1) }
+
+  // No word is more familiar than one that's played before it.
+  claim if succeeds {
+    every i, item in result {
+      every j in 0..i {
+        not (item.recording.familiarity > result[j].recording.familiarity)
+      }
+    }
+  }
+
+  // Nobody practices a word that they'll be tested on, or hears one twice, under any spelling.
+  claim if succeeds {
+    every item in result {
+      every list in plan.lists {
+        every other in list { are_unlike(item.recording.word, other.recording.word) }
+      }
+    }
+  }
+
+  claim if succeeds {
+    every i, item in result {
+      every j in 0..i { are_unlike(item.recording.word, result[j].recording.word) }
+    }
+  }
+
   if count == 0 { return [] }
   pool = plan.lineup.pool
   listed = plan.lists.flat_map(list => list.map(item => item.recording.word))
@@ -17,14 +58,18 @@ pub fn items(plan: Plan, vocabulary: Vocabulary, count: Int) -> List<Item> {
   candidates = cards.unambiguous(vocabulary.words)
   spoken = Set.of(listed.map(word => word.sounds) + picks.map(pick => pool[pick].word.sounds))
   wrong_count = plan.request.wrong_count
-  var rng = rng_for(plan.lineup.lists), result = List<Item>()
+  var rng = rng_for(plan.lineup.lists), made = List<Item>()
   letters = answers.deal(List<Size?>.filled(count, none), wrong_count + 1, edit rng)
   for at, pick in picks {
+    invariant made.size == at and every i, item in made {
+      identical(item.recording, pool[picks[i]]) and item.card.answer == letters[i]
+    }
+
     card = Card(pool[pick].word, candidates, spoken, wrong_count, letters[at], edit rng)
-    result.push(Item { recording: pool[pick], card })
+    made.push(Item { recording: pool[pick], card })
   }
 
-  result
+  made
 }
 
 // Keeping a run's own items.csv has to give the same cards whatever the seed, and that file doesn't
@@ -41,6 +86,11 @@ fn rng_for(lists: [List<Pick>]) -> random.Rng {
 // Returns the `count` most familiar recordings that repeat neither the lists' words nor each other,
 // from the highest down. `listed` has the lists' words.
 fn choose(pool: [Recording], listed: [Word], count: Int) -> List<Pick> {
+  require count >= 0
+  claim if succeeds { result.size == count }
+  claim if succeeds { are_unheard(pool, result, listed) }
+  claim if succeeds { are_all_unlike(pool, result) and are_in_order(pool, result) }
+
   listed_keys = Set.of(listed.map(word => word.key))
   listed_sounds = Set.of(listed.map(word => word.sounds))
   var left = List.filled_by(pool.size, at => Pick(at))
@@ -57,6 +107,16 @@ fn choose(pool: [Recording], listed: [Word], count: Int) -> List<Pick> {
   if reserve.size < count { fail TooFewWords { available: reserve.size } }
 
   while chosen.size < count {
+    invariant are_unheard(pool, chosen, listed) and are_unheard(pool, left, listed)
+    invariant are_all_unlike(pool, chosen)
+    invariant are_in_order(pool, chosen) and are_in_order(pool, left)
+    invariant every pick in left {
+      every earlier in chosen {
+        are_unlike(pool[pick].word, pool[earlier].word)
+          and not (pool[pick].familiarity > pool[earlier].familiarity)
+      }
+    }
+
     next = left.remove(0)
     needed = count - chosen.size - 1
     rest = unlike(pool, left, next)
@@ -70,6 +130,24 @@ fn choose(pool: [Recording], listed: [Word], count: Int) -> List<Pick> {
   }
 
   chosen
+}
+
+spec fn are_unheard(pool: [Recording], picks: [Pick], listed: [Word]) -> Bool {
+  every pick in picks {
+    pick < pool.size and every word in listed { are_unlike(pool[pick].word, word) }
+  }
+}
+
+spec fn are_all_unlike(pool: [Recording], picks: [Pick]) -> Bool {
+  every i, pick in picks {
+    every j in 0..i { are_unlike(pool[pick].word, pool[picks[j]].word) }
+  }
+}
+
+spec fn are_in_order(pool: [Recording], picks: [Pick]) -> Bool {
+  every i, pick in picks {
+    every j in 0..i { not (pool[pick].familiarity > pool[picks[j]].familiarity) }
+  }
 }
 
 fn unlike(pool: [Recording], picks: [Pick], other: Pick) -> List<Pick> {
