@@ -45,3 +45,16 @@ sed 's/gäst.wav//' example/words.csv > withdrawn.csv
   --lists 5 --size 25 --keep lists/items.csv --out more > printed 2> /dev/null
 grep -E '^(Items kept|List [0-9]+):' "$project/README.md" > shown
 grep -E '^(Items kept|List [0-9]+):' printed | diff shown -
+
+# It shows the example's practice words too, and says how many can be had.
+"$PROGRAM" --words example/words.csv --sounds example/sounds.csv --recordings example \
+  --lists 4 --size 25 --practice 5 --out practiced > printed 2> /dev/null
+test "$(grep '^Practice: ' printed)" = "$(grep '^Practice: ' "$project/README.md")"
+diff -r -x 'practice*' -x summary.txt lists practiced
+
+status=0
+"$PROGRAM" --words example/words.csv --sounds example/sounds.csv --recordings example \
+  --lists 4 --size 25 --practice 73 --out too-many 2> refusal || status=$?
+test "$status" -eq 1
+test ! -e too-many
+grep -qF 'too few practice words: you asked for 73, but 68 of the 73 spare' refusal
