@@ -63,3 +63,30 @@ These follow the tickets or NOTES.md, but could hurt a study. Each was seen with
 - A `Total,100` row in the sounds is taken for a sound, which halves the other targets. The summary does show `sound Total` as the furthest.
 - 100 lists of 50 from 20,000 recordings take 5 minutes, with nothing printed meanwhile. That's far beyond a listening study.
 - `--keep` with `--size 100000000000000000` panics, with exit code 101. No user would ask for that.
+
+## 2027-01-09, second review, of efe13c4
+
+**I found no new bug.** The code is the same as in the review above. Its two bugs still happen, and its five questions are still open.
+
+### What I tried
+- Every single swap, by brute force and with a score written from README.md, in 1,462 small studies with homophones, second takes, kept places and weights from 0 to 1000. None would have improved the lists.
+- 3,000 runs with a few bytes damaged in the words, the sounds or the `--keep` file. None panicked.
+- items.csv as a spreadsheet might save it again: other separators, capitals, decomposed accents, padding, and shuffled rows and columns. Keeping it gave the same playlists, sheets, cards and tables.
+- Files from R, UTF-16, lone CRs, `sep=;`, notes with line breaks, `-0.0` tied with `0.0`, extreme numbers, and odd names of recordings.
+- A save that hits a file size limit and is run again, full or closed outputs, and one run's folder inside another's.
+- Other shapes of study. With 3,000 recordings, extreme weights, all ties, 20 wrong choices, 1 list of 2,500 and 2,500 lists of 1 each take under 5 s. With 20 speakers of 1,000 words, 12 lists of 50 take about 23 s.
+- What the results do to a study, which led to the questions below.
+
+Not tried: I had no browser or audio player, so I haven't seen the pages printed or heard a playlist. Print a card of words with ten or more letters before using any, since a choice gets only about 4 cm at 22 points.
+
+### For the owner to decide
+These follow README.md or NOTES.md, or aren't ruled out there, but could hurt a study. The worst is first. Unless it says otherwise, each was seen with the example's 4 lists of 25, from seed 1.
+
+1. **After more words are recorded, a new list isn't as hard as the kept ones.** Add a second take of each word with a difficulty 4 higher, and go to 5 lists with `--keep`. The kept lists have mean difficulties of -7.32 to -7.36, and list 5 gets -5.31, since the target is the mean of today's recordings. Without the new takes it gets -7.29, so a match was there to be had. The table shows the gap, but gives list 5 a score of 11 and the others about 340, as if it were the good one. Should new lists aim at the kept lists' means?
+2. **"New cards" can also change the scoring sheet's answers.** Remove the unrecorded word *vid*, and keep the lists. The summary says `List 3: new cards at 7.`, and the right answer there, *vis*, moves from D to B. A tester who reprints only the cards marks a right answer as wrong. README.md mentions reprinting a sheet only for corrected sounds. Should a remade card keep its letter, or the summary name the sheet?
+3. **Answers can be guessed by comparing cards.** Wrong choices favor unspoken words, so the same few come up again and again. Picking each card's choice that's printed least often gets 34% right from that list's cards alone, and 53% from all four lists' cards, where chance is 25%. With 2 lists of 50, one list's cards give 43%. These are means over 20 seeds. Should the wrong choices be spread more evenly, or listeners see only one card at a time?
+4. **One stray number weakens the balance of every list, even if its word isn't used.** Give *bil* a difficulty of 999, a common code for "not measured". Over 20 seeds it was never dealt, but the median distance between the easiest and the hardest list grew from 0.05 to 0.64. The score rises only from 29 to 38, and the plain sign is a target of -1.51. Raw corpus counts can do the same: in a generated study of 20 lists, mean familiarity ran from 5 to 123, while every list scored 17 to 19. Should a far-off number get a warning?
+5. **A column with both marks is read without a warning.** Between tabs, `12.400`, `950` and `2,5` are read as 12.4, 950 and 2.5, though the 2,5 shows that the point separates thousands. So are `12,400`, `950` and `2.5` between semicolons. Should a column that uses both as its decimal mark be refused?
+6. **Ditto marks in an ignored column hide rows.** Save the words with tabs and a `note` column, and type a bare `"` as the note of *pil* and of *pris*. The ten rows after *pil* become part of its note, and the run succeeds with 170 recordings and not 180. That's valid CSV, so it takes a file that's handwritten or saved without quoting. Should a cell that spans rows of words get a warning?
+7. **If `--recordings` is a link, the playlists go around it.** With study/audio a link to ../nas/audio, they have `../../nas/audio/fall.wav`. Copy the study to another place, with the audio itself in place of the link, and the playlists no longer find it. Should they use the path as it was typed?
+8. **Speakers aren't balanced.** With each word recorded by two speakers, with the same numbers, one speaker has 18 of list 3's items and 11 of each other list's. NOTES.md lets a list mix speakers, but the summary doesn't show the mix. Should it?
