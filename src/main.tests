@@ -1239,3 +1239,57 @@ test "keeping a run's own items.csv gives the same practice too, whatever the se
     }
   })
 }
+
+// Runs on three recorded words with these familiarities, and an unrecorded one with these cells.
+fn run_with_numbers(
+  separator: Str,
+  recorded: [Str],
+  familiarity: Str,
+  difficulty: Str = "",
+) -> CommandResult {
+  rows: List<List<Str>> = [
+    ["word", "sounds", "familiarity", "difficulty", "recording"],
+    ["bil", "b iː l", recorded[0], "-7", "bil.wav"],
+    ["pil", "p iː l", recorded[1], "-6", "pil.wav"],
+    ["sil", "s iː l", recorded[2], "-8", "sil.wav"],
+    ["mil", "m iː l", familiarity, difficulty, ""],
+  ]
+
+  write_file("sounds.csv", "sound,frequency\nb,1\np,2\ns,3\nl,8\niː,\nm,\n")
+  write_file("words.csv", rows.map(row => row.join(separator)).join("\n"))
+  run_command("{inputs} --out out --lists 1 --size 3")
+}
+
+test "an unrecorded word's non-number doesn't get 12.400 read as 12.4" with scenarios {
+  (separator, number, other) = each(
+    (";", "12.400", "1.250.000"),
+    (";", "12.400", "n.a."),
+    (";", "12.400", "."),
+    ("\t", "12,400", "1,250,000"),
+  )
+  with_tool(() => {
+    expect run_with_numbers(separator, [number, "950", "300"], other) == refusal(
+      "words.csv, line 2: the familiarity {number} may have a thousands separator, "
+        + "so save the column without one, or with more or fewer decimals"
+    )
+  })
+}
+
+test "an unrecorded word's NA doesn't get a good column refused" with scenarios {
+  last = each("3.015", "3.000")
+  with_tool(() => {
+    expect run_with_numbers(";", ["5.125", "4.250", last], "NA", "NA") == CommandResult {
+      stdout: """
+        1 list of 3 words, from seed 1.
+        Recordings: 3 used, 0 spare, 0 with too few neighbors for a card.
+        Weights: sounds 1, length 1, difficulty 1, familiarity 1, mixed 1.
+        Balance score: 0.61 as dealt, 0.61 after 0 swaps.
+
+        List    Difficulty  Familiarity  Sounds  Mixed  Score  Furthest sound
+        target       -7.00         4.13    9.00   0.00
+        1            -7.00         4.13    9.00   0.00   0.61  sound b: 1 for 0.43
+
+        """,
+    }
+  })
+}
