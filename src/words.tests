@@ -52,3 +52,58 @@ expect parse("jul,j ʉː l,1,1,a.wav\nju,j ʉː,1,1,A.wav\n") fails Mistake {
   line: 3,
   message: "the recording A.wav is on line 2 too, as a.wav, which some disks take for the same",
 }
+
+// What a spreadsheet may hold where nothing was measured.
+table NonNumber | text: Str {
+  na            | "NA"
+  abbreviation  | "n.a."
+  point         | "."
+  comma         | ","
+  dash          | "-"
+  prose         | "rare, see note"
+  points        | "1.250.000"
+  commas        | "1,250,000"
+  both          | "1.250,5"
+  percentage    | "2.5%"
+  not_a_number  | "NaN"
+  hidden        | "2\u{200b}5"
+}
+
+table Number    | text: Str {
+  whole         | "950"
+  point_group   | "12.400"
+  comma_group   | "12,400"
+  point_decimal | "2.5"
+  comma_decimal | "2,5"
+}
+
+// A row's familiarity and difficulty. Only one with two numbers has a recording.
+type Cell = number(Number) | other(NonNumber)
+type FewRows = List<[Cell; 2]> where it.size <= 4
+
+// The recordings that are read, or the reason that they aren't.
+fn outcome(rows: FewRows, separator: Str, shows_non_numbers: Bool) -> (List<Recording>, Mistake?) {
+  var text = "word,sounds,familiarity,difficulty,recording\n".replace(",", separator)
+  for at, row in rows {
+    cells = row.map(cell => match cell {
+      :number(number) => "\"{number.text}\""
+      :other(other) => if shows_non_numbers { "\"{other.text}\"" } else { "" }
+    })
+
+    file = if row.all(cell => cell is :number(_)) { "{at}.wav" } else { "" }
+    text.add("jul{separator}j{separator}{cells.join(separator)}{separator}{file}\n")
+  }
+
+  vocabulary = Vocabulary.parse(text, Inventory.parse("sound,frequency\nj,1\n")) catch e {
+    return ([], e)
+  }
+
+  (vocabulary.recordings, none)
+}
+
+test "an unrecorded word's familiarity or difficulty that isn't a number acts as a blank" (
+  rows: FewRows,
+) {
+  separator = each(",", ";", "\t")
+  expect outcome(rows, separator, true) == outcome(rows, separator, false)
+}
