@@ -15,6 +15,7 @@
 9. With the same words, sounds and options, keeping a run's own items.csv gives the same playlists, sheets, cards and tables, whatever the seed. That includes the practice's.
 10. For the same files, seed and other options, `--practice` changes no list's playlist, sheet or cards, and neither table.
 11. The practice playlist, sheet and cards have the words that the summary names, in that order.
+12. An unrecorded word's familiarity or difficulty that isn't a number acts as a blank.
 
 ## Other rules
 - "Used twice" covers spoken words only. A wrong choice may be on several cards, and may be spoken elsewhere.
@@ -29,7 +30,7 @@
 - A playlist's titles give only the list, or `Practice`, and the item, and never the word.
 - The same files, options and seed give the same results. With `--mixed-weight 0`, a seed gives the lists and cards that it gave before that option existed.
 - The first mistake in an input stops the run, with its file and line. That includes a sound that the table of sounds lacks, an invisible character in a cell, and a number beyond ±1e15. Other columns and empty rows are ignored, but any other row needs as many cells as the header.
-- A number is refused if it may have a thousands separator, as 12,400 may between tabs and 12.400 between semicolons. It's read as a decimal if every number in its column has that mark, or if one such as 2,5 shows what the mark is. Between tabs or commas, a point is always decimal.
+- A number is refused if it may have a thousands separator, as 12,400 may between tabs and 12.400 between semicolons. It's read as a decimal if every number in its column has that mark, or if one such as 2,5 shows what the mark is. Cells that aren't numbers, such as `NA` or 1.250.000, count for neither. Between tabs or commas, a point is always decimal.
 - The tables give difficulty or familiarity more decimals if its standard deviation is 0.1 or less.
 - In the CSV files that are written, a cell that a spreadsheet would take for a formula, such as the sounds `@ n`, begins with `'`. `--keep` reads a cell with or without that mark.
 - A recording is a plain relative path with forward slashes, and no `.` or `..` as a name.

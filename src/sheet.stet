@@ -92,9 +92,10 @@ fn next_filled_row(edit reader: csv.Reader) -> Bool {
 
 // Beside 950, 12,400 may be twelve thousand or just twelve, unless a number such as 2,5 shows what
 // the mark is for. If every number has the mark, only the scale is in doubt, which doesn't matter.
+// A cell that isn't a number shows nothing either way.
 fn mark_unclear(edit rows: List<Row>, column: Str, mark: Ascii) {
-  if rows.all(row => row.is_blank(column) or row.cell(column).has(mark)) { return }
-  if rows.any(row => has_decimals(row.cell(column), mark)) { return }
+  numbers = rows.filter_map(row => row.as_number(column).map(_ => Text(row.cell(column))))
+  if numbers.all(cell => cell.has(mark)) or numbers.any(cell => has_decimals(cell, mark)) { return }
   for edit row in rows {
     if row.cell(column).has(mark) { row.unclear_columns.push(column) }
   }
@@ -138,11 +139,15 @@ pub fn Row.text(self, column: Str) -> Str {
   cell
 }
 
+fn Row.as_number(self, column: Str) -> F64? {
+  var digits = @cell(column).replace("\u{2212}", "-")  // Swedish locales write this minus sign.
+  if @has_decimal_commas { digits = digits.replace(",", ".") }
+  digits.to_float()
+}
+
 pub fn Row.number(self, column: Str) -> F64 {
   cell = @text(column)
-  var digits = cell.replace("\u{2212}", "-")  // Swedish locales write this minus sign.
-  if @has_decimal_commas { digits = digits.replace(",", ".") }
-  number = digits.to_float() else fail @mistake("the {column} \"{cell}\" isn't a number")
+  number = @as_number(column) else fail @mistake("the {column} \"{cell}\" isn't a number")
   if number.abs() > max_magnitude { fail @mistake("the {column} {cell} is beyond ±1e15") }
   if @unclear_columns.has(column) {
     advice = "save the column without one, or with more or fewer decimals"
