@@ -1293,3 +1293,76 @@ test "an unrecorded word's NA doesn't get a good column refused" with scenarios 
     }
   })
 }
+
+test "a new list aims at the kept one, and not at the second takes" with scenarios {
+  rows = """
+    bil,b iː l,6,-8,bil.wav
+    gris,g r iː s,4,-7,gris.wav
+    bil,b iː l,6,-4,bil2.wav
+    gris,g r iː s,4,-3,gris2.wav
+    sol,s uː l,6.5,-8.5,sol.wav
+    tal,t ɑː l,5,-6,tal.wav
+    """
+  with_tool(() => {
+    write_rows(rows, "s,5\nl,3\nt,1\n")
+    write_file("keep.csv", "list,item,word,recording\n1,1,bil,bil.wav\n1,2,gris,gris.wav\n")
+    expect run_command("{with_keep} --lists 2 --size 2 --wrong-choices 0") == CommandResult {
+      stdout: """
+        2 lists of 2 words, from seed 1.
+        Recordings: 4 used, 2 spare, 0 with too few neighbors for a card.
+        Items kept: 2 of 4.
+        List 2: new words at 1-2.
+        Weights: sounds 1, length 1, difficulty 1, familiarity 1.
+        Balance score: 5.78 as dealt, 5.78 after 0 swaps.
+
+        List    Difficulty  Familiarity  Sounds  Score  Furthest sound
+        target       -7.50         5.00    7.00
+        1            -7.50         5.00    7.00   0.17  sound l: 1 for 0.67
+        2            -7.25         5.75    6.00   5.61  sound s: 1 for 2.22
+
+        """,
+    }
+  })
+}
+
+test "a list that's only partly kept has no say in the targets" with scenarios {
+  rows = """
+    bil,b iː l,6,-8,bil.wav
+    gris,g r iː s,4,-7,gris.wav
+    sol,s uː l,7,-9,sol.wav
+    tal,t ɑː l,5,-6,tal.wav
+    is,iː s,2,-3,is.wav
+    hus,h ʉː s,,,
+    stol,s t uː l,3,-5,stol.wav
+    """
+  keep_file = """
+    list,item,word,recording
+    1,1,bil,bil.wav
+    1,2,gris,gris.wav
+    2,1,is,is.wav
+    2,2,hus,hus.wav
+    3,1,sol,sol.wav
+    3,2,tal,tal.wav
+    """
+  with_tool(() => {
+    write_rows(rows, "s,5\nl,3\nt,1\n")
+    write_file("keep.csv", keep_file)
+    expect run_command("{with_keep} --lists 3 --size 2 --wrong-choices 0") == CommandResult {
+      stdout: """
+        3 lists of 2 words, from seed 1.
+        Recordings: 6 used, 0 spare, 0 with too few neighbors for a card.
+        Items kept: 5 of 6.
+        List 2: new words at 2.
+        Weights: sounds 1, length 1, difficulty 1, familiarity 1.
+        Balance score: 29.27 as dealt, 29.27 after 0 swaps.
+
+        List    Difficulty  Familiarity  Sounds  Score  Furthest sound
+        target       -7.50         5.50    6.50
+        1            -7.50         5.00    7.00   0.77  sound l: 1 for 0.67
+        2            -4.00         2.50    6.00  25.66  sound t: 1 for 0.44
+        3            -7.50         6.00    6.00   2.84  sound s: 1 for 2.22
+
+        """,
+    }
+  })
+}

@@ -58,3 +58,11 @@ status=0
 test "$status" -eq 1
 test ! -e too-many
 grep -qF 'too few practice words: you asked for 73, but 68 of the 73 spare' refusal
+
+# After a second take of each recording, 4 harder, a fifth list is within 0.1 of every kept one.
+awk -F, -v OFS=, '{ print } NR > 1 && $5 != "" { $4 += 4; $5 = "2-" $5; print }' \
+  example/words.csv > retaken.csv
+"$PROGRAM" --words retaken.csv --sounds example/sounds.csv --recordings example \
+  --lists 5 --size 25 --keep lists/items.csv --out retaken > printed 2> /dev/null
+test "$(awk '/^[1-5]  / { mean[$1] = $2 }
+  END { for (n = 1; n <= 4; n++) near += (mean[5] - mean[n]) ^ 2 <= 0.01; print near }' printed)" -eq 4
