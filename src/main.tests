@@ -1366,3 +1366,72 @@ test "a list that's only partly kept has no say in the targets" with scenarios {
     }
   })
 }
+
+fn table_rows(path: Str) -> List<List<Text>> {
+  csv.rows(read_file(path) else panic("{path} wasn't saved"), ',')[1..]
+}
+
+fn mean_of(takes: [Take], value: fn(Take) -> F64) -> F64 {
+  takes.map(value).sum() / F64(takes.size)
+}
+
+fn deviation_of(takes: [Take], value: fn(Take) -> F64) -> F64 {
+  center = mean_of(takes, value)
+  mean_of(takes, row => (value(row) - center).powi(2)).sqrt()
+}
+
+// Checks one list's row of imbalance.csv, to the rounding of its cells and of each word's gap.
+fn check_standing(row: [Text], target: F64, gap: F64) {
+  expect row[2].to_float() is some(shown) and (shown - target).abs() <= 1e-4
+  expect row[5].to_float() is some(score) and (score - gap * gap).abs() <= 1e-4 + 1e-5 * gap.abs()
+}
+
+test "the targets are the whole kept lists' means just when there's a list to match to them" (
+  more: List<Sample>,
+  list_count: FewLists,
+  is_kept: [[Bool; 2]; 3],
+  seed: Int,
+) with scenarios {
+  takes = takes_with(more)
+  shape = "--lists {list_count} --size 2 --wrong-choices 0"
+  with_tool(() => {
+    write_file("sounds.csv", readback.sounds_file)
+    write_file("words.csv", readback.words_file(takes))
+
+    // With no weights, the earlier lists may have any means.
+    unweighted = "--length-weight 0 --difficulty-weight 0 --familiarity-weight 0"
+    expect run_command("{inputs} --out first {shape} {unweighted} --seed {seed}").exit_code == 0
+    var keep_file = "list,item,word,recording\n", whole = List<Take>()
+    for at, row in table_rows("first/items.csv") {
+      if is_kept[at / 2][at % 2] { keep_file.add("{row[0]},{row[1]},{row[2]},{row[6]}\n") }
+      if is_kept[at / 2] == [true, true] { whole.append(takes.filter(one => one.file == row[6])) }
+    }
+
+    write_file("keep.csv", keep_file)
+    expect run_command("{with_keep} {shape}").exit_code == 0
+    model = if 0 < whole.size < 2 * list_count { whole } else { takes }
+    for number in 1..=list_count {
+      list = readback.read_playlist(saved("list-{number}.m3u8"), number, takes)
+      rows = table_rows("out/imbalance.csv").filter(row => row[0] == "{number}")
+      for at in 0..2 {
+        target = mean_of(model, row => F64([row.difficulty, row.familiarity][at]))
+        actual = mean_of(list, row => F64([row.difficulty, row.familiarity][at]))
+        deviation = deviation_of(takes, row => F64([row.difficulty, row.familiarity][at]))
+        check_standing(rows[at], target, 2.0 * (actual - target) / deviation)
+      }
+
+      length = 2.0 * mean_of(model, row => F64(row.sounds.size))
+      check_standing(rows[2], length, F64(list.sum(row => row.sounds.size)) - length)
+      readback.check_imbalance(saved("imbalance.csv"), number, list, none)
+    }
+
+    // With nothing left open, only those three measures' targets, differences and scores change.
+    expect run_command("{inputs} --out again {shape} --keep out/items.csv").exit_code == 0
+    expect read_file("again/items.csv") == saved("items.csv")
+    again = table_rows("again/imbalance.csv")
+    for at, row in table_rows("out/imbalance.csv") {
+      expect row[..2] == again[at][..2] and row[3] == again[at][3]
+      if row[1].starts_with("sound ") { expect row == again[at] }
+    }
+  })
+}
