@@ -12,7 +12,7 @@
 6. A run never overwrites the lists of an earlier one, and never leaves half a set of files.
 7. The number of mixed cards that's scored and shown for a list is the number on its printed cards, kept ones included.
 8. A kept recording never moves, and its card is unchanged unless the summary calls it new.
-9. With the same words, sounds and options, keeping a run's own items.csv gives the same playlists, sheets, cards and tables, whatever the seed. That includes the practice's.
+9. With the same words, sounds and options, keeping a run's own items.csv gives the same playlists, sheets, cards and tables, whatever the seed. That includes the practice's. But if that run aimed at kept lists, its targets, differences and scores may change, since nothing is open any more.
 10. For the same files, seed and other options, `--practice` changes no list's playlist, sheet or cards, and neither table.
 11. The practice playlist, sheet and cards have the words that the summary names, in that order.
 12. An unrecorded word's familiarity or difficulty that isn't a number acts as a blank.
@@ -41,7 +41,7 @@
 - A kept word and its card's choices are printed as today's words write them. A difference only in case, spacing or how an accent was typed doesn't make a card new.
 - A kept card's choices are under `A`, `B` and so on, up to the first letter that the header lacks, and its answer may be in either case. A card with more or fewer choices than `--wrong-choices` calls for, or a blank among them, is made anew.
 - Uneven answers are looked for once the rest of a `--keep` file has been accepted. The refusal has the line of the first card that its list has no room for.
-- A recording that repeats a kept word still counts as a spare, and in the means and standard deviations.
+- A recording that repeats a kept word still counts as a spare, and in the standard deviations and the means of all the recordings.
 - A `--keep` file that keeps nothing gives the lists and cards that the seed gives without it.
 - A run has too few practice words only if no N spares can be played together. So a familiar spare is also passed over if taking it would leave too few: *kör* said as *tjör* shuts out both *tjör* and the other *kör*.
 - The practice cards are drawn from the finished lists' recordings, and not from `--seed`, since items.csv doesn't hold them and rule 9 has to. Once the lists or the words change, so may the practice, and the summary doesn't say so.

@@ -30,11 +30,13 @@ pub data Measure {
 }
 
 // `mixed` says which of the pool's words have mixed cards, or is none if that isn't a measure.
+// Difficulty, familiarity and length aim at the means of `to_match`, or the pool's if it's empty.
 pub fn measures(
   pool: [Recording],
   mixed: List<Bool>?,
   inventory: Inventory,
   weights: Weights,
+  to_match: [Recording] = [],
 ) -> List<Measure> {
   claim result.count(measure => measure.kind is :mixed) == Int(mixed is not none)
   claim every measure in result {
@@ -44,11 +46,19 @@ pub fn measures(
     }
   }
 
+  model = if to_match.is_empty() { pool } else { to_match }
   lengths = pool.map(recording => F64(recording.word.sounds.size))
+  usual_length = mean(model.map(recording => F64(recording.word.sounds.size)))
   var all: List<Measure> = [
-    standardized(:difficulty, weights.difficulty, pool.map(recording => recording.difficulty)),
-    standardized(:familiarity, weights.familiarity, pool.map(recording => recording.familiarity)),
-    measure(:length, weights.length, lengths, List.filled(pool.size, mean(lengths)), 1.0),
+    standardized(:difficulty, weights.difficulty, pool, model, recording => recording.difficulty),
+    standardized(
+      :familiarity,
+      weights.familiarity,
+      pool,
+      model,
+      recording => recording.familiarity,
+    ),
+    measure(:length, weights.length, lengths, List.filled(pool.size, usual_length), 1.0),
   ]
 
   if mixed is some(flags) { all.push(mixed_measure(weights.mixed, flags)) }
@@ -79,10 +89,16 @@ fn mixed_measure(weight: Weight, flags: [Bool]) -> Measure {
   }
 }
 
-// Counts gaps in standard deviations, so that it doesn't matter what scale the researcher used.
-fn standardized(kind: Kind, weight: Weight, amounts: [F64]) -> Measure {
-  center = mean(amounts)
-  measure(kind, weight, amounts, List.filled(amounts.size, center), deviation(amounts, center))
+// Counts gaps in the pool's standard deviations, so that the researcher's scale doesn't matter.
+fn standardized(
+  kind: Kind,
+  weight: Weight,
+  pool: [Recording],
+  model: [Recording],
+  value: fn(Recording) -> F64,
+) -> Measure {
+  amounts = pool.map(value)
+  measure(kind, weight, amounts, List.filled(pool.size, mean(model.map(value))), deviation(amounts))
 }
 
 fn measure(kind: Kind, weight: Weight, amounts: [F64], targets: [F64], step: F64) -> Measure {
@@ -102,7 +118,8 @@ fn mean(values: [F64]) -> F64 {
 }
 
 // Scales the values before it squares them, so that tiny ones don't vanish.
-fn deviation(values: [F64], center: F64) -> F64 {
+fn deviation(values: [F64]) -> F64 {
+  center = mean(values)
   widest = values.map(value => (value - center).abs()).max() else panic("there are words to deal")
   if widest == 0.0 { return 0.0 }
   widest * mean(values.map(value => ((value - center) / widest).powi(2))).sqrt()

@@ -672,12 +672,12 @@ test "a withdrawn recording's place gets a word that repeats no kept one" with s
         Items kept: 3 of 4.
         List 2: new words at 1.
         Weights: sounds 1, length 1, difficulty 1, familiarity 1.
-        Balance score: 6.94 as dealt, 6.94 after 0 swaps.
+        Balance score: 12.94 as dealt, 12.94 after 0 swaps.
 
         List    Difficulty  Familiarity  Sounds  Score  Furthest sound
-        target       -7.50         6.00    6.00
-        1            -6.50         6.00    6.00   4.45  sound s: 1 for 0.55
-        2            -8.25         6.00    6.00   2.50  sound t: 0 for 0.36
+        target       -6.50         6.00    6.00
+        1            -6.50         6.00    6.00   0.45  sound s: 1 for 0.55
+        2            -8.25         6.00    6.00  12.50  sound t: 0 for 0.36
 
         """,
     }
@@ -786,12 +786,12 @@ test "a study is extended from a file that has no cards" with scenarios {
         List 1: new cards at 1-3.
         List 2: new words at 1-3.
         Weights: sounds 1, length 1, difficulty 1, familiarity 1, mixed 1.
-        Balance score: 6.69 as dealt, 6.69 after 0 swaps.
+        Balance score: 11.26 as dealt, 11.26 after 0 swaps.
 
         List    Difficulty  Familiarity  Sounds  Mixed  Score  Furthest sound
-        target       -7.00         5.00    9.00   0.00
-        1            -6.33         5.00    9.00   0.00   3.89  sound s: 2 for 1.09
-        2            -7.67         5.00    9.00   0.00   2.80  sound t: 0 for 0.55
+        target       -6.33         5.00    9.00   0.00
+        1            -6.33         5.00    9.00   0.00   1.60  sound s: 2 for 1.09
+        2            -7.67         5.00    9.00   0.00   9.66  sound t: 0 for 0.55
 
         """,
     }

@@ -169,6 +169,7 @@ pub fn Plan.new(
         ),
         inventory,
         request.weights,
+        items_to_match(kept, request),
       ),
     )
   }
@@ -232,7 +233,8 @@ pub fn Plan.new(
   }
 
   mixed = mixed_cards(lineup.pool, kept_cards, candidates, request)
-  measures = balance.measures(lineup.pool, mixed, inventory, request.weights)
+  measures =
+    balance.measures(lineup.pool, mixed, inventory, request.weights, items_to_match(kept, request))
   dealt_score = balance.score(measures, lineup.lists)
   swap_count = search.improve(edit lineup, measures, edit rng)
   lists = add_cards(lineup, kept_cards, candidates, request.wrong_count, edit rng)
@@ -251,6 +253,19 @@ pub fn Plan.new(
   }
 
   Plan { request, lists, kept, lineup, measures, without_card, dealt_score, swap_count }
+}
+
+// The items of the lists that are kept whole, unless there's no open place to match to them.
+fn items_to_match(kept: Map<Place, Kept>, request: Request) -> List<Recording> {
+  var whole = List<Recording>(), has_open_place = false
+  for list in 0..request.list_count {
+    items = List
+      .filled_by(request.list_size, item => Place { list, item })
+      .filter_map(place => kept.get(place)?.recording)
+    if items.size == request.list_size { whole.append(items) } else { has_open_place = true }
+  }
+
+  if has_open_place { whole } else { [] }
 }
 
 fn kept_picks(pool: [Recording], kept: Map<Place, Kept>) -> Map<Place, Pick> {
