@@ -66,3 +66,8 @@ awk -F, -v OFS=, '{ print } NR > 1 && $5 != "" { $4 += 4; $5 = "2-" $5; print }'
   --lists 5 --size 25 --keep lists/items.csv --out retaken > printed 2> /dev/null
 test "$(awk '/^[1-5]  / { mean[$1] = $2 }
   END { for (n = 1; n <= 4; n++) near += (mean[5] - mean[n]) ^ 2 <= 0.01; print near }' printed)" -eq 4
+
+# Two more lists have none of the five practice words.
+"$PROGRAM" --words example/words.csv --sounds example/sounds.csv --recordings example \
+  --lists 6 --size 25 --keep practiced/items.csv --out six > /dev/null 2>&1
+test "$(cat six/list-*.m3u8 | grep -cE '/(sur|tok|bås|syl|tall)\.wav$')" -eq 0
