@@ -1509,3 +1509,30 @@ test "a shortage doesn't count practice words or their sound-alikes, and says so
     )
   })
 }
+
+test "no open place repeats a word of the earlier run's practice" (
+  more: List<Sample>,
+  wrong_count: FewChoices,
+  count: FewPractice,
+  practices_again: Bool,
+  seeds: (Int, Int),
+) with scenarios {
+  takes = takes_with(more)
+  cards = "--wrong-choices {wrong_count}"
+  with_tool(() => {
+    write_file("sounds.csv", readback.sounds_file)
+    write_file("words.csv", readback.words_file(takes))
+    first = "--lists 1 --size 3 {cards} --practice {count} --seed {seeds.0}"
+    expect run_command("{inputs} --out first {first}").exit_code == 0
+    playlist_file = read_file("first/practice.m3u8") else panic("the run succeeded")
+    warm_up = readback.read_playlist(playlist_file, none, takes)
+
+    second = "--lists 2 --size 4 {cards} --practice {Int(practices_again)} --seed {seeds.1}"
+    run = run_command("{inputs} --out out {second} --keep first/items.csv")
+    expect run.stdout.contains("\nItems kept: 3 of 8.\n")
+    for number in 1..=2 {
+      list = readback.read_playlist(saved("list-{number}.m3u8"), number, takes)
+      expect not list.any(row => warm_up.any(heard => repeats(row, heard)))
+    }
+  })
+}
