@@ -19,6 +19,7 @@ pub type Lineup {
   pub readonly list_size: Count,
   pub readonly lists: List<List<Pick>>,
   pub readonly kept: Map<Place, Pick> = Map(),  // Every other place is open.
+  pub readonly practiced: List<Word> = [],      // what listeners heard in an earlier run's practice
 }
   claim every list in @lists { list.size == @list_size }
   claim every list in @lists {
@@ -34,6 +35,28 @@ pub type Lineup {
   claim every l, list in @lists {
     every i, pick in list { is_new_at(@pool, @lists, l, i, @pool[pick].word) }
   }
+
+  // No open place has the spelling or the sounds of a word that was practiced.
+  claim every l, list in @lists {
+    every i, pick in list {
+      @kept.has(Place { list: l, item: i }) or is_unheard(@pool[pick].word, @practiced)
+    }
+  }
+
+pub spec fn is_unheard(word: Word, heard: [Word]) -> Bool {
+  every other in heard { word.key != other.key and word.sounds != other.sounds }
+}
+
+// The recordings that repeat none of `heard`, in the pool's order.
+pub fn unheard(pool: [Recording], heard: [Word]) -> List<Pick> {
+  claim every pick in result { pick < pool.size and is_unheard(pool[pick].word, heard) }
+
+  keys = Set.of(heard.map(word => word.key))
+  sounds = Set.of(heard.map(word => word.sounds))
+  var picks = List.filled_by(pool.size, at => Pick(at))
+  picks.retain(pick => not keys.has(pool[pick].word.key) and not sounds.has(pool[pick].word.sounds))
+  picks
+}
 
 // Whether `word` is spelled and sounds unlike the word at every place but item `i` of list `l`.
 pub spec fn is_new_at(pool: [Recording], lists: [List<Pick>], l: Int, i: Int, word: Word) -> Bool {
@@ -68,6 +91,7 @@ pub fn Lineup.deal(
   list_size: Count,
   edit rng: random.Rng,
   kept: Map<Place, Pick> = Map(),
+  practiced: [Word] = [],
 ) -> Lineup {
   require every place, _ in kept { place.list < list_count and place.item < list_size }
   claim if succeeds {
@@ -75,15 +99,12 @@ pub fn Lineup.deal(
   }
 
   claim if succeeds {
-    identical(result.pool, old pool) and identical(result.kept, kept)
+    identical(result.pool, old pool)
+      and identical(result.kept, kept)
+      and result.practiced == practiced
   }
 
-  kept_keys = Set.of(kept.map((_, pick) => pool[pick].word.key))
-  kept_sounds = Set.of(kept.map((_, pick) => pool[pick].word.sounds))
-  var order = List.filled_by(pool.size, at => Pick(at))
-  order.retain(pick => {
-    not kept_keys.has(pool[pick].word.key) and not kept_sounds.has(pool[pick].word.sounds)
-  })
+  var order = unheard(pool, kept.map((_, pick) => pool[pick].word) + practiced)
 
   // Of words that repeat each other, the largest set favors the one that it meets first.
   rng.shuffle(edit order)
@@ -103,7 +124,7 @@ pub fn Lineup.deal(
     }
   }
 
-  Lineup { pool, list_size, lists, kept }
+  Lineup { pool, list_size, lists, kept, practiced }
 }
 
 // Puts `dealt` in the open places, in order.
@@ -172,6 +193,7 @@ pub fn Lineup.try_spare(edit self, measures: [Measure], place: Place, spare: Pic
   claim @lists.size == old @lists.size
 
   if not @is_open(place) or not fits(@pool, @lists, place, @pool[spare].word) { return false }
+  if @practiced.any(word => word.repeats(@pool[spare].word)) { return false }
   var list = copy @lists[place.list]
   before = list_score(measures, list)
   list[place.item] = spare

@@ -104,3 +104,24 @@ test "a kept word isn't swapped, however much that would help" {
   expect not lineup.try_spare(measures, a, 4)
   expect lineup.try_exchange(measures, Place { list: 0, item: 1 }, b)
 }
+
+test "a practiced word stays where it's kept, but it and its like fill no open place" (seed: u8) {
+  pool = pool_of([
+    Word("jul", [0]),
+    Word("hjul", [0]),
+    Word("kör", [1]),
+    Word("Kör", [2]),
+    Word("dis", [3]),
+  ])
+  kept = Map.of_pairs([(Place { list: 0, item: 0 }, Pick(0))])
+  practiced = [pool[0].word, pool[2].word]
+  var rng = random.new(seed)
+  expect Lineup.deal(pool, 1, 3, edit rng, kept, practiced) fails TooFewWords { available: 2 }
+
+  var lineup = Lineup.deal(pool, 1, 2, edit rng, kept, practiced)
+  for spare in 1..=3 {
+    expect not lineup.try_spare(only([0, 0, 0, 0, 5]), Place { list: 0, item: 1 }, spare)
+  }
+
+  expect lineup.lists == [[0, 4]]
+}

@@ -3,7 +3,7 @@ import random
 import ./answers { are_even }
 import ./cards { Card }
 import ./distinct
-import ./lineup { Pick, TooFewWords }
+import ./lineup { Pick, TooFewWords, unheard }
 import ./plan { Item, Plan, answers_of, are_unlike, has_one_reading }
 import ./words { Recording, Vocabulary, Word }
 
@@ -91,12 +91,7 @@ fn choose(pool: [Recording], listed: [Word], count: Int) -> List<Pick> {
   claim if succeeds { are_unheard(pool, result, listed) }
   claim if succeeds { are_all_unlike(pool, result) and are_in_order(pool, result) }
 
-  listed_keys = Set.of(listed.map(word => word.key))
-  listed_sounds = Set.of(listed.map(word => word.sounds))
-  var left = List.filled_by(pool.size, at => Pick(at))
-  left.retain(pick => {
-    not listed_keys.has(pool[pick].word.key) and not listed_sounds.has(pool[pick].word.sounds)
-  })
+  var left = unheard(pool, listed)
 
   // The sort is stable, so a tie goes to the earlier row.
   left.sort_by(pick => -pool[pick].familiarity)

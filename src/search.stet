@@ -3,7 +3,7 @@
 import random
 import ./balance { Measure, stated_score }
 import ./inventory { Sound }
-import ./lineup { Lineup, Pick, Place }
+import ./lineup { Lineup, Pick, Place, unheard }
 import ./words { Word }
 
 // Swaps words among open places and spares until no single swap lowers the score, and returns how
@@ -17,7 +17,7 @@ pub fn improve(edit lineup: Lineup, measures: [Measure], edit rng: random.Rng) -
 
   var tally = Tally(lineup, measures), kept = 0
 
-  var picks = List.filled_by(lineup.pool.size, at => Pick(at))
+  var picks = unheard(lineup.pool, lineup.practiced)
   picks.retain(pick => tally.places[pick].map(place => lineup.is_open(place)) else true)
   var places = picks.filter_map(pick => tally.places[pick])
 

@@ -82,6 +82,29 @@ test "around kept words, it ends where no swap of the others would lower the sco
   }
 }
 
+type FewSamples = List<Sample> where it.size <= 2
+
+test "after a practice, it ends where only a practiced word would lower the score" (
+  samples: List<Sample>,
+  practice: FewSamples,
+  weights: Weights,
+  seed: u8,
+) {
+  pool = with_basics(samples)
+  practiced = practice.map(sample => sample.word())
+  is_practiced = pool.map(recording => practiced.any(word => has_repeats([word, recording.word])))
+  measures = measures_of(pool, weights)
+  var rng = random.new(seed)
+  var dealt = Lineup.deal(pool, 2, 3, edit rng, practiced: practiced)
+  _ = improve(edit dealt, measures, edit rng)
+  expect not dealt.lists.any(list => list.any(pick => is_practiced[pick]))
+  for lists in neighbors(dealt.lists, pool.size) {
+    expect score(measures, lists) >= score(measures, dealt.lists)
+      or has_repeats(lists.flat_map(list => list.map(pick => pool[pick].word)))
+      or lists.any(list => list.any(pick => is_practiced[pick]))
+  }
+}
+
 test "a word that mends a list is as likely to end up at one place as at another" {
   // Only a list with the last word is balanced, so it's swapped in whenever it wasn't dealt.
   measure = Measure {
