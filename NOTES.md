@@ -1,7 +1,7 @@
 # Notes
 
 ## Open questions about the spec
-- May a practice word repeat another word? The ticket for `--practice` takes the most familiar spares, but a spare may be a second recording of a list's word, or sound like one, or like another spare. Rule 2 and SPEC.md forbid playing both, so such a spare is passed over, and doesn't count among those that can be used.
+None.
 
 ## Rules that must always hold
 1. I get as many lists as I asked for, each with the number of words that I asked for.
@@ -13,9 +13,10 @@
 7. The number of mixed cards that's scored and shown for a list is the number on its printed cards, kept ones included.
 8. A kept recording never moves, and its card is unchanged unless the summary calls it new.
 9. With the same words, sounds and options, keeping a run's own items.csv gives the same playlists, sheets, cards and tables, whatever the seed. That includes the practice's. But if that run aimed at kept lists, its targets, differences and scores may change, since nothing is open any more.
-10. For the same files, seed and other options, `--practice` changes no list's playlist, sheet or cards, and neither table.
-11. The practice playlist, sheet and cards have the words that the summary names, in that order.
+10. For the same files, seed and other options, `--practice` changes no list's playlist, sheet or cards, and nothing in the tables but the `P` rows at the end of items.csv.
+11. The practice playlist, sheet, cards and `P` rows have the words that the summary names, in that order.
 12. An unrecorded word's familiarity or difficulty that isn't a number acts as a blank.
+13. `--keep` never puts its file's practice words, or words that are spelled or pronounced like them, into open places.
 
 ## Other rules
 - "Used twice" covers spoken words only. A wrong choice may be on several cards, and may be spoken elsewhere.
@@ -37,11 +38,13 @@
 - The folder of recordings has to exist, but a missing recording only gets a warning. The audio itself is never read.
 - A run is refused if a folder on the way from `--out` to the recordings has a name that a playlist can't hold: one with a line break, a control character or a mark of text direction, or one that isn't UTF-8.
 - An `--out` that's `.`, ends with `/.` or is a link of any kind is refused with that reason, and the advice to name a new folder. A link on the way to it is followed. The current folder is accepted under its full name, as in `--out "$PWD"`, if it's empty, and the shell then has to enter it again to see the lists. A run that fails after it has made its lists may leave it empty. If only printing the summary fails, the exit code is 1, but the run says where the lists were saved, and still warns of missing recordings.
-- In a `--keep` file, every row needs a place of its own within `--lists` and `--size`, even a row that isn't kept. `2.0` is a whole number. A blank recording leaves its place open, but one that isn't a plain path is refused.
+- In a `--keep` file, every row but a `P` row needs a place of its own within `--lists` and `--size`, even a row that isn't kept. `2.0` is a whole number, and `p` is `P`. A blank recording leaves its place open, but one that isn't a plain path is refused, in a `P` row too.
+- A `P` row stands for the word that today's words give its recording, even if that can no longer fill a card. The "too few words" message counts a recording as like a practice word only if it repeats no kept word.
 - A kept word and its card's choices are printed as today's words write them. A difference only in case, spacing or how an accent was typed doesn't make a card new.
 - A kept card's choices are under `A`, `B` and so on, up to the first letter that the header lacks, and its answer may be in either case. A card with more or fewer choices than `--wrong-choices` calls for, or a blank among them, is made anew.
 - Uneven answers are looked for once the rest of a `--keep` file has been accepted. The refusal has the line of the first card that its list has no room for.
 - A recording that repeats a kept word still counts as a spare, and in the standard deviations and the means of all the recordings.
-- A `--keep` file that keeps nothing gives the lists and cards that the seed gives without it.
+- A `--keep` file that keeps nothing, and has no practice words, gives the lists and cards that the seed gives without it.
+- A spare that repeats a list's word or an earlier practice word is passed over for the practice, and isn't usable. The `P` rows of a `--keep` file don't count as earlier words there.
 - A run has too few practice words only if no N spares can be played together. So a familiar spare is also passed over if taking it would leave too few: *kör* said as *tjör* shuts out both *tjör* and the other *kör*.
-- The practice cards are drawn from the finished lists' recordings, and not from `--seed`, since items.csv doesn't hold them and rule 9 has to. Once the lists or the words change, so may the practice, and the summary doesn't say so.
+- The practice cards are drawn from the finished lists' recordings, and not from `--seed`, since they aren't read from items.csv and rule 9 has to hold. Once the lists or the words change, so may the practice, and the summary doesn't say so.

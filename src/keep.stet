@@ -5,16 +5,17 @@ import ./cards { Card }
 import ./inventory { Sound }
 import ./lineup { Count, Place }
 import ./pages
-import ./plan { Kept, Request, is_card_for }
+import ./plan { Earlier, Kept, Request, is_card_for }
+import ./playlist { Part }
 import ./sheet { Mistake, Row }
 import ./words { Recording, Vocabulary, Word }
 
 // As `sheet` names them, in lower case.
 const letters = List.filled_by(26, position => pages.letter(position).lower_ascii())
 
-pub fn parse(bytes: [u8], vocabulary: Vocabulary, request: Request) -> Map<Place, Kept> {
+pub fn parse(bytes: [u8], vocabulary: Vocabulary, request: Request) -> Earlier {
   claim if succeeds {
-    every _, item in result {
+    every _, item in result.kept {
       if item.card is some(card) {
         is_card_for(
           card,
@@ -30,9 +31,21 @@ pub fn parse(bytes: [u8], vocabulary: Vocabulary, request: Request) -> Map<Place
   by_file =
     Map.of(vocabulary.recordings, recording => (unicode.name_key(recording.file), recording))
   var kept = Map<Place, Kept>(), lines = Map<Place, Int>(), heard = Heard {}
+  var practiced = List<Word>()
   card_columns = [Text("answer")] + letters
-  for written in sheet.read_rows(bytes, ["list", "item", "word", "recording"], card_columns) {
+  rows = sheet.read_rows(
+    bytes,
+    ["list", "item", "word", "recording"],
+    card_columns,
+    row => not is_practice(row),
+  )
+  for written in rows {
     row = written.without_formula_marks()
+    if is_practice(row) {
+      if find_recording(row, by_file) is some(recording) { practiced.push(recording.word) }
+      continue
+    }
+
     place = Place {
       list: parse_position(row, "list", request.list_count, "--lists"),
       item: parse_position(row, "item", request.list_size, "--size"),
@@ -43,8 +56,7 @@ pub fn parse(bytes: [u8], vocabulary: Vocabulary, request: Request) -> Map<Place
     }
 
     lines[place] = row.line
-    if row.is_blank("recording") { continue }
-    recording = by_file.get(unicode.name_key(words.parse_file(row))) else continue
+    recording = find_recording(row, by_file) else continue
     check_spelling(row, recording)
     heard.add(row, recording)
     if not cards.can_fill_card(recording.word, candidates, request.wrong_count) {
@@ -55,7 +67,15 @@ pub fn parse(bytes: [u8], vocabulary: Vocabulary, request: Request) -> Map<Place
   }
 
   check_answers(kept, lines, request)
-  kept
+  Earlier { kept, practiced }
+}
+
+fn is_practice(row: Row) -> Bool { row.says("list", Part.practice.tag()) }
+
+// Returns none if the row's recording is blank, or isn't among today's words.
+fn find_recording(row: Row, by_file: Map<Text, Recording>) -> Recording? {
+  if row.is_blank("recording") { return none }
+  by_file.get(unicode.name_key(words.parse_file(row)))
 }
 
 // The file counts from 1, and the result from 0.

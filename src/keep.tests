@@ -10,11 +10,15 @@ const more_words = """
   """
 
 // Reads a file for two lists of three words.
-fn read_file(text: Str, wrong_count: WrongCount) -> Map<Place, Kept> {
+fn read_earlier(text: Str, wrong_count: WrongCount) -> Earlier {
   inventory = Inventory.parse(samples.sounds_file)
   vocabulary = Vocabulary.parse("{samples.words_file}\n{more_words}", inventory)
   request = Request { list_count: 2, list_size: 3, wrong_count, weights: Weights {}, seed: 1 }
   parse(text, vocabulary, request)
+}
+
+fn read_file(text: Str, wrong_count: WrongCount) -> Map<Place, Kept> {
+  read_earlier(text, wrong_count).kept
 }
 
 fn kept_files(rows: Str, wrong_count: WrongCount = 0) -> List<Text> {
@@ -88,4 +92,32 @@ test "only valid cards in one list count against its answers" {
   expect read_file("{start}2,2,sil,sil.wav,A,sil,pil,kul", 2).size == 2
   expect read_file("{start}2,2,fil,fil.wav,A,fil,pil,mil", 2).size == 1
   expect read_file("{start}2,2,sil,sil.wav,A,sil,pil,mil", 2) fails Mistake { line: 3, .. }
+}
+
+fn practiced(rows: Str) -> List<Text> {
+  read_earlier("list,item,word,recording\n{rows}", 1).practiced.map(word => word.spelling)
+}
+
+test practiced {
+  "P,1,pil,pil.wav\n1,1,sil,sil.wav\np,1,jul,JUL.wav" => ["pil", "jul"]
+  "P,1,pil,\nP,2,sil,gone.wav\nP,3,fil,fil.wav"       => []
+  "P,1,tak,tak.wav"                                   => ["tak"]
+  "P,1,'-i fil,'-i.wav"                               => ["-i fil"]
+}
+
+expect practiced("P,1,pil,./pil.wav") fails Mistake { line: 2, .. }
+expect kept_files("P,1,jul,jul.wav\n1,1,jul,jul.wav\nP,2,hjul,hjul.wav") == ["1:1 jul.wav"]
+
+test "only the recording of a P row matters" {
+  cell = each("", "1", "99", "2.5", "A", "pil", "a\u{200b}")
+  (first, second) = each(("1", "2"), ("1.000", "2.000"), ("1.000", "2"))
+  start = "list;item;word;recording;answer;A;B\n1;{first};pil;pil.wav;A;pil;sil\n1;{second};;;;;\n"
+  text = "{start}P;{cell};{cell};kul.wav;{cell};{cell};{cell}\n"
+  kept = read_file(start, 1) catch e {
+    expect read_earlier(text, 1) fails Mistake(mistake) and mistake == e
+    return
+  }
+
+  earlier = read_earlier(text, 1)
+  expect earlier.kept == kept and earlier.practiced.map(word => word.spelling) == ["kul"]
 }

@@ -7,10 +7,10 @@ import system
 import ./balance { Weight, Weights }
 import ./inventory { Inventory }
 import ./keep
-import ./lineup { Count, Place }
+import ./lineup { Count }
 import ./pages
-import ./plan { Item, Kept, Plan, Request, Shortage, WrongCount }
-import ./playlist { Part }
+import ./plan { Earlier, Item, Plan, Request, Shortage, WrongCount }
+import ./playlist
 import ./practice
 import ./report { Dialect }
 import ./sheet { Mistake }
@@ -93,11 +93,18 @@ fn real_folder(path: Path) -> Text {
 
 fn explain(shortage: Shortage, request: Request) -> Failure {
   needed = i128(request.list_count) * i128(request.list_size)
-  repeats = shortage.recorded - shortage.without_card.size - shortage.available
+  repeats =
+    shortage.recorded - shortage.without_card.size - shortage.like_practice - shortage.available
   var message = "too few words: the lists need {needed}, but {shortage.available} of the "
     + "{shortage.recorded} recorded can be used."
   if repeats > 0 {
     message.add(" Spelled or pronounced like another: {repeats}.")
+  }
+
+  if shortage.like_practice > 0 {
+    message.add(
+      " Spelled or pronounced like a practice word in the --keep file: {shortage.like_practice}."
+    )
   }
 
   if not shortage.without_card.is_empty() {
@@ -137,18 +144,15 @@ fn results(
   var files: List<(Text, Text)> = [
     ("summary.txt", report.summary(plan, practice_items, inventory) + report.left_out(plan)),
     ("imbalance.csv", report.imbalance_csv(plan, inventory, dialect)),
-    ("items.csv", report.items_csv(plan, inventory, dialect)),
+    ("items.csv", report.items_csv(plan, practice_items, inventory, dialect)),
   ]
 
-  var parts = List<(Text, Part, [Item])>()
-  for at, items in plan.lists {
-    number = at + 1
-    parts.push(("list-{number.zero_pad("{plan.lists.size}".size)}", :list(number), items))
-  }
+  for (part, items) in playlist.parts(plan, practice_items) {
+    name: Text = match part {
+      :list(number) => "list-{number.zero_pad("{plan.lists.size}".size)}"
+      :practice => "practice"
+    }
 
-  if not practice_items.is_empty() { parts.push(("practice", :practice, practice_items)) }
-
-  for (name, part, items) in parts {
     files.push(("{name}.m3u8", playlist.m3u(part, items, recordings_folder)))
     files.push(("{name}-scoring.html", pages.scoring_sheet(part, items, inventory, has_cards)))
     if has_cards {
@@ -222,13 +226,13 @@ fn run(options: Options) {
   vocabulary = read_input(options.words.path(), bytes => Vocabulary.parse(bytes, inventory))
   recordings = real_folder(options.recordings.path())
   request = options.request()
-  kept = if options.keep is some(file) {
+  earlier = if options.keep is some(file) {
     read_input(file.path(), bytes => keep.parse(bytes, vocabulary, request))
   } else {
-    Map<Place, Kept>()
+    Earlier {}
   }
 
-  plan = Plan(vocabulary, inventory, request, kept) catch e { fail explain(e, request) }
+  plan = Plan(vocabulary, inventory, request, earlier) catch e { fail explain(e, request) }
   practice_items = practice.items(plan, vocabulary, options.practice) catch e {
     fail explain_practice(e.available, options.practice, plan)
   }

@@ -1189,13 +1189,15 @@ test "the practice's files have the words that the summary names, and no list ch
     run = run_command("{inputs} --out out {shape} --practice {count}")
     expect run.exit_code == 0
 
-    var names: List<Text> = ["items.csv", "imbalance.csv"], heard = List<Take>()
+    var names: List<Text> = ["imbalance.csv"], heard = List<Take>()
     for number in 1..=list_count {
       names.append(endings.map(end => "list-{number}{end}"))
       heard.append(readback.read_playlist(saved("list-{number}.m3u8"), number, takes))
     }
 
     for name in names { expect read_file("out/{name}") == read_file("plain/{name}") }
+    plain_items = read_file("plain/items.csv") else panic("the run succeeded")
+    expect saved("items.csv").strip_prefix(plain_items) is some(rest) and rest.lines().size == count
 
     warm_up = readback.read_playlist(saved("practice.m3u8"), none, takes)
     line = "Practice: {warm_up.map(row => row.word).join(", ")}.\n"
@@ -1206,9 +1208,8 @@ test "the practice's files have the words that the summary names, and no list ch
       heard.push(row)
     }
 
-    var cards = List<List<Text>>.filled(count, [])
+    cards = readback.read_items(saved("items.csv"), none, warm_up)
     if wrong_count > 0 {
-      cards = readback.read_practice_cards(saved("practice-cards.html"), warm_up)
       readback.check_cards(saved("practice-cards.html"), none, warm_up, cards, takes)
       expect cards.all(card => card[1..].size == wrong_count + 1)
       times =
@@ -1234,6 +1235,7 @@ test "keeping a run's own items.csv gives the same practice too, whatever the se
     first = run_command("{inputs} --out first {shape} --seed {seeds.0}")
     run = run_command("{inputs} --out out {shape} --seed {seeds.1} --keep first/items.csv")
     expect first.exit_code == 0 and run.exit_code == 0
+    expect saved("items.csv") == read_file("first/items.csv")
     for end in endings {
       expect read_file("out/practice{end}") == read_file("first/practice{end}")
     }

@@ -4,7 +4,7 @@ import ./answers { are_even }
 import ./balance { Measure, Weights, stated_score }
 import ./cards { Card }
 import ./inventory { Inventory }
-import ./lineup { Count, Lineup, Pick, Place, is_new_at }
+import ./lineup { Count, Lineup, Pick, Place, is_new_at, unheard }
 import ./mixing { has_one_reading_each, is_mixed, no_position_fills }
 import ./search
 import ./words { Recording, Vocabulary, Word }
@@ -30,6 +30,9 @@ pub data Item { recording: Recording, card: Card }
 
 // What stays of an earlier run's item. `card` is none if it needs a new one.
 pub data Kept { recording: Recording, card: Card? }
+
+// What a run takes from an earlier one: the items that stay, and the words of its practice.
+pub data Earlier { kept: Map<Place, Kept> = Map(), practiced: List<Word> = [] }
 
 // Whether `card` is a full card for this word, from these candidates.
 pub spec fn is_card_for(card: Card, word: Word, candidates: [Word], wrong_count: Int) -> Bool {
@@ -112,16 +115,22 @@ pub spec fn has_one_reading(word: Word, words: [Word]) -> Bool {
 }
 
 // Of `recorded` words, `without_card` can't fill a card, and `available` can be used together.
-pub data Shortage { recorded: Size, without_card: List<Recording>, available: Size }
+// `like_practice` are shut out only by the earlier practice.
+pub data Shortage {
+  recorded: Size,
+  without_card: List<Recording>,
+  available: Size,
+  like_practice: Size,
+}
 
-// `kept` comes from `keep.parse`, for the same words and request.
+// `earlier` comes from `keep.parse`, for the same words and request.
 pub fn Plan.new(
   vocabulary: Vocabulary,
   inventory: Inventory,
   request: Request,
-  kept: Map<Place, Kept> = Map(),
+  earlier: Earlier = Earlier {},
 ) -> Plan {
-  proved require every _, item in kept {
+  proved require every _, item in earlier.kept {
     if item.card is some(card) {
       is_card_for(
         card,
@@ -132,7 +141,19 @@ pub fn Plan.new(
     }
   }
 
-  claim if succeeds { result.request == request and identical(result.kept, kept) }
+  claim if succeeds {
+    result.request == request and identical(result.kept, earlier.kept)
+  }
+
+  // Nobody is tested on a new word that they've practiced, under any spelling.
+  claim if succeeds {
+    every list, items in result.lists {
+      every item, played in items {
+        earlier.kept.has(Place { list, item })
+          or every word in earlier.practiced { are_unlike(played.recording.word, word) }
+      }
+    }
+  }
 
   // The researcher's own recordings are balanced, by their own numbers and the weights asked for.
   claim if succeeds {
@@ -163,20 +184,20 @@ pub fn Plan.new(
         result.lineup.pool,
         mixed_cards(
           result.lineup.pool,
-          cards_by_pick(result.lineup.kept, kept),
+          cards_by_pick(result.lineup.kept, earlier.kept),
           cards.unambiguous(vocabulary.words),
           request,
         ),
         inventory,
         request.weights,
-        items_to_match(kept, request),
+        items_to_match(earlier.kept, request),
       ),
     )
   }
 
   // The score to beat is that of the real deal.
   claim if succeeds {
-    any Lineup.deal(_, _, _, _, _) returned dealt {
+    any Lineup.deal(_, _, _, _, _, _) returned dealt {
       result.dealt_score == stated_score(result.measures, dealt.lists)
     }
   }
@@ -214,9 +235,22 @@ pub fn Plan.new(
   }
 
   var rng = random.new(request.seed)
+  kept = earlier.kept
   picks = kept_picks(pool, kept)
-  var lineup = Lineup.deal(pool, request.list_count, request.list_size, edit rng, picks) catch e {
-    fail Shortage { recorded: vocabulary.recordings.size, without_card, available: e.available }
+  var lineup = Lineup.deal(
+    pool,
+    request.list_count,
+    request.list_size,
+    edit rng,
+    picks,
+    earlier.practiced,
+  ) catch e {
+    fail Shortage {
+      recorded: vocabulary.recordings.size,
+      without_card,
+      available: e.available,
+      like_practice: count_like_practice(pool, earlier),
+    }
   }
 
   kept_cards = cards_by_pick(picks, kept)
@@ -253,6 +287,11 @@ pub fn Plan.new(
   }
 
   Plan { request, lists, kept, lineup, measures, without_card, dealt_score, swap_count }
+}
+
+fn count_like_practice(pool: [Recording], earlier: Earlier) -> Size {
+  kept_words = earlier.kept.map((_, item) => item.recording.word)
+  unheard(pool, kept_words).size - unheard(pool, kept_words + earlier.practiced).size
 }
 
 // The items of the lists that are kept whole, unless there's no open place to match to them.

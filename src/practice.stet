@@ -72,8 +72,8 @@ pub fn items(plan: Plan, vocabulary: Vocabulary, count: Int) -> List<Item> {
   made
 }
 
-// Keeping a run's own items.csv has to give the same cards whatever the seed, and that file doesn't
-// have the practice's. So they're drawn from what it does have.
+// Keeping a run's own items.csv has to give the same cards whatever the seed, and the practice's
+// aren't read from that file. So they're drawn from the lists, which are.
 fn rng_for(lists: [List<Pick>]) -> random.Rng {
   var seed: u64 = 0
   for list in lists {

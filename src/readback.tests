@@ -24,6 +24,10 @@ fn title(number: Number) -> Text {
   if number is some(n) { "List {n}" } else { "Practice" }
 }
 
+fn tag(number: Number) -> Text {
+  if number is some(n) { "{n}" } else { "P" }
+}
+
 // The rows that a playlist plays. Its titles may have nothing but the list and the item.
 pub fn read_playlist(text: Str, number: Number, takes: [Take]) -> List<Take> {
   lines = text.lines()
@@ -53,27 +57,14 @@ fn visible(page: Str, start: Str) -> List<Text> {
 // The cells of items.csv for one item's card: its answer, and then its choices.
 pub type CardCells = List<Text>
 
-pub fn read_items(text: Str, number: Int, played: [Take]) -> List<CardCells> {
-  rows = csv.rows(text, ',').filter(row => row[0] == "{number}")
+pub fn read_items(text: Str, number: Number, played: [Take]) -> List<CardCells> {
+  rows = csv.rows(text, ',').filter(row => row[0] == tag(number))
   expect rows.size == played.size
   for at, row in rows {
     expect row[1] == "{at + 1}" and row[2..7] == played[at].cells()
   }
 
   rows.map(row => copy row[7..])
-}
-
-// The practice isn't in items.csv, so its answer is the letter at which a card has the played word.
-pub fn read_practice_cards(page: Str, played: [Take]) -> List<CardCells> {
-  var cards = List<CardCells>()
-  for at, line in visible(page, "<section") {
-    choices = line.words().list()[1..].chunks(2).map(pair => (Text(pair[0]), Text(pair[1])))
-    right = choices.filter(choice => choice.1 == played[at].word)
-    expect right.size == 1
-    cards.push([right[0].0] + choices.map(choice => choice.1))
-  }
-
-  cards
 }
 
 pub fn check_scoring_sheet(page: Str, number: Number, played: [Take], cards: [CardCells]) {
@@ -89,11 +80,10 @@ pub fn check_scoring_sheet(page: Str, number: Number, played: [Take], cards: [Ca
 
 pub fn check_cards(page: Str, number: Number, played: [Take], cards: [CardCells], takes: [Take]) {
   expect visible(page, "<h1>") == ["{title(number)}: cards"]
-  tag: Text = if number is some(n) { "{n}" } else { "P" }
   printed = visible(page, "<section")
   expect printed.size == played.size
   for at, card in cards {
-    var expected = "{tag}:{at + 1}", right_count = 0
+    var expected = "{tag(number)}:{at + 1}", right_count = 0
     for position, choice in card[1..] {
       letter = "{Char(u8('A' + position))}"
       expected.add(" {letter} {choice}")

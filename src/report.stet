@@ -6,6 +6,7 @@ import ./inventory { Inventory }
 import ./lineup { Place }
 import ./pages
 import ./plan { Item, Plan }
+import ./playlist
 import ./words
 
 // How a spreadsheet expects its CSV.
@@ -86,8 +87,8 @@ pub fn imbalance_csv(plan: Plan, inventory: Inventory, dialect: Dialect) -> Text
   dialect.write(rows)
 }
 
-// A row for each word that's played, to join with the listeners' results.
-pub fn items_csv(plan: Plan, inventory: Inventory, dialect: Dialect) -> Text {
+// A row for each word that's played, to join with the listeners' results. The practice is last.
+pub fn items_csv(plan: Plan, practice: [Item], inventory: Inventory, dialect: Dialect) -> Text {
   var header: List<Text> = [
     "list", "item", "word", "sounds", "familiarity", "difficulty", "recording",
   ]
@@ -97,11 +98,11 @@ pub fn items_csv(plan: Plan, inventory: Inventory, dialect: Dialect) -> Text {
   }
 
   var rows: List<List<Text>> = [header]
-  for l, list in plan.lists {
-    for i, item in list {
+  for (part, items) in playlist.parts(plan, practice) {
+    for i, item in items {
       recording = item.recording
       var row: List<Text> = [
-        "{l + 1}",
+        part.tag(),
         "{i + 1}",
         recording.word.spelling,
         inventory.transcribe(recording.word.sounds),

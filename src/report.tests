@@ -38,23 +38,23 @@ test "the table of imbalance" {
 test "a Swedish table has semicolons and decimal commas" {
   expect cells(imbalance_csv(tiny_plan(1), inventory(), :swedish), ';')
     .has("1|sound p|1,5000|1,0000|-0,5000|0,7500")
-  expect cells(items_csv(tiny_plan(0), inventory(), :swedish), ';')
+  expect cells(items_csv(tiny_plan(0), [], inventory(), :swedish), ';')
     .any(row => row.ends_with("|bil|b iː l|6|-8,5|b.wav"))
 }
 
 test "a table begins with the mark that makes Excel read it as UTF-8" {
   dialect = each(Dialect.all)
   expect imbalance_csv(tiny_plan(1), inventory(), dialect).starts_with("\u{feff}list")
-  expect items_csv(tiny_plan(1), inventory(), dialect).starts_with("\u{feff}list")
+  expect items_csv(tiny_plan(1), [], inventory(), dialect).starts_with("\u{feff}list")
 }
 
 test "an item's row has its card" {
-  rows = cells(items_csv(tiny_plan(1), inventory(), :english), ',')
+  rows = cells(items_csv(tiny_plan(1), [], inventory(), :english), ',')
   expect rows[0] == "list|item|word|sounds|familiarity|difficulty|recording|answer|A|B"
   expect rows.any(row => row.ends_with("|b.wav|A|bil|pil") or row.ends_with("|b.wav|B|pil|bil"))
 }
 
-expect items_csv(tiny_plan(0, "=1+1"), inventory(), :english).contains("'=1+1")
+expect items_csv(tiny_plan(0, "=1+1"), [], inventory(), :english).contains("'=1+1")
 
 test "the summary" {
   expect summary(tiny_plan(1), [], inventory()) == """

@@ -19,13 +19,20 @@ pub type Row {
 
 // Returns the rows under the header, which has to name each of `columns`. Those in `series` are
 // read too, up to the first that it lacks. Other columns, and rows with nothing in the ones that
-// are read, are ignored.
-pub fn read_rows(bytes: [u8], columns: [Str], series: [Text] = []) -> List<Row> {
+// are read, are ignored. Only a row that `has_numbers` has a say in how a column's are read.
+pub fn read_rows(
+  bytes: [u8],
+  columns: [Str],
+  series: [Text] = [],
+  has_numbers: fn(Row) -> Bool = any_row,
+) -> List<Row> {
   text = bytes.utf8() else fail not_utf8(bytes)
-  parse_rows(text, columns, series) catch csv.ParseError(e) {
+  parse_rows(text, columns, series, has_numbers) catch csv.ParseError(e) {
     fail Mistake { line: e.line, message: "{e.kind.message()}" }
   }
 }
+
+pub fn any_row(_row: Row) -> Bool { true }
 
 fn not_utf8(bytes: [u8]) -> Mistake {
   good_lines = bytes.split('\n').list().find_where(line => line.utf8() is none)
@@ -33,7 +40,12 @@ fn not_utf8(bytes: [u8]) -> Mistake {
   Mistake { line: good_lines + 1, message: "this isn't UTF-8, so save the file as CSV UTF-8" }
 }
 
-fn parse_rows(text: Str, required: [Str], series: [Text]) -> List<Row> {
+fn parse_rows(
+  text: Str,
+  required: [Str],
+  series: [Text],
+  has_numbers: fn(Row) -> Bool,
+) -> List<Row> {
   separator = find_separator(text, required)
   var reader = csv.reader(text, separator), rows = List<Row>()
   header = read_header(edit reader)
@@ -61,7 +73,7 @@ fn parse_rows(text: Str, required: [Str], series: [Text]) -> List<Row> {
   }
 
   for column in columns {
-    mark_unclear(edit rows, column, if separator == ';' { '.' } else { ',' })
+    mark_unclear(edit rows, column, if separator == ';' { '.' } else { ',' }, has_numbers)
   }
 
   rows
@@ -93,8 +105,12 @@ fn next_filled_row(edit reader: csv.Reader) -> Bool {
 // Beside 950, 12,400 may be twelve thousand or just twelve, unless a number such as 2,5 shows what
 // the mark is for. If every number has the mark, only the scale is in doubt, which doesn't matter.
 // A cell that isn't a number shows nothing either way.
-fn mark_unclear(edit rows: List<Row>, column: Str, mark: Ascii) {
-  numbers = rows.filter_map(row => row.as_number(column).map(_ => Text(row.cell(column))))
+fn mark_unclear(edit rows: List<Row>, column: Str, mark: Ascii, has_numbers: fn(Row) -> Bool) {
+  var numbers = List<Text>()
+  for row in rows {
+    if has_numbers(row) and row.as_number(column) is not none { numbers.push(row.cell(column)) }
+  }
+
   if numbers.all(cell => cell.has(mark)) or numbers.any(cell => has_decimals(cell, mark)) { return }
   for edit row in rows {
     if row.cell(column).has(mark) { row.unclear_columns.push(column) }
@@ -126,6 +142,8 @@ fn Row.cell(self, column: Str) -> Str {
 pub fn Row.has(self, column: Str) -> Bool { @cells.has(column) }
 
 pub fn Row.is_blank(self, column: Str) -> Bool { @cell(column).is_empty() }
+
+pub fn Row.says(self, column: Str, text: Str) -> Bool { @cell(column).equals_no_case_ascii(text) }
 
 // Returns a cell that has to be filled in. A line break in one could add a line to a playlist, and
 // an invisible character could make one word pass for two.

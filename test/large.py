@@ -157,8 +157,8 @@ for number, played in enumerate(lists, 1):
             assert math.isclose(float(rows[name][column]), value, abs_tol=0.0001)
 
 
-def run_keeping(out, list_count, more=""):
-    options = f"--keep study/lists/items.csv --seed 2 --lists {list_count} --size {SIZE} {more}"
+def run_keeping(out, list_count, more="", earlier="lists"):
+    options = f"--keep study/{earlier}/items.csv --seed 2 --lists {list_count} --size {SIZE} {more}"
     command = [os.environ["PROGRAM"], *f"{arguments.replace('study/lists', out)} {options}".split()]
     return subprocess.run(command, capture_output=True, text=True, check=True).stdout
 
@@ -172,9 +172,14 @@ assert set(filecmp.cmpfiles("study/lists", "study/same", names, shallow=False)[0
 def check_practice(out, count):
     """Returns the practice's words, which have to repeat nothing and leave the lists alone."""
     printed = run_keeping(f"study/{out}", LISTS, f"--practice {count}")
-    assert set(filecmp.cmpfiles("study/lists", f"study/{out}", names, shallow=False)[0]) == names
+    same = filecmp.cmpfiles("study/lists", f"study/{out}", names, shallow=False)[0]
+    assert set(same) == names - {"items.csv"}
     with open(f"study/{out}/practice.m3u8") as file:
         played = [by_file[os.path.basename(line.strip())] for line in file if line[0] != "#"]
+    rows = read_table(f"../{out}/items.csv")
+    assert rows[:len(items)] == items
+    assert [(row["list"], row["item"], row["recording"]) for row in rows[len(items):]] == [
+        ("P", str(number), word["recording"]) for number, word in enumerate(played, 1)]
     assert f"\nPractice: {', '.join(word['word'] for word in played)}.\nWeights" in printed
     for column in "word", "sounds":
         assert len({word[column] for word in spoken + played}) == LISTS * SIZE + count
@@ -195,6 +200,13 @@ for word in sorted(pool, key=lambda word: -word["familiarity"]):
     if not any(word["word"] == other["word"] or word["sounds"] == other["sounds"] for other in heard):
         heard.append(word)
 assert check_practice("practice", 500) == heard[LISTS * SIZE:][:500]
+
+# Five more lists repeat none of those 500.
+run_keeping("study/after", LISTS + 5, earlier="practice")
+after = read_table("../after/items.csv")
+assert after[:len(items)] == items
+for column in "word", "sounds":
+    assert len({row[column] for row in after + heard[LISTS * SIZE:][:500]}) == (LISTS + 5) * SIZE + 500
 
 # A shortage names a number that can really be had.
 try:

@@ -50,7 +50,8 @@ grep -E '^(Items kept|List [0-9]+):' printed | diff shown -
 "$PROGRAM" --words example/words.csv --sounds example/sounds.csv --recordings example \
   --lists 4 --size 25 --practice 5 --out practiced > printed 2> /dev/null
 test "$(grep '^Practice: ' printed)" = "$(grep '^Practice: ' "$project/README.md")"
-diff -r -x 'practice*' -x summary.txt lists practiced
+diff -r -x 'practice*' -x summary.txt -x items.csv lists practiced
+head -n -5 practiced/items.csv | diff lists/items.csv -
 
 status=0
 "$PROGRAM" --words example/words.csv --sounds example/sounds.csv --recordings example \
