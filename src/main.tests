@@ -1538,3 +1538,37 @@ test "no open place repeats a word of the earlier run's practice" (
     }
   })
 }
+
+test "a remade card has the answer that its row gives" with scenarios {
+  rows = """
+    1,1,ris,ris.wav,C,fis,vis,ris
+    1,2,vis,vis.wav,A,vis,vid,dis
+    1,3,dis,dis.wav,B,ris,dis,fis
+    """
+  seed = each(1..=6)
+  with_tool(() => {
+    write_rows(
+      "ris,r iː s,5,-7,ris.wav\nvis,v iː s,7,-6,vis.wav\ndis,d iː s,3,-9,dis.wav\n",
+      "s,4\nr,2\nv,1\n",
+    )
+    write_file("keep.csv", with_cards + rows)
+    expect run_command("{with_keep} --lists 1 --size 3 --wrong-choices 2 --seed {seed}")
+      == CommandResult {
+        stdout: """
+          1 list of 3 words, from seed {seed}.
+          Recordings: 3 used, 0 spare, 0 with too few neighbors for a card.
+          Items kept: 3 of 3.
+          List 1: new cards at 1-3.
+          Weights: sounds 1, length 1, difficulty 1, familiarity 1, mixed 1.
+          Balance score: 0.29 as dealt, 0.29 after 0 swaps.
+
+          List    Difficulty  Familiarity  Sounds  Mixed  Score  Furthest sound
+          target       -7.33         5.00    9.00   0.00
+          1            -7.33         5.00    9.00   0.00   0.29  sound r: 1 for 1.43
+
+          """,
+      }
+
+    expect table_rows("out/items.csv").map(row => row[7]) == ["C", "A", "B"]
+  })
+}

@@ -72,3 +72,10 @@ test "$(awk '/^[1-5]  / { mean[$1] = $2 }
 "$PROGRAM" --words example/words.csv --sounds example/sounds.csv --recordings example \
   --lists 6 --size 25 --keep practiced/items.csv --out six > /dev/null 2>&1
 test "$(cat six/list-*.m3u8 | grep -cE '/(sur|tok|bås|syl|tall)\.wav$')" -eq 0
+
+# Without the unrecorded word vid, one card is made anew, and no scoring sheet changes.
+grep -v '^vid,' example/words.csv > no-vid.csv
+"$PROGRAM" --words no-vid.csv --sounds example/sounds.csv --recordings example \
+  --lists 4 --size 25 --keep lists/items.csv --out no-vid > printed 2> /dev/null
+grep -qxF 'List 3: new cards at 7.' printed
+for number in 1 2 3 4; do cmp "lists/list-$number-scoring.html" "no-vid/list-$number-scoring.html"; done
