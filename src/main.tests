@@ -949,6 +949,9 @@ test "when words change and a study grows, just what the summary calls new is ne
 
         expect row[..7] == before[..7]
         if wrong_count == 0 { continue }
+
+        // The scoring sheet that's in use stays right, even if the card doesn't.
+        if earlier_wrong_count == wrong_count { expect row[7] == before[7] }
         is_valid = earlier_wrong_count == wrong_count
           and before[8..].all(choice => takes.any(today => today.word == choice))
         if is_valid { expect row == before } else { new_cards.push(at + 1) }
@@ -1570,5 +1573,63 @@ test "a remade card has the answer that its row gives" with scenarios {
       }
 
     expect table_rows("out/items.csv").map(row => row[7]) == ["C", "A", "B"]
+  })
+}
+
+// What a handwritten row has under `answer`, and whether a valid card stands beside that.
+type Letter = Int where 0 <= it <= 3
+data Answered { letter: Letter?, is_lower_case: Bool, has_card: Bool }
+type FewAnswered = List<Answered> where 1 <= it.size <= 5
+
+// Whether some letters for the other items would make A, B and C even.
+fn can_be_even(letters: [Int], size: Int) -> Bool {
+  if letters.size < size {
+    return [0, 1, 2].any(letter => can_be_even(letters + [letter], size))
+  }
+
+  times = [0, 1, 2].map(letter => letters.count(other => other == letter))
+  times.all(a => times.all(b => a <= b + 1))
+}
+
+test "a list's rows give its answers if those can be even, and else only its valid cards do" (
+  rows: FewAnswered,
+  open_count: UpToThree,
+  seed: Int,
+) with scenarios {
+  size = rows.size + open_count
+  var keep_file = Text(with_cards), cards_only = Text(with_cards), given = List<(Int, Int)>()
+  for at, row in rows {
+    // W0 is aaa, W1 is aab and W2 is aac, so each word here has the next two as its neighbors.
+    start = "1,{at + 1},W{3 * at},Anna/Take {3 * at}.wav"
+    answer = row.letter.map(letter => Text(pages.letter(letter))) else ""
+    var cells = "{if row.is_lower_case { answer.lower_ascii() } else { answer }},,,", valid = ",,,"
+    if row.letter is some(letter) and letter < 3 {
+      given.push((at, letter))
+      if row.has_card {
+        var choices: List<Text> = ["W{3 * at + 1}", "W{3 * at + 2}"]
+        choices.insert(letter, "W{3 * at}")
+        cells = "{cells[..2]}{choices.join(",")}"
+        valid = cells
+      }
+    }
+
+    keep_file.add("{start},{cells}\n")
+    cards_only.add("{start},{valid}\n")
+  }
+
+  shape = "--lists 1 --size {size} --wrong-choices 2 --seed {seed}"
+  with_tool(() => {
+    write_file("sounds.csv", readback.sounds_file)
+    write_file("words.csv", readback.words_file(takes_with([])))
+    write_file("keep.csv", cards_only)
+    plain = run_command("{inputs} --out plain {shape} --keep keep.csv")
+    write_file("keep.csv", keep_file)
+    expect run_command("{with_keep} {shape}") == plain
+    if can_be_even(given.map(pair => pair.1), size) {
+      items = table_rows("out/items.csv")
+      for (at, letter) in given { expect items[at][7] == pages.letter(letter) }
+    } else {
+      expect read_file("out/items.csv") == read_file("plain/items.csv")
+    }
   })
 }
