@@ -17,6 +17,7 @@ None.
 11. The practice playlist, sheet, cards and `P` rows have the words that the summary names, in that order.
 12. An unrecorded word's familiarity or difficulty that isn't a number acts as a blank.
 13. `--keep` never puts its file's practice words, or words that are spelled or pronounced like them, into open places.
+14. With the same `--wrong-choices`, keeping an unedited items.csv never changes a kept word's answer letter.
 
 ## Other rules
 - "Used twice" covers spoken words only. A wrong choice may be on several cards, and may be spoken elsewhere.
@@ -27,7 +28,7 @@ None.
 - A word may have several recordings or pronunciations, and at most one of them is spoken. Two rows can't name the same file, and names that differ only in case or in how an accent was typed count as the same, as they do on a Mac. A link to another row's recording, or a copy of it, isn't noticed.
 - A spelling that's listed with two pronunciations is never a wrong choice, since it could be read as the spoken word.
 - Where it can, a new card has choices that all replace the sound at the same position, so that the answer can't be told by looking. Next it has as few spoken words as it can, and then as many replaced sounds. Practice words count as spoken on practice cards only, because of rule 10.
-- Within a list or the practice, each letter is the right answer equally often, to within one. The order of the new answers, and of a new card's wrong choices, is random.
+- Within a list or the practice, each letter is the right answer equally often, to within one. The order of the answers that no kept row gives, and of a new card's wrong choices, is random.
 - A playlist's titles give only the list, or `Practice`, and the item, and never the word.
 - The same files, options and seed give the same results. With `--mixed-weight 0`, a seed gives the lists and cards that it gave before that option existed.
 - The first mistake in an input stops the run, with its file and line. That includes a sound that the table of sounds lacks, an invisible character in a cell, and a number beyond ±1e15. Other columns and empty rows are ignored, but any other row needs as many cells as the header.
@@ -41,7 +42,7 @@ None.
 - In a `--keep` file, every row but a `P` row needs a place of its own within `--lists` and `--size`, even a row that isn't kept. `2.0` is a whole number, and `p` is `P`. A blank recording leaves its place open, but one that isn't a plain path is refused, in a `P` row too.
 - A `P` row stands for the word that today's words give its recording, even if that can no longer fill a card. The "too few words" message counts a recording as like a practice word only if it repeats no kept word.
 - A kept word and its card's choices are printed as today's words write them. A difference only in case, spacing or how an accent was typed doesn't make a card new.
-- A kept card's choices are under `A`, `B` and so on, up to the first letter that the header lacks, and its answer may be in either case. A card with more or fewer choices than `--wrong-choices` calls for, or a blank among them, is made anew.
+- A kept card's choices are under `A`, `B` and so on, up to the first letter that the header lacks, and its answer may be in either case. A card with more or fewer choices than `--wrong-choices` calls for, or a blank among them, is made anew. A row's answer counts for its new card even if the file has no choices at all.
 - Uneven answers are looked for once the rest of a `--keep` file has been accepted. The refusal has the line of the first card that its list has no room for.
 - A recording that repeats a kept word still counts as a spare, and in the standard deviations and the means of all the recordings.
 - A `--keep` file that keeps nothing, and has no practice words, gives the lists and cards that the seed gives without it.

@@ -19,8 +19,14 @@ pub fn can_even_out(counts: [Int], item_count: Size) -> Bool {
     and counts.count(count => count > share) <= item_count % counts.size
 }
 
-// Returns an answer for each item of `kept`, which is none where the card is new. The kept answers
-// have to pass `can_even_out`.
+// The same, for a list whose items have these answers, or none where any will do.
+pub fn can_be_even(given: [Size?], choice_count: Count) -> Bool {
+  counts = List.filled_by(choice_count, position => given.count(answer => answer == position))
+  can_even_out(counts, given.size)
+}
+
+// Returns an answer for each item of `kept`, which is none where any will do. The kept answers
+// have to pass `can_be_even`.
 pub fn deal(kept: [Size?], choice_count: Count, edit rng: random.Rng) -> List<Size> {
   claim result.size == kept.size and are_even(result, choice_count)
   claim every at, answer in kept { answer is none or answer == result[at] }
@@ -83,7 +89,7 @@ proof fn counts_in_turns(answers: [Size], order: [Size]) {
 }
 
 // Every position once, in the order in which they get an answer beyond their share. Those that
-// kept cards have already given one come first, and any of the others is as likely to be next.
+// kept answers have already given one come first, and any of the others is as likely to be next.
 fn extras_first(kept: [Size?], choice_count: Count, edit rng: random.Rng) -> List<Size> {
   claim result.size == choice_count and every a in 0..choice_count { times(result, a) == 1 }
 

@@ -63,7 +63,9 @@ pub fn parse(bytes: [u8], vocabulary: Vocabulary, request: Request) -> Earlier {
       fail row.mistake("the kept word {recording.word.spelling} has too few neighbors for a card")
     }
 
-    kept[place] = Kept { recording, card: parse_card(row, recording.word, candidates, request) }
+    answer = parse_answer(row, request)
+    card = parse_card(row, recording.word, answer, candidates, request)
+    kept[place] = Kept { recording, card, answer }
   }
 
   check_answers(kept, lines, request)
@@ -96,17 +98,33 @@ fn check_spelling(row: Row, recording: Recording) {
   }
 }
 
+// Returns none unless the row gives one of today's letters.
+fn parse_answer(row: Row, request: Request) -> Size? {
+  if not request.has_cards() or not row.has("answer") or row.is_blank("answer") { return none }
+  letters[..request.wrong_count + 1].find(row.text("answer").lower_ascii())
+}
+
 // Returns none if the row's card is missing or invalid.
-fn parse_card(row: Row, spoken: Word, candidates: [Word], request: Request) -> Card? {
+fn parse_card(
+  row: Row,
+  spoken: Word,
+  answer: Size?,
+  candidates: [Word],
+  request: Request,
+) -> Card? {
   claim if succeeds {
     if result is some(card) { is_card_for(card, spoken, candidates, request.wrong_count) }
   }
 
-  if not request.has_cards() { return none }
+  position = try answer
   filled = letters.filter(letter => row.has(letter) and not row.is_blank(letter))
-  if filled != letters[..request.wrong_count + 1] or row.is_blank("answer") { return none }
-  answer = try filled.find(row.text("answer").lower_ascii())
-  Card.restore(spoken, filled.map(letter => words.parse_spelling(row, letter)), answer, candidates)
+  if filled != letters[..request.wrong_count + 1] { return none }
+  Card.restore(
+    spoken,
+    filled.map(letter => words.parse_spelling(row, letter)),
+    position,
+    candidates,
+  )
 }
 
 fn check_answers(kept: Map<Place, Kept>, lines: Map<Place, Int>, request: Request) {

@@ -86,6 +86,22 @@ test kept_card {
   "A,pil,,,", 0          => ""
 }
 
+// The answer that pil keeps, from a file that has no choices.
+fn kept_answer(cell: Str, wrong_count: WrongCount) -> Size? {
+  read_file("list,item,word,recording,answer\n1,1,pil,pil.wav,{cell}", wrong_count)
+    .values()[0].answer
+}
+
+test kept_answer {
+  "A", 2  => 0
+  "c", 2  => 2
+  "D", 2  => none
+  "D", 3  => 3
+  "AB", 2 => none
+  "", 2   => none
+  "A", 0  => none
+}
+
 test "only valid cards in one list count against its answers" {
   start = "list,item,word,recording,answer,A,B,C\n2,1,pil,pil.wav,A,pil,sil,mil\n"
   expect read_file("{start}1,2,sil,sil.wav,A,sil,pil,mil", 2).size == 2

@@ -28,8 +28,9 @@ pub fn Request.counts_mixed_cards(self) -> Bool { @wrong_count > 1 }
 
 pub data Item { recording: Recording, card: Card }
 
-// What stays of an earlier run's item. `card` is none if it needs a new one.
-pub data Kept { recording: Recording, card: Card? }
+// What stays of an earlier run's item. `card` is none if it needs a new one, and `answer` if
+// its row gives none of today's letters.
+pub data Kept { recording: Recording, card: Card?, answer: Size? }
 
 // What a run takes from an earlier one: the items that stay, and the words of its practice.
 pub data Earlier { kept: Map<Place, Kept> = Map(), practiced: List<Word> = [] }
@@ -271,7 +272,7 @@ pub fn Plan.new(
     balance.measures(lineup.pool, mixed, inventory, request.weights, items_to_match(kept, request))
   dealt_score = balance.score(measures, lineup.lists)
   swap_count = search.improve(edit lineup, measures, edit rng)
-  lists = add_cards(lineup, kept_cards, candidates, request.wrong_count, edit rng)
+  lists = add_cards(lineup, kept, kept_cards, candidates, request.wrong_count, edit rng)
   prove every measure in measures {
     measure.kind is not :mixed or every l, items in lists {
       balance.stated_gap(measure, lineup.lists[l]) == balance.gap_unit * mixed_count(items)
@@ -388,6 +389,7 @@ fn mixed_cards(
 
 fn add_cards(
   lineup: Lineup,
+  kept: Map<Place, Kept>,
   kept_cards: Map<Pick, Card>,
   candidates: [Word],
   wrong_count: WrongCount,
@@ -430,10 +432,15 @@ fn add_cards(
 
   spoken = Set.of(lineup.lists.flat_map(list => list.map(pick => lineup.pool[pick].word.sounds)))
   var lists = List<List<Item>>()
-  for list in lineup.lists {
+  for l, list in lineup.lists {
+    // The scoring sheet that's in use has the rows' answers, so even a new card keeps to them.
+    var fixed = row_answers(kept, l, list.size)
+    if not answers.can_be_even(fixed, wrong_count + 1) {
+      fixed = list.map(pick => kept_cards.get(pick)?.answer)
+    }
+
     var items = List<Item>()
-    letters =
-      answers.deal(list.map(pick => kept_cards.get(pick)?.answer), wrong_count + 1, edit rng)
+    letters = answers.deal(fixed, wrong_count + 1, edit rng)
     for at, pick in list {
       invariant items.size == at and every i, item in items { item.card.answer == letters[i] }
 
@@ -447,6 +454,10 @@ fn add_cards(
   }
 
   lists
+}
+
+fn row_answers(kept: Map<Place, Kept>, list: Size, list_size: Size) -> List<Size?> {
+  List.filled_by(list_size, item => kept.get(Place { list, item })?.answer)
 }
 
 spec fn are_items_of(items: [Item], pool: [Recording], picks: [Size], wrong_count: Int) -> Bool {
