@@ -25,6 +25,25 @@ pub fn can_be_even(given: [Size?], choice_count: Count) -> Bool {
   can_even_out(counts, given.size)
 }
 
+// A scoring sheet that's in use has the answers `on_rows`, so a list keeps them all if it can.
+// Otherwise it keeps those `on_cards`, which stay as they're printed.
+pub fn deal_to_match(
+  on_rows: [Size?],
+  on_cards: [Size?],
+  choice_count: Count,
+  edit rng: random.Rng,
+) -> List<Size> {
+  proved require on_rows.size == on_cards.size
+  proved require every at, answer in on_cards { answer is none or answer == on_rows[at] }
+  claim result.size == on_cards.size and are_even(result, choice_count)
+  claim every at, answer in on_cards { answer is none or answer == result[at] }
+  claim if can_be_even(on_rows, choice_count) {
+    every at, answer in on_rows { answer is none or answer == result[at] }
+  }
+
+  deal(if can_be_even(on_rows, choice_count) { on_rows } else { on_cards }, choice_count, edit rng)
+}
+
 // Returns an answer for each item of `kept`, which is none where any will do. The kept answers
 // have to pass `can_be_even`.
 pub fn deal(kept: [Size?], choice_count: Count, edit rng: random.Rng) -> List<Size> {

@@ -17,12 +17,13 @@ pub fn parse(bytes: [u8], vocabulary: Vocabulary, request: Request) -> Earlier {
   claim if succeeds {
     every _, item in result.kept {
       if item.card is some(card) {
-        is_card_for(
-          card,
-          item.recording.word,
-          cards.unambiguous(vocabulary.words),
-          request.wrong_count,
-        )
+        item.answer == card.answer
+          and is_card_for(
+            card,
+            item.recording.word,
+            cards.unambiguous(vocabulary.words),
+            request.wrong_count,
+          )
       }
     }
   }
@@ -113,7 +114,9 @@ fn parse_card(
   request: Request,
 ) -> Card? {
   claim if succeeds {
-    if result is some(card) { is_card_for(card, spoken, candidates, request.wrong_count) }
+    if result is some(card) {
+      answer == card.answer and is_card_for(card, spoken, candidates, request.wrong_count)
+    }
   }
 
   position = try answer

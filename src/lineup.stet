@@ -115,6 +115,7 @@ pub fn Lineup.deal(
   // Otherwise a word with many takes would tend to come first, and be dealt more often.
   rng.shuffle(edit picks)
 
+  prove every pick in picks { pick < pool.size and is_unheard(pool[pick].word, practiced) }
   lists = lay_out(kept, picks, list_count, list_size)
   for l, list in lists {
     for i, pick in list {
@@ -137,6 +138,10 @@ fn lay_out(
   claim result.size == list_count and every list in result { list.size == list_size }
   claim every l, list in result {
     every i, pick in list { (kept.get(Place { list: l, item: i }) else pick) == pick }
+  }
+
+  claim every l, list in result {
+    every i, pick in list { kept.has(Place { list: l, item: i }) or dealt.has(pick) }
   }
 
   var lists = List<List<Pick>>(), next = 0

@@ -3,7 +3,7 @@ import random
 import ./answers { are_even }
 import ./balance { Measure, Weights, stated_score }
 import ./cards { Card }
-import ./inventory { Inventory }
+import ./inventory { Inventory, Sound }
 import ./lineup { Count, Lineup, Pick, Place, is_new_at, unheard }
 import ./mixing { has_one_reading_each, is_mixed, no_position_fills }
 import ./search
@@ -133,12 +133,13 @@ pub fn Plan.new(
 ) -> Plan {
   proved require every _, item in earlier.kept {
     if item.card is some(card) {
-      is_card_for(
-        card,
-        item.recording.word,
-        cards.unambiguous(vocabulary.words),
-        request.wrong_count,
-      )
+      item.answer == card.answer
+        and is_card_for(
+          card,
+          item.recording.word,
+          cards.unambiguous(vocabulary.words),
+          request.wrong_count,
+        )
     }
   }
 
@@ -154,6 +155,11 @@ pub fn Plan.new(
           or every word in earlier.practiced { are_unlike(played.recording.word, word) }
       }
     }
+  }
+
+  // The scoring sheet that's in use stays right for kept items, even where their cards are new.
+  claim if succeeds {
+    every l, items in result.lists { keeps_answers(items, earlier.kept, l, request.wrong_count) }
   }
 
   // The researcher's own recordings are balanced, by their own numbers and the weights asked for.
@@ -400,6 +406,14 @@ fn add_cards(
     pick < lineup.pool.size and is_card_for(card, lineup.pool[pick].word, candidates, wrong_count)
   }
 
+  proved require every l, list in lineup.lists {
+    every at, pick in list {
+      if kept_cards.get(pick) is some(card) {
+        kept.get(Place { list: l, item: at })?.answer == card.answer
+      }
+    }
+  }
+
   claim result.size == lineup.lists.size
   claim every l, items in result {
     are_items_of(items, lineup.pool, lineup.lists[l], wrong_count)
@@ -429,35 +443,81 @@ fn add_cards(
   }
 
   claim every items in result { are_even(answers_of(items), wrong_count + 1) }
+  claim every l, items in result { keeps_answers(items, kept, l, wrong_count) }
 
   spoken = Set.of(lineup.lists.flat_map(list => list.map(pick => lineup.pool[pick].word.sounds)))
   var lists = List<List<Item>>()
   for l, list in lineup.lists {
-    // The scoring sheet that's in use has the rows' answers, so even a new card keeps to them.
-    var fixed = row_answers(kept, l, list.size)
-    if not answers.can_be_even(fixed, wrong_count + 1) {
-      fixed = list.map(pick => kept_cards.get(pick)?.answer)
-    }
-
-    var items = List<Item>()
-    letters = answers.deal(fixed, wrong_count + 1, edit rng)
-    for at, pick in list {
-      invariant items.size == at and every i, item in items { item.card.answer == letters[i] }
-
-      recording = lineup.pool[pick]
-      card = kept_cards.get(pick)
-        else Card(recording.word, candidates, spoken, wrong_count, letters[at], edit rng)
-      items.push(Item { recording, card })
-    }
-
+    on_cards = list.map(pick => kept_cards.get(pick)?.answer)
+    letters =
+      answers.deal_to_match(row_answers(kept, l, list.size), on_cards, wrong_count + 1, edit rng)
+    items =
+      make_items(lineup.pool, list, letters, kept_cards, candidates, spoken, wrong_count, edit rng)
+    prove answers_of(items) == letters
+    prove keeps_answers(items, kept, l, wrong_count)
     lists.push(items)
   }
 
   lists
 }
 
+// One list's items, whose answers are `letters`.
+fn make_items(
+  pool: [Recording],
+  list: [Pick],
+  letters: [Size],
+  kept_cards: Map<Pick, Card>,
+  candidates: [Word],
+  spoken: Set<List<Sound>>,
+  wrong_count: WrongCount,
+  edit rng: random.Rng,
+) -> List<Item> {
+  proved require has_one_reading_each(candidates) and letters.size == list.size
+  proved require every pick in list { pick < pool.size }
+  proved require every at, pick in list {
+    if kept_cards.get(pick) is some(card) {
+      card.answer == letters[at] and is_card_for(card, pool[pick].word, candidates, wrong_count)
+    }
+  }
+
+  claim are_items_of(result, pool, list, wrong_count)
+  claim every at, item in result {
+    item.card.answer == letters[at]
+      and (kept_cards.get(list[at]) else item.card) == item.card
+      and every word in item.card.wrong { candidates.has(word) }
+  }
+
+  claim every at, item in result {
+    is_mixed(item.card.spoken, item.card.wrong)
+      == gets_mixed_card(item.card.spoken, kept_cards.get(list[at]), candidates, wrong_count)
+  }
+
+  var items = List<Item>()
+  for at, pick in list {
+    recording = pool[pick]
+    card = kept_cards.get(pick)
+      else Card(recording.word, candidates, spoken, wrong_count, letters[at], edit rng)
+    items.push(Item { recording, card })
+  }
+
+  items
+}
+
 fn row_answers(kept: Map<Place, Kept>, list: Size, list_size: Size) -> List<Size?> {
   List.filled_by(list_size, item => kept.get(Place { list, item })?.answer)
+}
+
+// Whether each kept item of this list has its row's answer, unless those answers can't be even.
+spec fn keeps_answers(
+  items: [Item],
+  kept: Map<Place, Kept>,
+  list: Size,
+  wrong_count: WrongCount,
+) -> Bool {
+  not answers.can_be_even(row_answers(kept, list, items.size), wrong_count + 1)
+    or every at, item in items {
+      (kept.get(Place { list, item: at })?.answer else item.card.answer) == item.card.answer
+    }
 }
 
 spec fn are_items_of(items: [Item], pool: [Recording], picks: [Size], wrong_count: Int) -> Bool {
