@@ -103,7 +103,7 @@ fn choose(pool: [Recording], listed: [Word], count: Int) -> List<Pick> {
 
   while chosen.size < count {
     invariant are_unheard(pool, chosen, listed) and are_unheard(pool, left, listed)
-    invariant are_all_unlike(pool, chosen)
+    invariant are_all_unlike(pool, chosen)  // since no word in `left` repeats a chosen one
     invariant are_in_order(pool, chosen) and are_in_order(pool, left)
     invariant every pick in left {
       every earlier in chosen {
