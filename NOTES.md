@@ -1,7 +1,7 @@
 # Notes
 
 ## Open questions about the spec
-None.
+- Does a new list have to be within 0.1 of the kept lists' difficulty from every seed? It's taken as what the example should give, and not as a limit that a run enforces, since difficulty is only one part of the score. With the second takes, seed 1 gives -7.36, but seed 19 gives -7.24, beside kept lists at -7.32 to -7.36.
 
 ## Rules that must always hold
 1. I get as many lists as I asked for, each with the number of words that I asked for.
