@@ -5,7 +5,8 @@ import io
 import server/scenarios {
   CommandResult, check_all_or_nothing, check_concurrent, read_file, run_command, write_file,
 }
-import ./readback { Take }
+import ./scenes/readback { Take }
+import ./scenes/given { write_study, write_tables, write_takes }
 import ./samples { Sample }
 
 const inputs = "--words words.csv --sounds sounds.csv --recordings audio"
@@ -13,12 +14,7 @@ const usual = "{inputs} --out out --lists 2 --size 4"
 
 fn with_tool(scene: fn()) {
   scenarios.run(main, autostart: false, () => {
-    write_file("sounds.csv", samples.sounds_file)
-    write_file("words.csv", samples.words_file)
-    for word in "bil pil sil mil jul hjul kul gul ful tak".words() {
-      write_file("audio/{word}.wav", "")
-    }
-
+    write_study(samples.word_rows, samples.sound_rows)
     scene()
   })
 }
@@ -94,7 +90,7 @@ test "of two recordings of a word, the one that was balanced is played" with sce
   )
   with_tool(() => {
     others = "pil,p iː l,6,6,pil.wav\nsil,s iː l,6,6,sil.wav"
-    write_file("words.csv", "word,sounds,familiarity,difficulty,recording\n{takes}\n{others}\n")
+    write_file("words.csv", "{samples.words_header}{takes}\n{others}\n")
     expect run_command("{inputs} --out out --lists 1 --size 3 --wrong-choices 0").exit_code == 0
     expect played(1).sorted() == ["easy", "pil", "sil"]
     expect saved("imbalance.csv").contains(`"mean difficulty","5.2500","4.0000"`)
@@ -163,8 +159,7 @@ test "every file describes the recordings that its list's playlist plays" (
 ) with scenarios {
   takes = takes_with(more)
   with_tool(() => {
-    write_file("sounds.csv", readback.sounds_file)
-    write_file("words.csv", readback.words_file(takes))
+    write_takes(takes)
     shape = "--lists {list_count} --size {list_size} --wrong-choices {wrong_count}"
     run = run_command("{inputs} --out out {shape} --sounds-weight {sounds_weight} --seed {seed}")
     expect run.exit_code == 0
@@ -202,8 +197,7 @@ test "where nothing else counts, mixed cards are as few as can be, and evenly sp
   takes = takes_with_mixed_cards(added)
   unmixed = takes.count(row => [0, 1, 2].any(at => has_two_neighbors_at(row.word, at, takes)))
   with_tool(() => {
-    write_file("sounds.csv", readback.sounds_file)
-    write_file("words.csv", readback.words_file(takes))
+    write_takes(takes)
     shape = "--lists {list_count} --size {list_size} --wrong-choices 2"
     expect run_command("{inputs} --out out {shape} --sounds-weight 0 --seed {seed}").exit_code == 0
 
@@ -222,7 +216,6 @@ test "where nothing else counts, mixed cards are as few as can be, and evenly sp
 
 // No one position can fill the card of dis, and one can fill that of bil.
 const dis_and_bil = """
-  word,sounds,familiarity,difficulty,recording
   dis,d iː s,5,-6,dis.wav
   bil,b iː l,6,-8,bil.wav
   ris,r iː s,,,
@@ -237,18 +230,13 @@ const dis_and_bil = """
 // With three wrong choices, the card of gris needs ris, which has a sound dropped.
 const gris = "gris,g r iː s,4,-7,gris.wav\npris,p r iː s,,,\nkris,k r iː s,,,\n"
 
-fn write_dis_and_bil(more_rows: Str) {
-  unmatched = "d b r v p m g k ɕ ɪ ʉː".words().map(sound => "{sound},\n").join("")
-  write_file("sounds.csv", "sound,frequency\niː,2\ns,1\nl,1\nt,1\n{unmatched}")
-  write_file("words.csv", "{dis_and_bil}{more_rows}")
-  for word in ["dis", "gris"] { write_file("audio/{word}.wav", "") }
-}
+const dis_sounds = "iː,2\ns,1\nl,1\nt,1\n"
 
 test "a card that no one position can fill is counted as mixed" with scenarios {
   // Neither a sound-alike nor a spelling with two pronunciations helps to fill a position.
   more_rows = each("", "wis,v iː s,,,\nkis,ɕ iː s,,,\nkis,k ɪ s,,,\n")
   with_tool(() => {
-    write_dis_and_bil(more_rows)
+    write_study(dis_and_bil + more_rows, dis_sounds)
     expect run_command("{inputs} --out out --lists 1 --size 2") == CommandResult {
       stdout: """
         1 list of 2 words, from seed 1.
@@ -277,7 +265,7 @@ test "mixed cards cost their weight times the square of their number" with scena
     ("--wrong-choices 2", 1, "0.00", "2.48"),
   )
   with_tool(() => {
-    write_dis_and_bil(gris)
+    write_study(dis_and_bil + gris, dis_sounds)
     expect run_command("{inputs} --out out --lists 1 --size 3 {option}") == CommandResult {
       stdout: """
         1 list of 3 words, from seed 1.
@@ -297,7 +285,7 @@ test "mixed cards cost their weight times the square of their number" with scena
 test "with fewer than two wrong choices, mixed cards are no measure" with scenarios {
   options = "--wrong-choices {each(0, 1)} --mixed-weight 3"
   with_tool(() => {
-    write_dis_and_bil(gris)
+    write_study(dis_and_bil + gris, dis_sounds)
     expect run_command("{inputs} --out out --lists 1 --size 3 {options}") == CommandResult {
       stdout: """
         1 list of 3 words, from seed 1.
@@ -317,23 +305,18 @@ test "with fewer than two wrong choices, mixed cards are no measure" with scenar
 }
 
 test "each list's mixed cards are counted by themselves" with scenarios {
+  rows = """
+    dis,d iː s,5,-6,dis.wav
+    mos,m uː s,5,-6,mos.wav
+    ris,r iː s,,,
+    vis,v iː s,,,
+    dit,d iː t,,,
+    mot,m uː t,,,
+    mus,m ʉː s,,,
+    mås,m oː s,,,
+    """
   with_tool(() => {
-    write_file("sounds.csv", "sound,frequency\ns,1\nd,\niː,\nm,\nuː,\nr,\nv,\nt,\nʉː,\noː,\n")
-    write_file(
-      "words.csv",
-      """
-        word,sounds,familiarity,difficulty,recording
-        dis,d iː s,5,-6,dis.wav
-        mos,m uː s,5,-6,mos.wav
-        ris,r iː s,,,
-        vis,v iː s,,,
-        dit,d iː t,,,
-        mot,m uː t,,,
-        mus,m ʉː s,,,
-        mås,m oː s,,,
-        """,
-    )
-    for word in ["dis", "mos"] { write_file("audio/{word}.wav", "") }
+    write_study(rows, "s,1\n")
     expect run_command("{inputs} --out out --lists 2 --size 1") == CommandResult {
       stdout: """
         2 lists of 1 word, from seed 1.
@@ -393,12 +376,13 @@ test "a shortage of words is explained" with scenarios {
 }
 
 test "a word that's left out is named once, however many recordings it has" with scenarios {
+  rows = """
+    spik,s p iː k,5,-7,spik-1.wav
+    duk,d ʉː k,6,-5,duk.wav
+    spik,s p iː k,5,-8,spik-2.wav
+    """
   with_tool(() => {
-    write_dis_and_bil("""
-      spik,s p iː k,5,-7,spik-1.wav
-      duk,d ʉː k,6,-5,duk.wav
-      spik,s p iː k,5,-8,spik-2.wav
-      """)
+    write_study(dis_and_bil + rows, dis_sounds)
     expect run_command("{inputs} --out out --lists 1 --size 3") == refusal(
       "too few words: the lists need 3, but 2 of the 5 recorded can be used. "
         + "Too few neighbors to fill a card: 3 (spik, duk). "
@@ -433,7 +417,7 @@ test "every spelling that's left out is named once, and a message has up to 20" 
   }
 
   with_tool(() => {
-    write_dis_and_bil(rows)
+    write_study(dis_and_bil + rows, dis_sounds)
     rest = if names.size > 20 { " and {names.size - 20} more" } else { "" }
     expect run_command("{inputs} --out out --lists 1 --size 3").stderr
       .contains(" fill a card: {row_count} ({names.first_items(20).join(", ")}{rest}). Add ")
@@ -529,7 +513,7 @@ test "a run is refused just when two rows have one file on a disk that ignores c
   files = names.map(((folder, name)) => "{folder.text}/{name.text}.wav")
   with_tool(() => {
     scenarios.main_host().edit_disk(disk => disk.ignores_case = true)
-    var text = "word,sounds,familiarity,difficulty,recording\n"
+    var text = Text(samples.words_header)
     for at, (word, sounds) in rows {
       text.add("{word},{sounds},6,-8,{files[at]}\n")
       write_file("audio/{files[at]}", word)
@@ -642,28 +626,28 @@ const keep_rows = """
 
 const with_keep = "{inputs} --out out --keep keep.csv"
 
-// A name that ends with ? is listed without its recording.
-fn write_study(names: Str, keep_file: Str, t_frequency: Int = 1) {
-  var text = "word,sounds,familiarity,difficulty,recording\n"
+const keep_sounds = "iː,5\ns,2\nl,3\nt,1\n"
+const without_cards = "list,item,word,recording\n"
+
+// The rows of these words. A name that ends with ? is listed without its recording.
+fn rows_of(names: Str) -> Text {
+  var text = ""
   for name in names.words() {
     for row in keep_rows.lines().filter(row => row.starts_with("{name.trim_suffix("?")},")) {
-      cells = row.split(',').list()
-      text.add(if name.ends_with("?") { "{cells[0]},{cells[1]},,,\n" } else { "{row}\n" })
-      write_file("audio/{cells[4]}", "")
+      [word, sounds, ..] = row.split(',').list() else panic("a word has sounds")
+      text.add(if name.ends_with("?") { "{word},{sounds},,,\n" } else { "{row}\n" })
     }
   }
 
-  unmatched = "d b r p v m j ʉː k ɔ ʈ ʊ".words().map(sound => "{sound},\n").join("")
-  write_file("sounds.csv", "sound,frequency\niː,5\ns,2\nl,3\nt,{t_frequency}\n{unmatched}")
-  write_file("words.csv", text)
-  write_file("keep.csv", keep_file)
+  text
 }
 
 test "a withdrawn recording's place gets a word that repeats no kept one" with scenarios {
   with_tool(() => {
-    write_study(
-      "dis bil? jul hjul pil vis",
-      "list,item,word,recording\n1,1,dis,dis.wav\n1,2,Jul,jul.wav\n2,1,bil,bil.wav\n2,2,pil,pil.wav\n",
+    write_study(rows_of("dis bil? jul hjul pil vis"), keep_sounds)
+    write_file(
+      "keep.csv",
+      "{without_cards}1,1,dis,dis.wav\n1,2,Jul,jul.wav\n2,1,bil,bil.wav\n2,2,pil,pil.wav\n",
     )
     expect run_command("{with_keep} --lists 2 --size 2 --wrong-choices 0") == CommandResult {
       stdout: """
@@ -688,10 +672,8 @@ test "a withdrawn recording's place gets a word that repeats no kept one" with s
 
 test "two kept words that sound alike are refused at the later line" with scenarios {
   with_tool(() => {
-    write_study(
-      "dis jul hjul pil vis",
-      "list,item,word,recording\n1,1,jul,jul.wav\n1,2,dis,dis.wav\n2,1,hjul,hjul.wav\n",
-    )
+    write_study(rows_of("dis jul hjul pil vis"), keep_sounds)
+    write_file("keep.csv", "{without_cards}1,1,jul,jul.wav\n1,2,dis,dis.wav\n2,1,hjul,hjul.wav\n")
     before = entry_count()
     expect run_command("{with_keep} --lists 2 --size 2 --wrong-choices 0")
       == refusal("keep.csv, line 4: the kept word hjul is pronounced like the one on line 2")
@@ -702,7 +684,8 @@ test "two kept words that sound alike are refused at the later line" with scenar
 test "a shortage counts the kept words, and not those that they shut out" with scenarios {
   (count, needed) = each((1, "3"), (Int.max_value(), "27670116110564327421"))
   with_tool(() => {
-    write_study("kort kårt dis", "list,item,word,recording\n1,1,kort,kort-1.wav\n")
+    write_study(rows_of("kort kårt dis"), keep_sounds)
+    write_file("keep.csv", "{without_cards}1,1,kort,kort-1.wav\n")
     expect run_command("{with_keep} --lists {count} --size 3 --wrong-choices 0") == refusal(
       "too few words: the lists need {needed}, but 2 of the 4 recorded can be used. "
         + "Spelled or pronounced like another: 2."
@@ -731,7 +714,8 @@ test "a valid card stays though it's mixed, and one with a deleted choice is mad
     1,4,pil,pil.wav,C,mil,bil,pil
     """
   with_tool(() => {
-    write_study("dis bil ris pil vis? mil? sil dit?", with_cards + rows, t_frequency: 2)
+    write_study(rows_of("dis bil ris pil vis? mil? sil dit?"), keep_sounds.replace("t,1", "t,2"))
+    write_file("keep.csv", with_cards + rows)
     expect run_command("{with_keep} --lists 1 --size 5 --wrong-choices 2") == CommandResult {
       stdout: """
         1 list of 5 words, from seed 1.
@@ -761,7 +745,8 @@ test "kept cards whose answers can't be evened out are refused" with scenarios {
     2,3,pil,pil.wav,A,pil,bil,mil
     """
   with_tool(() => {
-    write_study("dis bil ris pil vis mil", with_cards + rows)
+    write_study(rows_of("dis bil ris pil vis mil"), keep_sounds)
+    write_file("keep.csv", with_cards + rows)
     before = entry_count()
     expect run_command("{with_keep} --lists 2 --size 3 --wrong-choices 2") == refusal(
       "keep.csv, line 4: the kept cards of list 2 leave no way to even out its answers, "
@@ -775,7 +760,8 @@ test "kept cards whose answers can't be evened out are refused" with scenarios {
 test "a study is extended from a file that has no cards" with scenarios {
   rows = "1,1,dis,dis.wav\n1,2,bil,bil.wav\n1,3,ris,ris.wav\n"
   with_tool(() => {
-    write_study("dis bil ris pil vis mil", "list,item,word,recording\n{rows}")
+    write_study(rows_of("dis bil ris pil vis mil"), keep_sounds)
+    write_file("keep.csv", without_cards + rows)
     run = run_command("{with_keep} --lists 2 --size 3 --wrong-choices 2")
     expect saved("summary.txt") == run.stdout
     expect run == CommandResult {
@@ -820,10 +806,11 @@ test "handwritten lists are kept, and so is the Swedish items.csv that they give
     """
   shape = "--lists 2 --size 2 --wrong-choices 2"
   with_tool(() => {
-    write_study("dis bil ris pil vis mil? sil?", with_cards + rows)
-    words_file = read_file("words.csv") else panic("it was just written")
-    write_file("words.csv", words_file.replace("dis.wav", "-dis.wav"))
-    write_file("audio/-dis.wav", "")
+    write_study(
+      rows_of("dis bil ris pil vis mil? sil?").replace("dis.wav", "-dis.wav"),
+      keep_sounds,
+    )
+    write_file("keep.csv", with_cards + rows)
     expect run_command("{with_keep} {shape} --csv swedish") == CommandResult { stdout: summary }
     expect run_command("{inputs} --out again {shape} --seed 9 --keep out/items.csv")
       == CommandResult { stdout: summary.replace("seed 1", "seed 9") }
@@ -862,21 +849,20 @@ test "keeping a run's own items.csv gives the same files, whatever the seed" (
   dialect: Dialect,
   seeds: (Int, Int),
 ) with scenarios {
-  var writer = csv.Writer.for_programs(',')
-  writer.write_row(["word", "sounds", "familiarity", "difficulty", "recording"])
-  for at, row in csv.rows(readback.words_file(takes_with(more)), ',')[1..] {
+  var takes = takes_with(more)
+  for at in 0..takes.size {
+    edit row = takes[at]
+
     // A word's two takes differ in case, and its cards may show either.
-    word = if at < 27 { row[0].lower_ascii() } else { row[0] }
-    (before_word, before_file) = (prefixes[at % 27 % 3].text, prefixes[at % 2].text)
-    writer.write_row(["{before_word}{word}", row[1], row[2], row[3], "{before_file}{row[4]}"])
+    if at < 27 { row.word = row.word.lower_ascii() }
+    row.word.insert(0, prefixes[at % 27 % 3].text)
+    row.file.insert(0, prefixes[at % 2].text)
   }
 
-  words_file = writer.take_text()
   shape =
     "--lists {list_count} --size {list_size} --wrong-choices {wrong_count} --csv {dialect.name}"
   with_tool(() => {
-    write_file("sounds.csv", readback.sounds_file)
-    write_file("words.csv", words_file)
+    write_takes(takes)
     expect run_command("{inputs} --out first {shape} --seed {seeds.0}").exit_code == 0
     run = run_command("{inputs} --out out {shape} --seed {seeds.1} --keep first/items.csv")
     count = list_count * list_size
@@ -923,15 +909,14 @@ test "when words change and a study grows, just what the summary calls new is ne
   }
 
   with_tool(() => {
-    write_file("sounds.csv", readback.sounds_file)
-    write_file("words.csv", readback.words_file(takes_with_mixed_cards(first.added)))
+    write_takes(takes_with_mixed_cards(first.added))
     earlier_shape =
       "--lists {first.list_count} --size {first.list_size} --wrong-choices {earlier_wrong_count}"
     expect run_command("{inputs} --out first {earlier_shape}").exit_code == 0
     earlier = csv.rows(read_file("first/items.csv") else panic("the run succeeded"), ',')
     kept = earlier[1..].filter(row => takes.any(today => today.file == row[6]))
 
-    write_file("words.csv", readback.words_file(takes))
+    write_takes(takes)
     shape = "--lists {list_count} --size {list_size} --wrong-choices {wrong_count}"
     run = run_command("{inputs} --out out {shape} --seed {seed} --keep first/items.csv")
     expect run.stdout.contains("\nItems kept: {kept.size} of {list_count * list_size}.\n")
@@ -986,21 +971,6 @@ const al_rows = """
 
 const apa_row = "apa,ɑː p a,7,-7,apa.wav\n"
 
-// `matched` has the rows of sounds.csv that have a frequency.
-fn write_rows(rows: Str, matched: Str) {
-  var sounds = "sound,frequency\n{matched}"
-  for cells in csv.rows(rows, ',') {
-    for sound in cells[1].words() {
-      if not sounds.contains("\n{sound},") { sounds.add("{sound},\n") }
-    }
-
-    if not cells[4].is_empty() { write_file("audio/{cells[4]}", "") }
-  }
-
-  write_file("sounds.csv", sounds)
-  write_file("words.csv", "word,sounds,familiarity,difficulty,recording\n{rows}")
-}
-
 test "the most familiar spares are the practice, and --practice 0 has none" with scenarios {
   summary = """
     2 lists of 3 words, from seed 1.
@@ -1017,7 +987,7 @@ test "the most familiar spares are the practice, and --practice 0 has none" with
     """
   shape = "--lists 2 --size 3"
   with_tool(() => {
-    write_rows("{is_rows}{al_rows}", "s,4\nl,2\nv,1\n")
+    write_study("{is_rows}{al_rows}", "s,4\nl,2\nv,1\n")
     expect run_command("{inputs} --out out {shape} --practice 2")
       == CommandResult { stdout: summary }
     expect saved("summary.txt") == summary
@@ -1040,8 +1010,8 @@ test "the most familiar spares are the practice, and --practice 0 has none" with
 
 test "with --keep, the practice comes from the run's own spares" with scenarios {
   with_tool(() => {
-    write_rows("{al_rows}{is_rows}", "s,4\nl,2\nv,1\n")
-    write_file("keep.csv", "list,item,word,recording\n1,1,val,val.wav\n1,2,dis,dis.wav\n")
+    write_study("{al_rows}{is_rows}", "s,4\nl,2\nv,1\n")
+    write_file("keep.csv", "{without_cards}1,1,val,val.wav\n1,2,dis,dis.wav\n")
     expect run_command("{with_keep} --lists 1 --size 2 --practice 4") == CommandResult {
       stdout: """
         1 list of 2 words, from seed 1.
@@ -1063,8 +1033,8 @@ test "with --keep, the practice comes from the run's own spares" with scenarios 
 
 test "a word that's left out or unrecorded isn't practiced, however familiar" with scenarios {
   with_tool(() => {
-    write_rows("{apa_row}bal,b ɑː l,7,-7,\n{al_rows}", "l,3\ns,3\nt,2\nh,1\n")
-    write_file("keep.csv", "list,item,word,recording\n1,1,tal,tal.wav\n1,2,hal,hal.wav\n")
+    write_study("{apa_row}bal,b ɑː l,7,-7,\n{al_rows}", "l,3\ns,3\nt,2\nh,1\n")
+    write_file("keep.csv", "{without_cards}1,1,tal,tal.wav\n1,2,hal,hal.wav\n")
     expect run_command("{with_keep} --lists 1 --size 2 --practice 1") == CommandResult {
       stdout: """
         1 list of 2 words, from seed 1.
@@ -1092,8 +1062,8 @@ test "the practice needs no cards, and no familiarity above 0" with scenarios {
     apa,ɑː p a,-1,-9,apa.wav
     """
   with_tool(() => {
-    write_rows(rows, "l,3\ns,2\np,1\n")
-    write_file("keep.csv", "list,item,word,recording\n1,1,apa,apa.wav\n")
+    write_study(rows, "l,3\ns,2\np,1\n")
+    write_file("keep.csv", "{without_cards}1,1,apa,apa.wav\n")
     run = run_command("{with_keep} --lists 1 --size 1 --wrong-choices 0 --practice 3")
     expect run == CommandResult {
       stdout: """
@@ -1119,7 +1089,7 @@ test "the practice needs no cards, and no familiarity above 0" with scenarios {
 test "a shortage of practice words is explained, and nothing is saved" with scenarios {
   count = each(3, Int.max_value())
   with_tool(() => {
-    write_rows("{apa_row}{al_rows}", "l,3\ns,1\n")
+    write_study("{apa_row}{al_rows}", "l,3\ns,1\n")
     before = entry_count()
     expect run_command("{inputs} --out out --lists 2 --size 2 --practice {count}")
       == refusal("too few practice words: you asked for {count}, but 2 of the 2 spare can be used.")
@@ -1138,7 +1108,7 @@ test "a spare that sounds like a list's word can't be practiced" with scenarios 
 
 test "a shortage for the lists comes before one for the practice" with scenarios {
   with_tool(() => {
-    write_rows(al_rows, "l,3\ns,1\n")
+    write_study(al_rows, "l,3\ns,1\n")
     expect run_command("{usual} --practice 1")
       == refusal("too few words: the lists need 8, but 6 of the 6 recorded can be used.")
   })
@@ -1147,7 +1117,7 @@ test "a shortage for the lists comes before one for the practice" with scenarios
 test "--practice takes only a whole number from 0" with scenarios {
   wrong = each("-1", "1.5", "two", "''")
   with_tool(() => {
-    write_rows(al_rows, "l,3\ns,1\n")
+    write_study(al_rows, "l,3\ns,1\n")
     run = run_command("{inputs} --out out --lists 2 --size 2 --practice {wrong}")
     expect run.exit_code == 2 and run.stdout == "" and run.stderr.contains("--practice")
   })
@@ -1155,10 +1125,8 @@ test "--practice takes only a whole number from 0" with scenarios {
 
 test "missing practice recordings are named after the lists'" with scenarios {
   with_tool(() => {
-    write_rows(al_rows, "l,3\ns,1\n")
-    words_file = read_file("words.csv") else panic("it was just written")
-    write_file("words.csv", words_file.replace(".wav", ".flac"))
-    write_file("keep.csv", "list,item,word,recording\n1,1,hal,hal.flac\n")
+    write_tables(al_rows.replace(".wav", ".flac"), "l,3\ns,1\n")
+    write_file("keep.csv", "{without_cards}1,1,hal,hal.flac\n")
     warning =
       "wordlists: warning: 3 recordings are missing from audio: hal.flac, val.flac, tal.flac\n"
     command = "{with_keep} --lists 1 --size 1 --practice 2"
@@ -1186,8 +1154,7 @@ test "the practice's files have the words that the summary names, and no list ch
   takes = takes_with(more)
   shape = "--lists {list_count} --size 3 --wrong-choices {wrong_count} --seed {seed}"
   with_tool(() => {
-    write_file("sounds.csv", readback.sounds_file)
-    write_file("words.csv", readback.words_file(takes))
+    write_takes(takes)
     plain = run_command("{inputs} --out plain {shape}")
     run = run_command("{inputs} --out out {shape} --practice {count}")
     expect run.exit_code == 0
@@ -1233,8 +1200,7 @@ test "keeping a run's own items.csv gives the same practice too, whatever the se
 ) with scenarios {
   shape = "--lists {list_count} --size 3 --wrong-choices {wrong_count} --practice {count}"
   with_tool(() => {
-    write_file("sounds.csv", readback.sounds_file)
-    write_file("words.csv", readback.words_file(takes_with(more)))
+    write_takes(takes_with(more))
     first = run_command("{inputs} --out first {shape} --seed {seeds.0}")
     run = run_command("{inputs} --out out {shape} --seed {seeds.1} --keep first/items.csv")
     expect first.exit_code == 0 and run.exit_code == 0
@@ -1245,35 +1211,34 @@ test "keeping a run's own items.csv gives the same practice too, whatever the se
   })
 }
 
-// Runs on three recorded words with these familiarities, and an unrecorded one with these cells.
-fn run_with_numbers(
-  separator: Str,
+// Three recorded words with these familiarities, and an unrecorded one with these cells.
+fn rows_with_numbers(
+  separator: csv.Separator,
   recorded: [Str],
   familiarity: Str,
   difficulty: Str = "",
-) -> CommandResult {
-  rows: List<List<Str>> = [
-    ["word", "sounds", "familiarity", "difficulty", "recording"],
-    ["bil", "b iː l", recorded[0], "-7", "bil.wav"],
-    ["pil", "p iː l", recorded[1], "-6", "pil.wav"],
-    ["sil", "s iː l", recorded[2], "-8", "sil.wav"],
-    ["mil", "m iː l", familiarity, difficulty, ""],
-  ]
-
-  write_file("sounds.csv", "sound,frequency\nb,1\np,2\ns,3\nl,8\niː,\nm,\n")
-  write_file("words.csv", rows.map(row => row.join(separator)).join("\n"))
-  run_command("{inputs} --out out --lists 1 --size 3")
+) -> Text {
+  rows = """
+    bil|b iː l|{recorded[0]}|-7|bil.wav
+    pil|p iː l|{recorded[1]}|-6|pil.wav
+    sil|s iː l|{recorded[2]}|-8|sil.wav
+    mil|m iː l|{familiarity}|{difficulty}|
+    """
+  rows.replace("|", "{Char(separator)}")
 }
 
+const bil_sounds = "b,1\np,2\ns,3\nl,8\n"
+
 test "an unrecorded word's non-number doesn't get 12.400 read as 12.4" with scenarios {
-  (separator, number, other) = each(
-    (";", "12.400", "1.250.000"),
-    (";", "12.400", "n.a."),
-    (";", "12.400", "."),
-    ("\t", "12,400", "1,250,000"),
+  (separator, number, other): (csv.Separator, Str, Str) = each(
+    (';', "12.400", "1.250.000"),
+    (';', "12.400", "n.a."),
+    (';', "12.400", "."),
+    ('\t', "12,400", "1,250,000"),
   )
   with_tool(() => {
-    expect run_with_numbers(separator, [number, "950", "300"], other) == refusal(
+    write_study(rows_with_numbers(separator, [number, "950", "300"], other), bil_sounds, separator)
+    expect run_command("{inputs} --out out --lists 1 --size 3") == refusal(
       "words.csv, line 2: the familiarity {number} may have a thousands separator, "
         + "so save the column without one, or with more or fewer decimals"
     )
@@ -1283,7 +1248,8 @@ test "an unrecorded word's non-number doesn't get 12.400 read as 12.4" with scen
 test "an unrecorded word's NA doesn't get a good column refused" with scenarios {
   last = each("3.015", "3.000")
   with_tool(() => {
-    expect run_with_numbers(";", ["5.125", "4.250", last], "NA", "NA") == CommandResult {
+    write_study(rows_with_numbers(';', ["5.125", "4.250", last], "NA", "NA"), bil_sounds, ';')
+    expect run_command("{inputs} --out out --lists 1 --size 3") == CommandResult {
       stdout: """
         1 list of 3 words, from seed 1.
         Recordings: 3 used, 0 spare, 0 with too few neighbors for a card.
@@ -1309,8 +1275,8 @@ test "a new list aims at the kept one, and not at the second takes" with scenari
     tal,t ɑː l,5,-6,tal.wav
     """
   with_tool(() => {
-    write_rows(rows, "s,5\nl,3\nt,1\n")
-    write_file("keep.csv", "list,item,word,recording\n1,1,bil,bil.wav\n1,2,gris,gris.wav\n")
+    write_study(rows, "s,5\nl,3\nt,1\n")
+    write_file("keep.csv", "{without_cards}1,1,bil,bil.wav\n1,2,gris,gris.wav\n")
     expect run_command("{with_keep} --lists 2 --size 2 --wrong-choices 0") == CommandResult {
       stdout: """
         2 lists of 2 words, from seed 1.
@@ -1350,7 +1316,7 @@ test "a list that's only partly kept has no say in the targets" with scenarios {
     3,2,tal,tal.wav
     """
   with_tool(() => {
-    write_rows(rows, "s,5\nl,3\nt,1\n")
+    write_study(rows, "s,5\nl,3\nt,1\n")
     write_file("keep.csv", keep_file)
     expect run_command("{with_keep} --lists 3 --size 2 --wrong-choices 0") == CommandResult {
       stdout: """
@@ -1400,13 +1366,12 @@ test "the targets are the whole kept lists' means just when there's a list to ma
   takes = takes_with(more)
   shape = "--lists {list_count} --size 2 --wrong-choices 0"
   with_tool(() => {
-    write_file("sounds.csv", readback.sounds_file)
-    write_file("words.csv", readback.words_file(takes))
+    write_takes(takes)
 
     // With no weights, the earlier lists may have any means.
     unweighted = "--length-weight 0 --difficulty-weight 0 --familiarity-weight 0"
     expect run_command("{inputs} --out first {shape} {unweighted} --seed {seed}").exit_code == 0
-    var keep_file = "list,item,word,recording\n", whole = List<Take>()
+    var keep_file = Text(without_cards), whole = List<Take>()
     for at, row in table_rows("first/items.csv") {
       if is_kept[at / 2][at % 2] { keep_file.add("{row[0]},{row[1]},{row[2]},{row[6]}\n") }
       if is_kept[at / 2] == [true, true] { whole.append(takes.filter(one => one.file == row[6])) }
@@ -1452,7 +1417,7 @@ test "a new list doesn't get the practice words of the run that's kept" with sce
     """
   shape = "--size 2 --wrong-choices 2 --practice 2"
   with_tool(() => {
-    write_rows(rows, "s,4\nl,2\nv,1\n")
+    write_study(rows, "s,4\nl,2\nv,1\n")
     write_file(
       "keep.csv",
       "{with_cards}1,1,ris,ris.wav,A,ris,vis,dis\n1,2,tal,tal.wav,C,sal,val,tal\n",
@@ -1503,11 +1468,8 @@ test "a shortage doesn't count practice words or their sound-alikes, and says so
     sol,s uː l,4,-9,sol.wav
     """
   with_tool(() => {
-    write_rows(rows, "s,1\nl,3\n")
-    write_file(
-      "keep.csv",
-      "list,item,word,recording\nP,1,jul,jul.wav\n1,1,bil,bil.wav\nP,2,sol,old-sol.wav\n",
-    )
+    write_study(rows, "s,1\nl,3\n")
+    write_file("keep.csv", "{without_cards}P,1,jul,jul.wav\n1,1,bil,bil.wav\nP,2,sol,old-sol.wav\n")
     expect run_command("{with_keep} --lists 1 --size 3 --wrong-choices 0") == refusal(
       "too few words: the lists need 3, but 2 of the 5 recorded can be used. "
         + "Spelled or pronounced like a practice word in the --keep file: 3."
@@ -1525,8 +1487,7 @@ test "no open place repeats a word of the earlier run's practice" (
   takes = takes_with(more)
   cards = "--wrong-choices {wrong_count}"
   with_tool(() => {
-    write_file("sounds.csv", readback.sounds_file)
-    write_file("words.csv", readback.words_file(takes))
+    write_takes(takes)
     first = "--lists 1 --size 3 {cards} --practice {count} --seed {seeds.0}"
     expect run_command("{inputs} --out first {first}").exit_code == 0
     playlist_file = read_file("first/practice.m3u8") else panic("the run succeeded")
@@ -1550,7 +1511,7 @@ test "a remade card has the answer that its row gives" with scenarios {
     """
   seed = each(1..=6)
   with_tool(() => {
-    write_rows(
+    write_study(
       "ris,r iː s,5,-7,ris.wav\nvis,v iː s,7,-6,vis.wav\ndis,d iː s,3,-9,dis.wav\n",
       "s,4\nr,2\nv,1\n",
     )
@@ -1619,8 +1580,7 @@ test "a list's rows give its answers if those can be even, and else only its val
 
   shape = "--lists 1 --size {size} --wrong-choices 2 --seed {seed}"
   with_tool(() => {
-    write_file("sounds.csv", readback.sounds_file)
-    write_file("words.csv", readback.words_file(takes_with([])))
+    write_takes(takes_with([]))
     write_file("keep.csv", cards_only)
     plain = run_command("{inputs} --out plain {shape} --keep keep.csv")
     write_file("keep.csv", keep_file)

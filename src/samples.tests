@@ -34,8 +34,7 @@ pub fn are_even_odds<T: Key + Copy>(outcomes: [T], kinds: Size) -> Bool {
     and counts.all((_, count) => 3 * (count * kinds - outcomes.size).abs() <= outcomes.size)
 }
 
-pub const sounds_file = """
-  sound,frequency
+pub const sound_rows = """
   b,1
   p,1
   s,1
@@ -49,12 +48,15 @@ pub const sounds_file = """
   ʉː,4
   ɑː,
   l,8
+
   """
+
+pub const sounds_file = "sound,frequency\n{sound_rows}"
+pub const words_header = "word,sounds,familiarity,difficulty,recording\n"
 
 // Two sets of rhymes, in which jul and hjul sound alike, with a word that has no neighbors and one
 // that has no recording.
-pub const words_file = """
-  word,sounds,familiarity,difficulty,recording
+pub const word_rows = """
   bil,b iː l,6,-8,bil.wav
   pil,p iː l,6,-8,pil.wav
   sil,s iː l,6,-8,sil.wav
@@ -67,3 +69,5 @@ pub const words_file = """
   tak,t ɑː k,6,-6,tak.wav
   fil,f iː l,,,
   """
+
+pub const words_file = "{words_header}{word_rows}"

@@ -1,20 +1,15 @@
 // Reads a run's files as a tester would, and checks them against the rows that were supplied.
 import csv
 
-// A row of the words file. Each letter of `sounds` is a sound, from `sounds_file`.
+// A row of the words file. Each letter of `sounds` is a sound, from `sound_rows`.
 pub data Take { word: Text, sounds: Text, familiarity: Int, difficulty: Int, file: Text }
 
-pub const sounds_file = "sound,frequency\na,3\nb,1\nc,\n"
+pub const sound_rows = "a,3\nb,1\nc,\n"
 
 fn Take.transcription(self) -> Text { @sounds.char_list().map(sound => "{sound}").join(" ") }
 
-fn Take.cells(self) -> List<Text> {
+pub fn Take.cells(self) -> List<Text> {
   [@word, @transcription(), "{@familiarity}", "{@difficulty}", @file]
-}
-
-pub fn words_file(takes: [Take]) -> Text {
-  rows = takes.map(row => row.cells().join(","))
-  "word,sounds,familiarity,difficulty,recording\n{rows.join("\n")}\n"
 }
 
 // A list's number, or none for the practice.
