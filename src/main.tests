@@ -7,6 +7,7 @@ import server/scenarios {
 }
 import ./scenes/readback { Take }
 import ./scenes/given { write_study, write_tables, write_takes }
+import ./scenes/output { ImbalanceRow, played, saved, saved_imbalance, saved_items }
 import ./samples { Sample }
 
 const inputs = "--words words.csv --sounds sounds.csv --recordings audio"
@@ -21,14 +22,6 @@ fn with_tool(scene: fn()) {
 
 fn refusal(message: Str) -> CommandResult {
   CommandResult { exit_code: 1, stderr: "wordlists: {message}\n" }
-}
-
-fn saved(name: Str) -> Text { read_file("out/{name}") else panic("{name} wasn't saved") }
-
-fn played(number: Int) -> List<Text> {
-  saved("list-{number}.m3u8").lines().filter_map(line => {
-    Text(try (try line.strip_prefix("../audio/")).strip_suffix(".wav"))
-  })
 }
 
 test "the playlists have each usable word once, and only one of jul and hjul" with scenarios {
@@ -68,15 +61,15 @@ test "the tables describe the lists that are played" with scenarios {
   with_tool(() => {
     run = run_command("{inputs} --out out --lists 2 --size 3")
     expect saved("summary.txt") == "{run.stdout}\nToo few neighbors for a card: tak\n"
-    items = csv.rows(saved("items.csv"), ',')
-    imbalance = csv.rows(saved("imbalance.csv"), ',')
+    items = saved_items()
+    imbalance = saved_imbalance()
     for number in 1..=2 {
       words = played(number)
-      expect items.filter(row => row[0] == "{number}").map(row => row[2]) == words
+      expect items.filter(row => row.list == "{number}").map(row => row.word) == words
       difficulty = F64(words.sum(word => if word.ends_with("il") { -8 } else { -4 })) / 3.0
       expect imbalance
-          .filter(row => row[0] == "{number}" and row[1] == "mean difficulty")
-          .map(row => row[3])
+          .filter(row => row.list == "{number}" and row.measure == "mean difficulty")
+          .map(row => row.actual)
         == [difficulty.to_fixed(4)]
     }
   })
@@ -129,16 +122,16 @@ type FewChoices = Int where 0 <= it <= 5
 fn check_files(summary: Str, takes: [Take], list_count: Int, list_size: Int, wrong_count: Int) {
   var spoken = List<Take>()
   for number in 1..=list_count {
-    list = readback.read_playlist(saved("list-{number}.m3u8"), number, takes)
-    cards = readback.read_items(saved("items.csv"), number, list)
+    list = readback.read_playlist(number, takes)
+    items = readback.read_items(number, list)
     expect list.size == list_size
-    readback.check_scoring_sheet(saved("list-{number}-scoring.html"), number, list, cards)
-    mixed: Int? = if wrong_count > 1 { readback.count_mixed(list, cards, takes) } else { none }
-    readback.check_imbalance(saved("imbalance.csv"), number, list, mixed)
+    readback.check_scoring_sheet(number, list, items)
+    mixed: Int? = if wrong_count > 1 { readback.count_mixed(list, items, takes) } else { none }
+    readback.check_imbalance(number, list, mixed)
     readback.check_summary(summary, number, mixed)
     if wrong_count > 0 {
-      expect cards.all(card => card[1..].size == wrong_count + 1)
-      readback.check_cards(saved("list-{number}-cards.html"), number, list, cards, takes)
+      expect items.all(item => item.choices.size == wrong_count + 1)
+      readback.check_cards(number, list, items, takes)
     }
 
     spoken.extend(list)
@@ -203,10 +196,10 @@ test "where nothing else counts, mixed cards are as few as can be, and evenly sp
 
     var counts = List<Int>()
     for number in 1..=list_count {
-      list = readback.read_playlist(saved("list-{number}.m3u8"), number, takes)
-      cards = readback.read_items(saved("items.csv"), number, list)
-      readback.check_cards(saved("list-{number}-cards.html"), number, list, cards, takes)
-      counts.push(readback.count_mixed(list, cards, takes))
+      list = readback.read_playlist(number, takes)
+      items = readback.read_items(number, list)
+      readback.check_cards(number, list, items, takes)
+      counts.push(readback.count_mixed(list, items, takes))
     }
 
     expect counts.sum() == max(list_count * list_size - unmixed, 0)
@@ -251,7 +244,7 @@ test "a card that no one position can fill is counted as mixed" with scenarios {
         """,
     }
 
-    expect csv.rows(saved("imbalance.csv"), ',')[3..5].map(row => row.join("|")) == [
+    expect saved_imbalance()[2..4].map(row => row.joined()) == [
       "1|number of sounds|6.0000|6.0000|0.0000|0.0000",
       "1|mixed cards|0.0000|1.0000|1.0000|1.0000",
     ]
@@ -340,7 +333,7 @@ test "each option reaches the results" with scenarios {
     run = run_command("{usual} --seed 7 --csv swedish {weights} --mixed-weight 6")
     expect run.stdout.starts_with("2 lists of 4 words, from seed 7.\n")
     expect run.stdout.contains("sounds 2, length 3, difficulty 4, familiarity 5, mixed 6.")
-    expect csv.rows(saved("imbalance.csv"), ';')[1].join("|")
+    expect saved_imbalance(separator: ';')[0].joined()
       == "1|mean difficulty|-5,7778|-6,0000|-0,2222|0,8000"
   })
 }
@@ -701,11 +694,6 @@ test "a --keep file that's missing isn't taken for one that keeps nothing" with 
 
 const with_cards = "list,item,word,recording,answer,A,B,C\n"
 
-// The answer and the choices of each item, in the order of items.csv.
-fn saved_cards() -> List<Text> {
-  csv.rows(saved("items.csv"), ',')[1..].map(row => row[7..].join(" "))
-}
-
 test "a valid card stays though it's mixed, and one with a deleted choice is made anew"
     with scenarios {
   rows = """
@@ -732,9 +720,10 @@ test "a valid card stays though it's mixed, and one with a deleted choice is mad
         """,
     }
 
-    cards = saved_cards()
-    expect cards[0] == "A dis ris dit" and cards[3] == "C mil bil pil"
-    expect cards[2].contains("bil") and not cards[2].contains("kil")
+    items = saved_items()
+    expect items[0].answer == "A" and items[0].choices == ["dis", "ris", "dit"]
+    expect items[3].answer == "C" and items[3].choices == ["mil", "bil", "pil"]
+    expect items[2].choices.has("bil") and not items[2].choices.has("kil")
   })
 }
 
@@ -913,8 +902,7 @@ test "when words change and a study grows, just what the summary calls new is ne
     earlier_shape =
       "--lists {first.list_count} --size {first.list_size} --wrong-choices {earlier_wrong_count}"
     expect run_command("{inputs} --out first {earlier_shape}").exit_code == 0
-    earlier = csv.rows(read_file("first/items.csv") else panic("the run succeeded"), ',')
-    kept = earlier[1..].filter(row => takes.any(today => today.file == row[6]))
+    kept = saved_items("first").filter(row => takes.any(today => today.file == row.recording))
 
     write_takes(takes)
     shape = "--lists {list_count} --size {list_size} --wrong-choices {wrong_count}"
@@ -926,19 +914,22 @@ test "when words change and a study grows, just what the summary calls new is ne
 
     for number in 1..=list_count {
       var new_words = List<Int>(), new_cards = List<Int>()
-      for at, row in csv.rows(saved("items.csv"), ',').filter(row => row[0] == "{number}") {
-        before = kept.first_where(other => other[..2] == row[..2]) else {
+      for at, row in saved_items().filter(row => row.list == "{number}") {
+        before = kept.first_where(other => other.list == row.list and other.item == row.item) else {
           new_words.push(at + 1)
           continue
         }
 
-        expect row[..7] == before[..7]
+        expect row.without_card() == before.without_card()
         if wrong_count == 0 { continue }
 
         // The scoring sheet that's in use stays right, even if the card doesn't.
-        if earlier_wrong_count == wrong_count { expect row[7] == before[7] }
+        if earlier_wrong_count == wrong_count {
+          expect row.answer is not none and row.answer == before.answer
+        }
+
         is_valid = earlier_wrong_count == wrong_count
-          and before[8..].all(choice => takes.any(today => today.word == choice))
+          and before.choices.all(choice => takes.any(today => today.word == choice))
         if is_valid { expect row == before } else { new_cards.push(at + 1) }
       }
 
@@ -1162,14 +1153,14 @@ test "the practice's files have the words that the summary names, and no list ch
     var names: List<Text> = ["imbalance.csv"], heard = List<Take>()
     for number in 1..=list_count {
       names.append(endings.map(end => "list-{number}{end}"))
-      heard.append(readback.read_playlist(saved("list-{number}.m3u8"), number, takes))
+      heard.append(readback.read_playlist(number, takes))
     }
 
     for name in names { expect read_file("out/{name}") == read_file("plain/{name}") }
-    plain_items = read_file("plain/items.csv") else panic("the run succeeded")
+    plain_items = saved("items.csv", "plain")
     expect saved("items.csv").strip_prefix(plain_items) is some(rest) and rest.lines().size == count
 
-    warm_up = readback.read_playlist(saved("practice.m3u8"), none, takes)
+    warm_up = readback.read_playlist(none, takes)
     line = "Practice: {warm_up.map(row => row.word).join(", ")}.\n"
     expect warm_up.size == count and run.stdout == plain.stdout.replace("Weights", "{line}Weights")
     expect warm_up.map(row => -row.familiarity).is_sorted()
@@ -1178,16 +1169,16 @@ test "the practice's files have the words that the summary names, and no list ch
       heard.push(row)
     }
 
-    cards = readback.read_items(saved("items.csv"), none, warm_up)
+    items = readback.read_items(none, warm_up)
     if wrong_count > 0 {
-      readback.check_cards(saved("practice-cards.html"), none, warm_up, cards, takes)
-      expect cards.all(card => card[1..].size == wrong_count + 1)
+      readback.check_cards(none, warm_up, items, takes)
+      expect items.all(item => item.choices.size == wrong_count + 1)
       times =
-        List.filled_by(wrong_count + 1, at => cards.count(card => card[0] == pages.letter(at)))
+        List.filled_by(wrong_count + 1, at => items.count(item => item.answer == pages.letter(at)))
       expect times.all(a => times.all(b => a <= b + 1))
     }
 
-    readback.check_scoring_sheet(saved("practice-scoring.html"), none, warm_up, cards)
+    readback.check_scoring_sheet(none, warm_up, items)
   })
 }
 
@@ -1338,10 +1329,6 @@ test "a list that's only partly kept has no say in the targets" with scenarios {
   })
 }
 
-fn table_rows(path: Str) -> List<List<Text>> {
-  csv.rows(read_file(path) else panic("{path} wasn't saved"), ',')[1..]
-}
-
 fn mean_of(takes: [Take], value: fn(Take) -> F64) -> F64 {
   takes.map(value).sum() / F64(takes.size)
 }
@@ -1352,9 +1339,10 @@ fn deviation_of(takes: [Take], value: fn(Take) -> F64) -> F64 {
 }
 
 // Checks one list's row of imbalance.csv, to the rounding of its cells and of each word's gap.
-fn check_standing(row: [Text], target: F64, gap: F64) {
-  expect row[2].to_float() is some(shown) and (shown - target).abs() <= 1e-4
-  expect row[5].to_float() is some(score) and (score - gap * gap).abs() <= 1e-4 + 1e-5 * gap.abs()
+fn check_standing(row: ImbalanceRow, target: F64, gap: F64) {
+  expect row.target.to_float() is some(shown) and (shown - target).abs() <= 1e-4
+  expect row.score.to_float() is some(score)
+    and (score - gap * gap).abs() <= 1e-4 + 1e-5 * gap.abs()
 }
 
 test "the targets are the whole kept lists' means just when there's a list to match to them" (
@@ -1372,17 +1360,22 @@ test "the targets are the whole kept lists' means just when there's a list to ma
     unweighted = "--length-weight 0 --difficulty-weight 0 --familiarity-weight 0"
     expect run_command("{inputs} --out first {shape} {unweighted} --seed {seed}").exit_code == 0
     var keep_file = Text(without_cards), whole = List<Take>()
-    for at, row in table_rows("first/items.csv") {
-      if is_kept[at / 2][at % 2] { keep_file.add("{row[0]},{row[1]},{row[2]},{row[6]}\n") }
-      if is_kept[at / 2] == [true, true] { whole.append(takes.filter(one => one.file == row[6])) }
+    for at, row in saved_items("first") {
+      if is_kept[at / 2][at % 2] {
+        keep_file.add("{row.list},{row.item},{row.word},{row.recording}\n")
+      }
+
+      if is_kept[at / 2] == [true, true] {
+        whole.append(takes.filter(one => one.file == row.recording))
+      }
     }
 
     write_file("keep.csv", keep_file)
     expect run_command("{with_keep} {shape}").exit_code == 0
     model = if 0 < whole.size < 2 * list_count { whole } else { takes }
     for number in 1..=list_count {
-      list = readback.read_playlist(saved("list-{number}.m3u8"), number, takes)
-      rows = table_rows("out/imbalance.csv").filter(row => row[0] == "{number}")
+      list = readback.read_playlist(number, takes)
+      rows = saved_imbalance().filter(row => row.list == "{number}")
       for at in 0..2 {
         target = mean_of(model, row => F64([row.difficulty, row.familiarity][at]))
         actual = mean_of(list, row => F64([row.difficulty, row.familiarity][at]))
@@ -1392,16 +1385,17 @@ test "the targets are the whole kept lists' means just when there's a list to ma
 
       length = 2.0 * mean_of(model, row => F64(row.sounds.size))
       check_standing(rows[2], length, F64(list.sum(row => row.sounds.size)) - length)
-      readback.check_imbalance(saved("imbalance.csv"), number, list, none)
+      readback.check_imbalance(number, list, none)
     }
 
     // With nothing left open, only those three measures' targets, differences and scores change.
     expect run_command("{inputs} --out again {shape} --keep out/items.csv").exit_code == 0
     expect read_file("again/items.csv") == saved("items.csv")
-    again = table_rows("again/imbalance.csv")
-    for at, row in table_rows("out/imbalance.csv") {
-      expect row[..2] == again[at][..2] and row[3] == again[at][3]
-      if row[1].starts_with("sound ") { expect row == again[at] }
+    again = saved_imbalance("again")
+    for at, row in saved_imbalance() {
+      expect (row.list, row.measure, row.actual)
+        == (again[at].list, again[at].measure, again[at].actual)
+      if row.measure.starts_with("sound ") { expect row == again[at] }
     }
   })
 }
@@ -1490,14 +1484,13 @@ test "no open place repeats a word of the earlier run's practice" (
     write_takes(takes)
     first = "--lists 1 --size 3 {cards} --practice {count} --seed {seeds.0}"
     expect run_command("{inputs} --out first {first}").exit_code == 0
-    playlist_file = read_file("first/practice.m3u8") else panic("the run succeeded")
-    warm_up = readback.read_playlist(playlist_file, none, takes)
+    warm_up = readback.read_playlist(none, takes, "first")
 
     second = "--lists 2 --size 4 {cards} --practice {Int(practices_again)} --seed {seeds.1}"
     run = run_command("{inputs} --out out {second} --keep first/items.csv")
     expect run.stdout.contains("\nItems kept: 3 of 8.\n")
     for number in 1..=2 {
-      list = readback.read_playlist(saved("list-{number}.m3u8"), number, takes)
+      list = readback.read_playlist(number, takes)
       expect not list.any(row => warm_up.any(heard => repeats(row, heard)))
     }
   })
@@ -1533,7 +1526,7 @@ test "a remade card has the answer that its row gives" with scenarios {
           """,
       }
 
-    expect table_rows("out/items.csv").map(row => row[7]) == ["C", "A", "B"]
+    expect saved_items().map(row => row.answer) == ["C", "A", "B"]
   })
 }
 
@@ -1586,8 +1579,8 @@ test "a list's rows give its answers if those can be even, and else only its val
     write_file("keep.csv", keep_file)
     expect run_command("{with_keep} {shape}") == plain
     if can_be_even(given.map(pair => pair.1), size) {
-      items = table_rows("out/items.csv")
-      for (at, letter) in given { expect items[at][7] == pages.letter(letter) }
+      items = saved_items()
+      for (at, letter) in given { expect items[at].answer == pages.letter(letter) }
     } else {
       expect read_file("out/items.csv") == read_file("plain/items.csv")
     }

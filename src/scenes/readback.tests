@@ -1,5 +1,5 @@
 // Reads a run's files as a tester would, and checks them against the rows that were supplied.
-import csv
+import ./output { ItemRow, saved, saved_imbalance, saved_items }
 
 // A row of the words file. Each letter of `sounds` is a sound, from `sound_rows`.
 pub data Take { word: Text, sounds: Text, familiarity: Int, difficulty: Int, file: Text }
@@ -23,8 +23,13 @@ fn tag(number: Number) -> Text {
   if number is some(n) { "{n}" } else { "P" }
 }
 
+fn file_name(number: Number, ending: Str) -> Text {
+  if number is some(n) { "list-{n}{ending}" } else { "practice{ending}" }
+}
+
 // The rows that a playlist plays. Its titles may have nothing but the list and the item.
-pub fn read_playlist(text: Str, number: Number, takes: [Take]) -> List<Take> {
+pub fn read_playlist(number: Number, takes: [Take], folder: Str = "out") -> List<Take> {
+  text = saved(file_name(number, ".m3u8"), folder)
   lines = text.lines()
   expect lines[0] == "#EXTM3U"
   var played = List<Take>()
@@ -49,23 +54,24 @@ fn visible(page: Str, start: Str) -> List<Text> {
   })
 }
 
-// The cells of items.csv for one item's card: its answer, and then its choices.
-pub type CardCells = List<Text>
-
-pub fn read_items(text: Str, number: Number, played: [Take]) -> List<CardCells> {
-  rows = csv.rows(text, ',').filter(row => row[0] == tag(number))
+// The rows of items.csv for one list, which have to describe what it plays.
+pub fn read_items(number: Number, played: [Take]) -> List<ItemRow> {
+  rows = saved_items().filter(row => row.list == tag(number))
   expect rows.size == played.size
   for at, row in rows {
-    expect row[1] == "{at + 1}" and row[2..7] == played[at].cells()
+    expect row.item == "{at + 1}"
+    expect played[at].cells()
+      == [row.word, row.sounds, row.familiarity, row.difficulty, row.recording]
   }
 
-  rows.map(row => copy row[7..])
+  rows
 }
 
-pub fn check_scoring_sheet(page: Str, number: Number, played: [Take], cards: [CardCells]) {
+pub fn check_scoring_sheet(number: Number, played: [Take], items: [ItemRow]) {
+  page = saved(file_name(number, "-scoring.html"))
   expect visible(page, "<h1>") == ["{title(number)}: scoring sheet"]
   expect visible(page, "<tr><td>") == List.filled_by(played.size, at => {
-    answer = cards[at].first_items(1).map(letter => " {letter}").join("")
+    answer = items[at].answer.map(letter => " {letter}") else ""
     "{at + 1} {played[at].word} {played[at].transcription()}{answer} / {played[at].sounds.size} ☐"
   })
 
@@ -73,16 +79,17 @@ pub fn check_scoring_sheet(page: Str, number: Number, played: [Take], cards: [Ca
     == ["Total / {played.sum(row => row.sounds.size)} / {played.size}"]
 }
 
-pub fn check_cards(page: Str, number: Number, played: [Take], cards: [CardCells], takes: [Take]) {
+pub fn check_cards(number: Number, played: [Take], items: [ItemRow], takes: [Take]) {
+  page = saved(file_name(number, "-cards.html"))
   expect visible(page, "<h1>") == ["{title(number)}: cards"]
   printed = visible(page, "<section")
   expect printed.size == played.size
-  for at, card in cards {
+  for at, item in items {
     var expected = "{tag(number)}:{at + 1}", right_count = 0
-    for position, choice in card[1..] {
+    for position, choice in item.choices {
       letter = "{Char(u8('A' + position))}"
       expected.add(" {letter} {choice}")
-      if letter == card[0] {
+      if item.answer == letter {
         expect choice == played[at].word
         right_count += 1
       } else {
@@ -103,11 +110,11 @@ fn is_one_edit(a: [u8], b: [u8]) -> Bool {
 }
 
 // How many of a list's cards have wrong choices that don't all replace the sound at one position.
-pub fn count_mixed(played: [Take], cards: [CardCells], takes: [Take]) -> Int {
+pub fn count_mixed(played: [Take], items: [ItemRow], takes: [Take]) -> Int {
   var count = 0
-  for at, card in cards {
+  for at, item in items {
     spoken = played[at].sounds
-    wrong = takes.filter(row => row.word != played[at].word and card[1..].has(row.word))
+    wrong = takes.filter(row => row.word != played[at].word and item.choices.has(row.word))
     changes = wrong.map(row => {
       List.filled_by(row.sounds.size, position => row.sounds.get(position) != spoken.get(position))
     })
@@ -120,12 +127,18 @@ pub fn count_mixed(played: [Take], cards: [CardCells], takes: [Take]) -> Int {
 
 // `mixed` is none if mixed cards shouldn't be a measure.
 pub fn check_summary(text: Str, number: Int, mixed: Int?) {
-  rows = text.lines().map(line => line.words().list())
-  expect rows[5][3..5].join(" ") == if mixed is none { "Sounds Score" } else { "Sounds Mixed" }
-  if mixed is some(count) { expect rows[6 + number][4] == "{count}.00" }
+  lines = text.lines().map(line => line.words().list())
+  (header_line, mixed_column) = (5, 4)
+  expect lines[header_line][mixed_column - 1..=mixed_column].join(" ")
+    == if mixed is none { "Sounds Score" } else { "Sounds Mixed" }
+
+  // The targets come between the header and the first list.
+  if mixed is some(count) {
+    expect lines[header_line + 1 + number][mixed_column] == "{count}.00"
+  }
 }
 
-pub fn check_imbalance(text: Str, number: Int, played: [Take], mixed: Int?) {
+pub fn check_imbalance(number: Int, played: [Take], mixed: Int?) {
   heard = played.map(row => row.sounds).join("")
   var actuals: List<(Str, F64)> = [
     ("mean difficulty", F64(played.sum(row => row.difficulty)) / F64(played.size)),
@@ -136,13 +149,13 @@ pub fn check_imbalance(text: Str, number: Int, played: [Take], mixed: Int?) {
   ]
 
   if mixed is some(count) { actuals.insert(3, ("mixed cards", F64(count))) }
-  rows = csv.rows(text, ',').filter(row => row[0] == "{number}")
+  rows = saved_imbalance().filter(row => row.list == "{number}")
   expect rows.size == actuals.size
   for at, (measure, actual) in actuals {
-    expect rows[at][1] == measure and rows[at][3] == actual.to_fixed(4)
+    expect rows[at].measure == measure and rows[at].actual == actual.to_fixed(4)
   }
 
   matched = F64(heard.count("a") + heard.count("b"))
-  expect rows.last_items(2).map(row => row[2])
+  expect rows.last_items(2).map(row => row.target)
     == [(0.75 * matched).to_fixed(4), (0.25 * matched).to_fixed(4)]
 }
