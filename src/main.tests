@@ -5,22 +5,32 @@ import io
 import server/scenarios {
   CommandResult, check_all_or_nothing, check_concurrent, read_file, run_command, write_file,
 }
-import ./scenes/readback { Take }
-import ./scenes/given { write_study, write_tables, write_takes }
-import ./scenes/output { ImbalanceRow, played, saved, saved_imbalance, saved_items }
 import ./samples { Sample }
+import ./scenes/generated {
+  FewChoices, FewItems, FewLists, FewPractice, FewTriples, UpToThree, takes_with,
+  takes_with_mixed_cards,
+}
+import ./scenes/given {
+  dis_and_bil, dis_sounds, with_cards, without_cards, write_study, write_tables, write_takes,
+}
+import ./scenes/output {
+  ImbalanceRow, endings, entry_count, played, saved, saved_imbalance, saved_items,
+}
+import ./scenes/readback { Take }
 
-const inputs = "--words words.csv --sounds sounds.csv --recordings audio"
-const usual = "{inputs} --out out --lists 2 --size 4"
+pub const inputs = "--words words.csv --sounds sounds.csv --recordings audio"
+pub const usual = "{inputs} --out out --lists 2 --size 4"
+pub const with_keep = "{inputs} --out out --keep keep.csv"
 
-fn with_tool(scene: fn()) {
+// Runs `scene` on a machine that has the program and the sample study.
+pub fn with_tool(scene: fn()) {
   scenarios.run(main, autostart: false, () => {
     write_study(samples.word_rows, samples.sound_rows)
     scene()
   })
 }
 
-fn refusal(message: Str) -> CommandResult {
+pub fn refusal(message: Str) -> CommandResult {
   CommandResult { exit_code: 1, stderr: "wordlists: {message}\n" }
 }
 
@@ -90,58 +100,6 @@ test "of two recordings of a word, the one that was balanced is played" with sce
   })
 }
 
-// Every word of three sounds out of a, b and c, recorded twice. The samples add homophones, and
-// other readings of W0 to W7, but at least 18 words can always be used with up to 5 wrong choices.
-fn takes_with(more: [Sample]) -> List<Take> {
-  var takes = List<Take>()
-  for n in 0..54 {
-    sounds = spelled([n / 9 % 3, n / 3 % 3, n % 3])
-    file = "Anna/Take {n}.wav"
-    takes.push(Take { word: "W{n % 27}", sounds, familiarity: n % 7, difficulty: n % 11 - 9, file })
-  }
-
-  for n, sample in more {
-    takes.push(Take {
-      word: sample.word().spelling,
-      sounds: spelled(sample.sounds.map(sound => Int(sound))),
-      familiarity: sample.familiarity,
-      difficulty: sample.difficulty,
-      file: "{n}.wav",
-    })
-  }
-
-  takes
-}
-
-fn spelled(sounds: [Int]) -> Text { sounds.map(sound => "abc"[sound..sound + 1]).join("") }
-
-type FewLists = Int where 1 <= it <= 3
-type FewItems = Int where 1 <= it <= 6
-type FewChoices = Int where 0 <= it <= 5
-
-fn check_files(summary: Str, takes: [Take], list_count: Int, list_size: Int, wrong_count: Int) {
-  var spoken = List<Take>()
-  for number in 1..=list_count {
-    list = readback.read_playlist(number, takes)
-    items = readback.read_items(number, list)
-    expect list.size == list_size
-    readback.check_scoring_sheet(number, list, items)
-    mixed: Int? = if wrong_count > 1 { readback.count_mixed(list, items, takes) } else { none }
-    readback.check_imbalance(number, list, mixed)
-    readback.check_summary(summary, number, mixed)
-    if wrong_count > 0 {
-      expect items.all(item => item.choices.size == wrong_count + 1)
-      readback.check_cards(number, list, items, takes)
-    }
-
-    spoken.extend(list)
-  }
-
-  expect read_file("out/list-{list_count + 1}.m3u8") is none
-  expect Set.of(spoken.map(row => row.word.lower_ascii())).size == spoken.size
-  expect Set.of(spoken.map(row => row.sounds)).size == spoken.size
-}
-
 test "every file describes the recordings that its list's playlist plays" (
   more: List<Sample>,
   list_count: FewLists,
@@ -156,25 +114,8 @@ test "every file describes the recordings that its list's playlist plays" (
     shape = "--lists {list_count} --size {list_size} --wrong-choices {wrong_count}"
     run = run_command("{inputs} --out out {shape} --sounds-weight {sounds_weight} --seed {seed}")
     expect run.exit_code == 0
-    check_files(run.stdout, takes, list_count, list_size, wrong_count)
+    readback.check_files(run.stdout, takes, list_count, list_size, wrong_count)
   })
-}
-
-type Triple = Int where 0 <= it < 27
-type FewTriples = List<Triple> where it.size <= 3
-
-// Of the 27 words of three sounds, these 18 have one neighbor at each position, so their cards are
-// mixed. A word that's added gives six of them a second one.
-fn takes_with_mixed_cards(added: [Triple]) -> List<Take> {
-  var takes = List<Take>()
-  for n in 0..27 {
-    sounds = [n / 9, n / 3 % 3, n % 3]
-    if sounds.sum() % 3 == 0 and not added.has(n) { continue }
-    word = spelled(sounds)
-    takes.push(Take { word, sounds: word, familiarity: 0, difficulty: 0, file: "{n}.wav" })
-  }
-
-  takes
 }
 
 fn has_two_neighbors_at(word: Str, at: Size, takes: [Take]) -> Bool {
@@ -207,23 +148,8 @@ test "where nothing else counts, mixed cards are as few as can be, and evenly sp
   })
 }
 
-// No one position can fill the card of dis, and one can fill that of bil.
-const dis_and_bil = """
-  dis,d iː s,5,-6,dis.wav
-  bil,b iː l,6,-8,bil.wav
-  ris,r iː s,,,
-  vis,v iː s,,,
-  dit,d iː t,,,
-  pil,p iː l,,,
-  mil,m iː l,,,
-  sil,s iː l,,,
-
-  """
-
 // With three wrong choices, the card of gris needs ris, which has a sound dropped.
 const gris = "gris,g r iː s,4,-7,gris.wav\npris,p r iː s,,,\nkris,k r iː s,,,\n"
-
-const dis_sounds = "iː,2\ns,1\nl,1\nt,1\n"
 
 test "a card that no one position can fill is counted as mixed" with scenarios {
   // Neither a sound-alike nor a spelling with two pronunciations helps to fill a position.
@@ -563,10 +489,6 @@ fn make_links() {
   file_details.make_symlink("to-itself", "to-itself")
 }
 
-fn entry_count() -> Size {
-  scenarios.main_host().run_function(() => io.walk(".", _ => true).size catch e { panic("{e}") })
-}
-
 test "any --out gets the lists, or else is left alone with a reason and advice" with scenarios {
   (out, start, end) = (each(Out.all), each("", "./"), each("", "/", "//", "/.", "/./"))
   reason: Text? = if end.has('.') and out != :current {
@@ -617,10 +539,7 @@ const keep_rows = """
   kårt,k ɔ ʈ,2,-5,kårt.wav
   """
 
-const with_keep = "{inputs} --out out --keep keep.csv"
-
 const keep_sounds = "iː,5\ns,2\nl,3\nt,1\n"
-const without_cards = "list,item,word,recording\n"
 
 // The rows of these words. A name that ends with ? is listed without its recording.
 fn rows_of(names: Str) -> Text {
@@ -691,8 +610,6 @@ test "a --keep file that's missing isn't taken for one that keeps nothing" with 
     expect run_command("{usual} --keep x") == refusal("x: no such file or folder")
   })
 }
-
-const with_cards = "list,item,word,recording,answer,A,B,C\n"
 
 test "a valid card stays though it's mixed, and one with a deleted choice is made anew"
     with scenarios {
@@ -859,7 +776,7 @@ test "keeping a run's own items.csv gives the same files, whatever the seed" (
 
     var names: List<Text> = ["items.csv", "imbalance.csv"]
     for number in 1..=list_count {
-      for end in [".m3u8", "-scoring.html", "-cards.html"] { names.push("list-{number}{end}") }
+      for end in endings { names.push("list-{number}{end}") }
     }
 
     for name in names { expect read_file("out/{name}") == read_file("first/{name}") }
@@ -878,8 +795,6 @@ fn called_new(summary: Str, number: Int, label: Str) -> List<Int> {
 
 // Words come and go between two runs, so some cards lose a choice and others could be bettered.
 data Study { added: FewTriples, list_count: FewLists, list_size: FewItems }
-
-type UpToThree = Int where 0 <= it <= 3
 
 test "when words change and a study grows, just what the summary calls new is new" (
   first: Study,
@@ -910,7 +825,7 @@ test "when words change and a study grows, just what the summary calls new is ne
     expect run.stdout.contains("\nItems kept: {kept.size} of {list_count * list_size}.\n")
     usual_lines = run.stdout.lines()
       .filter(line => not line.contains(" kept: ") and not line.contains(": new "))
-    check_files(usual_lines.join("\n"), takes, list_count, list_size, wrong_count)
+    readback.check_files(usual_lines.join("\n"), takes, list_count, list_size, wrong_count)
 
     for number in 1..=list_count {
       var new_words = List<Int>(), new_cards = List<Int>()
@@ -993,7 +908,7 @@ test "the most familiar spares are the practice, and --practice 0 has none" with
 
     expect run_command("{inputs} --out plain {shape} --practice 0")
       == CommandResult { stdout: summary.replace("Practice: val, mal.\n", "") }
-    for end in [".m3u8", "-scoring.html", "-cards.html"] {
+    for end in endings {
       expect read_file("out/practice{end}") is not none and read_file("plain/practice{end}") is none
     }
   })
@@ -1129,12 +1044,6 @@ test "missing practice recordings are named after the lists'" with scenarios {
   })
 }
 
-type FewPractice = Int where 1 <= it <= 9
-
-const endings: List<Text> = [".m3u8", "-scoring.html", "-cards.html"]
-
-fn repeats(a: Take, b: Take) -> Bool { a.word.equals_no_case_ascii(b.word) or a.sounds == b.sounds }
-
 test "the practice's files have the words that the summary names, and no list changes" (
   more: List<Sample>,
   list_count: FewLists,
@@ -1165,7 +1074,7 @@ test "the practice's files have the words that the summary names, and no list ch
     expect warm_up.size == count and run.stdout == plain.stdout.replace("Weights", "{line}Weights")
     expect warm_up.map(row => -row.familiarity).is_sorted()
     for row in warm_up {
-      expect not heard.any(other => repeats(row, other))
+      expect not heard.any(other => readback.repeats(row, other))
       heard.push(row)
     }
 
@@ -1491,7 +1400,7 @@ test "no open place repeats a word of the earlier run's practice" (
     expect run.stdout.contains("\nItems kept: 3 of 8.\n")
     for number in 1..=2 {
       list = readback.read_playlist(number, takes)
-      expect not list.any(row => warm_up.any(heard => repeats(row, heard)))
+      expect not list.any(row => warm_up.any(heard => readback.repeats(row, heard)))
     }
   })
 }

@@ -33,3 +33,22 @@ pub fn write_takes(takes: [Take]) {
   for row in takes { writer.write_row(row.cells()) }
   write_tables(writer.take_text(), readback.sound_rows)
 }
+
+// The headers of a file for --keep.
+pub const without_cards = "list,item,word,recording\n"
+pub const with_cards = "list,item,word,recording,answer,A,B,C\n"
+
+// No one position can fill the card of dis, and one can fill that of bil.
+pub const dis_and_bil = """
+  dis,d iː s,5,-6,dis.wav
+  bil,b iː l,6,-8,bil.wav
+  ris,r iː s,,,
+  vis,v iː s,,,
+  dit,d iː t,,,
+  pil,p iː l,,,
+  mil,m iː l,,,
+  sil,s iː l,,,
+
+  """
+
+pub const dis_sounds = "iː,2\ns,1\nl,1\nt,1\n"

@@ -1,5 +1,6 @@
 // Reads what a run saved on the simulated machine.
 import csv
+import io
 import server/scenarios { read_file }
 
 pub fn saved(name: Str, folder: Str = "out") -> Text {
@@ -67,4 +68,12 @@ pub fn saved_imbalance(folder: Str = "out", separator: csv.Separator = ',') -> L
       cells else panic("a row of imbalance.csv has six cells")
     ImbalanceRow { list, measure, target, actual, difference, score }
   })
+}
+
+// How the names of a list's three files end.
+pub const endings: List<Text> = [".m3u8", "-scoring.html", "-cards.html"]
+
+// How many files, folders and links the machine has.
+pub fn entry_count() -> Size {
+  scenarios.main_host().run_function(() => io.walk(".", _ => true).size catch e { panic("{e}") })
 }

@@ -1,4 +1,5 @@
 // Reads a run's files as a tester would, and checks them against the rows that were supplied.
+import server/scenarios { read_file }
 import ./output { ItemRow, saved, saved_imbalance, saved_items }
 
 // A row of the words file. Each letter of `sounds` is a sound, from `sound_rows`.
@@ -158,4 +159,31 @@ pub fn check_imbalance(number: Int, played: [Take], mixed: Int?) {
   matched = F64(heard.count("a") + heard.count("b"))
   expect rows.last_items(2).map(row => row.target)
     == [(0.75 * matched).to_fixed(4), (0.25 * matched).to_fixed(4)]
+}
+
+pub fn repeats(a: Take, b: Take) -> Bool {
+  a.word.equals_no_case_ascii(b.word) or a.sounds == b.sounds
+}
+
+pub fn check_files(summary: Str, takes: [Take], list_count: Int, list_size: Int, wrong_count: Int) {
+  var spoken = List<Take>()
+  for number in 1..=list_count {
+    list = read_playlist(number, takes)
+    items = read_items(number, list)
+    expect list.size == list_size
+    check_scoring_sheet(number, list, items)
+    mixed: Int? = if wrong_count > 1 { count_mixed(list, items, takes) } else { none }
+    check_imbalance(number, list, mixed)
+    check_summary(summary, number, mixed)
+    if wrong_count > 0 {
+      expect items.all(item => item.choices.size == wrong_count + 1)
+      check_cards(number, list, items, takes)
+    }
+
+    spoken.extend(list)
+  }
+
+  expect read_file("out/list-{list_count + 1}.m3u8") is none
+  expect Set.of(spoken.map(row => row.word.lower_ascii())).size == spoken.size
+  expect Set.of(spoken.map(row => row.sounds)).size == spoken.size
 }
