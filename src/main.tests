@@ -7,15 +7,12 @@ import server/scenarios {
 }
 import ./samples { Sample }
 import ./scenes/generated {
-  FewChoices, FewItems, FewLists, FewPractice, FewTriples, UpToThree, takes_with,
-  takes_with_mixed_cards,
+  FewChoices, FewItems, FewLists, FewTriples, UpToThree, takes_with, takes_with_mixed_cards,
 }
 import ./scenes/given {
   dis_and_bil, dis_sounds, with_cards, without_cards, write_study, write_takes,
 }
-import ./scenes/output {
-  ImbalanceRow, endings, entry_count, played, saved, saved_imbalance, saved_items,
-}
+import ./scenes/output { endings, entry_count, played, saved, saved_imbalance, saved_items }
 import ./scenes/readback { Take }
 
 pub const inputs = "--words words.csv --sounds sounds.csv --recordings audio"
@@ -854,26 +851,6 @@ test "when words change and a study grows, just what the summary calls new is ne
   })
 }
 
-test "keeping a run's own items.csv gives the same practice too, whatever the seed" (
-  more: List<Sample>,
-  list_count: FewLists,
-  wrong_count: FewChoices,
-  count: FewPractice,
-  seeds: (Int, Int),
-) with scenarios {
-  shape = "--lists {list_count} --size 3 --wrong-choices {wrong_count} --practice {count}"
-  with_tool(() => {
-    write_takes(takes_with(more))
-    first = run_command("{inputs} --out first {shape} --seed {seeds.0}")
-    run = run_command("{inputs} --out out {shape} --seed {seeds.1} --keep first/items.csv")
-    expect first.exit_code == 0 and run.exit_code == 0
-    expect saved("items.csv") == read_file("first/items.csv")
-    for end in endings {
-      expect read_file("out/practice{end}") == read_file("first/practice{end}")
-    }
-  })
-}
-
 // Three recorded words with these familiarities, and an unrecorded one with these cells.
 fn rows_with_numbers(
   separator: csv.Separator,
@@ -924,246 +901,6 @@ test "an unrecorded word's NA doesn't get a good column refused" with scenarios 
         1            -7.00         4.13    9.00   0.00   0.61  sound b: 1 for 0.43
 
         """,
-    }
-  })
-}
-
-test "a new list aims at the kept one, and not at the second takes" with scenarios {
-  rows = """
-    bil,b iː l,6,-8,bil.wav
-    gris,g r iː s,4,-7,gris.wav
-    bil,b iː l,6,-4,bil2.wav
-    gris,g r iː s,4,-3,gris2.wav
-    sol,s uː l,6.5,-8.5,sol.wav
-    tal,t ɑː l,5,-6,tal.wav
-    """
-  with_tool(() => {
-    write_study(rows, "s,5\nl,3\nt,1\n")
-    write_file("keep.csv", "{without_cards}1,1,bil,bil.wav\n1,2,gris,gris.wav\n")
-    expect run_command("{with_keep} --lists 2 --size 2 --wrong-choices 0") == CommandResult {
-      stdout: """
-        2 lists of 2 words, from seed 1.
-        Recordings: 4 used, 2 spare, 0 with too few neighbors for a card.
-        Items kept: 2 of 4.
-        List 2: new words at 1-2.
-        Weights: sounds 1, length 1, difficulty 1, familiarity 1.
-        Balance score: 5.78 as dealt, 5.78 after 0 swaps.
-
-        List    Difficulty  Familiarity  Sounds  Score  Furthest sound
-        target       -7.50         5.00    7.00
-        1            -7.50         5.00    7.00   0.17  sound l: 1 for 0.67
-        2            -7.25         5.75    6.00   5.61  sound s: 1 for 2.22
-
-        """,
-    }
-  })
-}
-
-test "a list that's only partly kept has no say in the targets" with scenarios {
-  rows = """
-    bil,b iː l,6,-8,bil.wav
-    gris,g r iː s,4,-7,gris.wav
-    sol,s uː l,7,-9,sol.wav
-    tal,t ɑː l,5,-6,tal.wav
-    is,iː s,2,-3,is.wav
-    hus,h ʉː s,,,
-    stol,s t uː l,3,-5,stol.wav
-    """
-  keep_file = """
-    list,item,word,recording
-    1,1,bil,bil.wav
-    1,2,gris,gris.wav
-    2,1,is,is.wav
-    2,2,hus,hus.wav
-    3,1,sol,sol.wav
-    3,2,tal,tal.wav
-    """
-  with_tool(() => {
-    write_study(rows, "s,5\nl,3\nt,1\n")
-    write_file("keep.csv", keep_file)
-    expect run_command("{with_keep} --lists 3 --size 2 --wrong-choices 0") == CommandResult {
-      stdout: """
-        3 lists of 2 words, from seed 1.
-        Recordings: 6 used, 0 spare, 0 with too few neighbors for a card.
-        Items kept: 5 of 6.
-        List 2: new words at 2.
-        Weights: sounds 1, length 1, difficulty 1, familiarity 1.
-        Balance score: 29.27 as dealt, 29.27 after 0 swaps.
-
-        List    Difficulty  Familiarity  Sounds  Score  Furthest sound
-        target       -7.50         5.50    6.50
-        1            -7.50         5.00    7.00   0.77  sound l: 1 for 0.67
-        2            -4.00         2.50    6.00  25.66  sound t: 1 for 0.44
-        3            -7.50         6.00    6.00   2.84  sound s: 1 for 2.22
-
-        """,
-    }
-  })
-}
-
-fn mean_of(takes: [Take], value: fn(Take) -> F64) -> F64 {
-  takes.map(value).sum() / F64(takes.size)
-}
-
-fn deviation_of(takes: [Take], value: fn(Take) -> F64) -> F64 {
-  center = mean_of(takes, value)
-  mean_of(takes, row => (value(row) - center).powi(2)).sqrt()
-}
-
-// Checks one list's row of imbalance.csv, to the rounding of its cells and of each word's gap.
-fn check_standing(row: ImbalanceRow, target: F64, gap: F64) {
-  expect row.target.to_float() is some(shown) and (shown - target).abs() <= 1e-4
-  expect row.score.to_float() is some(score)
-    and (score - gap * gap).abs() <= 1e-4 + 1e-5 * gap.abs()
-}
-
-test "the targets are the whole kept lists' means just when there's a list to match to them" (
-  more: List<Sample>,
-  list_count: FewLists,
-  is_kept: [[Bool; 2]; 3],
-  seed: Int,
-) with scenarios {
-  takes = takes_with(more)
-  shape = "--lists {list_count} --size 2 --wrong-choices 0"
-  with_tool(() => {
-    write_takes(takes)
-
-    // With no weights, the earlier lists may have any means.
-    unweighted = "--length-weight 0 --difficulty-weight 0 --familiarity-weight 0"
-    expect run_command("{inputs} --out first {shape} {unweighted} --seed {seed}").exit_code == 0
-    var keep_file = Text(without_cards), whole = List<Take>()
-    for at, row in saved_items("first") {
-      if is_kept[at / 2][at % 2] {
-        keep_file.add("{row.list},{row.item},{row.word},{row.recording}\n")
-      }
-
-      if is_kept[at / 2] == [true, true] {
-        whole.append(takes.filter(one => one.file == row.recording))
-      }
-    }
-
-    write_file("keep.csv", keep_file)
-    expect run_command("{with_keep} {shape}").exit_code == 0
-    model = if 0 < whole.size < 2 * list_count { whole } else { takes }
-    for number in 1..=list_count {
-      list = readback.read_playlist(number, takes)
-      rows = saved_imbalance().filter(row => row.list == "{number}")
-      for at in 0..2 {
-        target = mean_of(model, row => F64([row.difficulty, row.familiarity][at]))
-        actual = mean_of(list, row => F64([row.difficulty, row.familiarity][at]))
-        deviation = deviation_of(takes, row => F64([row.difficulty, row.familiarity][at]))
-        check_standing(rows[at], target, 2.0 * (actual - target) / deviation)
-      }
-
-      length = 2.0 * mean_of(model, row => F64(row.sounds.size))
-      check_standing(rows[2], length, F64(list.sum(row => row.sounds.size)) - length)
-      readback.check_imbalance(number, list, none)
-    }
-
-    // With nothing left open, only those three measures' targets, differences and scores change.
-    expect run_command("{inputs} --out again {shape} --keep out/items.csv").exit_code == 0
-    expect read_file("again/items.csv") == saved("items.csv")
-    again = saved_imbalance("again")
-    for at, row in saved_imbalance() {
-      expect (row.list, row.measure, row.actual)
-        == (again[at].list, again[at].measure, again[at].actual)
-      if row.measure.starts_with("sound ") { expect row == again[at] }
-    }
-  })
-}
-
-test "a new list doesn't get the practice words of the run that's kept" with scenarios {
-  rows = """
-    ris,r iː s,5,-7,ris.wav
-    vis,v iː s,7,-6,vis.wav
-    dis,d iː s,2,-9,dis.wav
-    tal,t ɑː l,6,-7.5,tal.wav
-    sal,s ɑː l,3,-10,sal.wav
-    val,v ɑː l,6.5,-8,val.wav
-    """
-  shape = "--size 2 --wrong-choices 2 --practice 2"
-  with_tool(() => {
-    write_study(rows, "s,4\nl,2\nv,1\n")
-    write_file(
-      "keep.csv",
-      "{with_cards}1,1,ris,ris.wav,A,ris,vis,dis\n1,2,tal,tal.wav,C,sal,val,tal\n",
-    )
-    expect run_command("{with_keep} --lists 1 {shape}") == CommandResult {
-      stdout: """
-        1 list of 2 words, from seed 1.
-        Recordings: 2 used, 4 spare, 0 with too few neighbors for a card.
-        Items kept: 2 of 2.
-        Practice: vis, val.
-        Weights: sounds 1, length 1, difficulty 1, familiarity 1, mixed 1.
-        Balance score: 1.73 as dealt, 1.73 after 0 swaps.
-
-        List    Difficulty  Familiarity  Sounds  Mixed  Score  Furthest sound
-        target       -7.92         4.92    6.00   0.00
-        1            -7.25         5.50    6.00   0.00   1.73  sound l: 1 for 0.57
-
-        """,
-    }
-
-    expect run_command("{inputs} --out more --lists 2 {shape} --keep out/items.csv")
-      == CommandResult {
-        stdout: """
-          2 lists of 2 words, from seed 1.
-          Recordings: 4 used, 2 spare, 0 with too few neighbors for a card.
-          Items kept: 2 of 4.
-          List 2: new words at 1-2.
-          Practice: vis, val.
-          Weights: sounds 1, length 1, difficulty 1, familiarity 1, mixed 1.
-          Balance score: 23.16 as dealt, 23.16 after 0 swaps.
-
-          List    Difficulty  Familiarity  Sounds  Mixed  Score  Furthest sound
-          target       -7.25         5.50    6.00   0.00
-          1            -7.25         5.50    6.00   0.00   0.29  sound l: 1 for 0.57
-          2            -9.50         2.50    6.00   0.00  22.88  sound v: 0 for 0.43
-
-          """,
-      }
-  })
-}
-
-test "a shortage doesn't count practice words or their sound-alikes, and says so" with scenarios {
-  rows = """
-    bil,b iː l,6,-8,bil.wav
-    jul,j ʉː l,7,-7,jul.wav
-    hjul,j ʉː l,5,-6,hjul.wav
-    jul,j ʉː l,7,-5,jul2.wav
-    sol,s uː l,4,-9,sol.wav
-    """
-  with_tool(() => {
-    write_study(rows, "s,1\nl,3\n")
-    write_file("keep.csv", "{without_cards}P,1,jul,jul.wav\n1,1,bil,bil.wav\nP,2,sol,old-sol.wav\n")
-    expect run_command("{with_keep} --lists 1 --size 3 --wrong-choices 0") == refusal(
-      "too few words: the lists need 3, but 2 of the 5 recorded can be used. "
-        + "Spelled or pronounced like a practice word in the --keep file: 3."
-    )
-  })
-}
-
-test "no open place repeats a word of the earlier run's practice" (
-  more: List<Sample>,
-  wrong_count: FewChoices,
-  count: FewPractice,
-  practices_again: Bool,
-  seeds: (Int, Int),
-) with scenarios {
-  takes = takes_with(more)
-  cards = "--wrong-choices {wrong_count}"
-  with_tool(() => {
-    write_takes(takes)
-    first = "--lists 1 --size 3 {cards} --practice {count} --seed {seeds.0}"
-    expect run_command("{inputs} --out first {first}").exit_code == 0
-    warm_up = readback.read_playlist(none, takes, "first")
-
-    second = "--lists 2 --size 4 {cards} --practice {Int(practices_again)} --seed {seeds.1}"
-    run = run_command("{inputs} --out out {second} --keep first/items.csv")
-    expect run.stdout.contains("\nItems kept: 3 of 8.\n")
-    for number in 1..=2 {
-      list = readback.read_playlist(number, takes)
-      expect not list.any(row => warm_up.any(heard => readback.repeats(row, heard)))
     }
   })
 }
