@@ -52,3 +52,35 @@ pub const dis_and_bil = """
   """
 
 pub const dis_sounds = "iː,2\ns,1\nl,1\nt,1\n"
+
+// The words that the examples of --keep choose from.
+const keep_rows = """
+  dis,d iː s,5,-6,dis.wav
+  bil,b iː l,6,-8,bil.wav
+  ris,r iː s,4,-5,ris.wav
+  pil,p iː l,7,-9,pil.wav
+  vis,v iː s,5,-7.5,vis.wav
+  mil,m iː l,3,-6.5,mil.wav
+  sil,s iː l,6,-7,sil.wav
+  dit,d iː t,5,-6,dit.wav
+  jul,j ʉː l,7,-7,jul.wav
+  hjul,j ʉː l,6,-8,hjul.wav
+  kort,k ɔ ʈ,6,-7,kort-1.wav
+  kort,k ʊ ʈ,6,-6,kort-2.wav
+  kårt,k ɔ ʈ,2,-5,kårt.wav
+  """
+
+pub const keep_sounds = "iː,5\ns,2\nl,3\nt,1\n"
+
+// The rows of these words. A name that ends with ? is listed without its recording.
+pub fn rows_of(names: Str) -> Text {
+  var text = ""
+  for name in names.words() {
+    for row in keep_rows.lines().filter(row => row.starts_with("{name.trim_suffix("?")},")) {
+      [word, sounds, ..] = row.split(',').list() else panic("a word has sounds")
+      text.add(if name.ends_with("?") { "{word},{sounds},,,\n" } else { "{row}\n" })
+    }
+  }
+
+  text
+}
