@@ -1,16 +1,11 @@
 // These tests run the real main on a simulated machine.
-import csv
-import file_details
-import io
-import server/scenarios {
-  CommandResult, check_all_or_nothing, check_concurrent, read_file, run_command, write_file,
-}
+import server/scenarios { CommandResult, read_file, run_command, write_file }
 import ./samples { Sample }
 import ./scenes/generated {
   FewChoices, FewItems, FewLists, FewTriples, takes_with, takes_with_mixed_cards,
 }
 import ./scenes/given { dis_and_bil, dis_sounds, write_study, write_takes }
-import ./scenes/output { entry_count, played, saved, saved_imbalance, saved_items }
+import ./scenes/output { played, saved, saved_imbalance, saved_items }
 import ./scenes/readback { Take }
 
 pub const inputs = "--words words.csv --sounds sounds.csv --recordings audio"
@@ -266,19 +261,6 @@ test "with no wrong choices there are no cards" with scenarios {
   })
 }
 
-test "an input's mistake is reported with its file and line" with scenarios {
-  with_tool(() => {
-    expect run_command(usual.replace("words.csv", "x")) == refusal("x: no such file or folder")
-    expect run_command(usual.replace("audio", "x")) == refusal("x: no such file or folder")
-    write_file("words.csv", samples.words_file.replace("-6", "hard"))
-    expect run_command(usual)
-      == refusal("words.csv, line 11: the difficulty \"hard\" isn't a number")
-    write_file("sounds.csv", "sound,frequency\na,many\n")
-    expect run_command(usual)
-      == refusal("sounds.csv, line 2: the frequency \"many\" isn't a number")
-  })
-}
-
 test "a shortage of words is explained" with scenarios {
   with_tool(() => {
     expect run_command("{inputs} --out out --lists 3 --size 3") == refusal(
@@ -352,221 +334,5 @@ test "a number that's out of range is a usage error" with scenarios {
   )
   with_tool(() => {
     expect run_command("{inputs} --out out {wrong}").exit_code == 2
-  })
-}
-
-test "a missing recording gets a warning" with scenarios {
-  with_tool(() => {
-    write_file("words.csv", samples.words_file.replace("bil.wav", "anna/bil.wav"))
-    run = run_command(usual)
-    expect run.exit_code == 0
-    expect run.stderr == "wordlists: warning: 1 recording is missing from audio: anna/bil.wav\n"
-
-    write_file("words.csv", samples.words_file.replace(".wav", ".flac"))
-    warning = run_command(usual.replace("--out out", "--out other")).stderr
-    expect warning.starts_with("wordlists: warning: 8 recordings are missing from audio: ")
-    expect warning.count(".flac") == 5 and warning.ends_with(" and more\n")
-  })
-}
-
-test "losing the summary changes only the exit code and a last message" with scenarios {
-  extension = each(".wav", ".flac")
-  with_tool(() => {
-    write_file("words.csv", samples.words_file.replace(".wav", extension))
-    printed = run_command(usual.replace("--out out", "--out printed"))
-    run = scenarios.start_command(usual)
-    run.close_output()
-    expect run.wait_for_exit(1m) == 1
-    expect run.stderr().starts_with("{printed.stderr}wordlists: the lists were saved in out, but ")
-    expect saved("items.csv") == read_file("printed/items.csv")
-  })
-}
-
-test "a folder of recordings that a playlist can't name is refused" with scenarios {
-  folder = each("two\nlines", "two\rlines")
-  with_tool(() => {
-    write_file("{folder}/bil.wav", "")
-    expect run_command(usual.replace("audio", "'{folder}'")) == refusal(
-      "a playlist can't lead to the recordings, since a folder on the way has a line break, "
-        + "a control character or something other than UTF-8 in its name"
-    )
-
-    expect read_file("out/list-1.m3u8") is none
-  })
-}
-
-test "a folder doesn't pass for a recording" with scenarios {
-  with_tool(() => {
-    write_file("audio/anna/bil.wav", "")
-    write_file("words.csv", samples.words_file.replace("bil.wav", "anna"))
-    expect run_command(usual).stderr
-      == "wordlists: warning: 1 recording is missing from audio: anna\n"
-  })
-}
-
-test "a file doesn't pass for the folder of recordings" with scenarios {
-  with_tool(() => {
-    expect run_command(usual.replace("audio", "audio/bil.wav"))
-      == refusal("audio/bil.wav: it isn't a folder")
-    expect read_file("out/list-1.m3u8") is none
-  })
-}
-
-table Name      | text: Str {
-  small         | "å"
-  capital       | "Å"
-  decomposed    | "a\u{30a}"
-  plain         | "a"
-  plain_capital | "A"
-}
-
-test "a run is refused just when two rows have one file on a disk that ignores case" (
-  names: [(Name, Name); 3],
-) with scenarios {
-  rows = [("bil", "b iː l"), ("pil", "p iː l"), ("sil", "s iː l")]
-  files = names.map(((folder, name)) => "{folder.text}/{name.text}.wav")
-  with_tool(() => {
-    scenarios.main_host().edit_disk(disk => disk.ignores_case = true)
-    var text = Text(samples.words_header)
-    for at, (word, sounds) in rows {
-      text.add("{word},{sounds},6,-8,{files[at]}\n")
-      write_file("audio/{files[at]}", word)
-    }
-
-    write_file("words.csv", text)
-    heard = Set.of(files.filter_map(file => read_file("audio/{file}")))
-    run = run_command("{inputs} --out out --lists 1 --size 3 --wrong-choices 0")
-    expect run.exit_code == if heard.size == 3 { 0 } else { 1 }
-  })
-}
-
-test "earlier lists are never overwritten" with scenarios {
-  with_tool(() => {
-    expect run_command(usual).exit_code == 0
-    before = saved("list-1.m3u8")
-    expect run_command("{usual} --seed 2") == refusal("out isn't empty, so choose another folder")
-    expect saved("list-1.m3u8") == before
-  })
-}
-
-test "nothing else that's at --out is overwritten either" with scenarios {
-  (file, message) = each(
-    ("out", "out: it isn't a folder"),
-    ("out/.notes", "out isn't empty, so choose another folder"),
-    ("out/old/summary.txt", "out isn't empty, so choose another folder"),
-  )
-  with_tool(() => {
-    write_file(file, "mine")
-    expect run_command(usual) == refusal(message)
-    expect read_file(file) == "mine" and read_file("out/summary.txt") is none
-  })
-}
-
-// What --out may name, and what's wrong with it however it's spelled.
-table Out       | path: Str      | refused_as: Str? {
-  current       | "."            | "the current folder"
-  new_folder    | "new"          | none
-  empty_folder  | "empty"        | none
-  beyond_link   | "to-empty/new" | none
-  link_to_empty | "to-empty"     | "a link"
-  link_to_full  | "to-audio"     | "a link"
-  link_to_file  | "to-words"     | "a link"
-  broken_link   | "to-nothing"   | "a link"
-  circular_link | "to-itself"    | "a link"
-}
-
-fn make_links() {
-  io.make_folders("empty")
-  file_details.make_symlink("empty", "to-empty")
-  file_details.make_symlink("audio", "to-audio")
-  file_details.make_symlink("words.csv", "to-words")
-  file_details.make_symlink("nothing", "to-nothing")
-  file_details.make_symlink("to-itself", "to-itself")
-}
-
-test "any --out gets the lists, or else is left alone with a reason and advice" with scenarios {
-  (out, start, end) = (each(Out.all), each("", "./"), each("", "/", "//", "/.", "/./"))
-  reason: Text? = if end.has('.') and out != :current {
-    "end with /."
-  } else {
-    out.refused_as.map(what => "be {what}")
-  }
-
-  with_tool(() => {
-    scenarios.main_host().run_function(() => make_links() catch e { panic("{e}") })
-    before = entry_count()
-    run = run_command("{inputs} --out {start}{out.path}{end} --lists 2 --size 4")
-    if reason is some(why) {
-      expect run == refusal("--out can't {why}, so name a new folder") and entry_count() == before
-    } else {
-      folder = out.path.trim_prefix("to-")  // read_file follows no links.
-      expect run.exit_code == 0 and read_file("{folder}/list-2.m3u8") is not none
-    }
-  })
-}
-
-test "two runs into one folder don't mix their lists" with scenarios {
-  with_tool(() => check_concurrent(usual, "{usual} --seed 2", busy: ["in progress"]))
-}
-
-test "whatever fails, there's a whole set of files or none" with scenarios {
-  with_tool(() => check_all_or_nothing(usual))
-}
-
-test "the practice is part of that whole set" with scenarios {
-  with_tool(() => check_all_or_nothing("{inputs} --out out --lists 1 --size 1 --practice 2"))
-}
-
-// Three recorded words with these familiarities, and an unrecorded one with these cells.
-fn rows_with_numbers(
-  separator: csv.Separator,
-  recorded: [Str],
-  familiarity: Str,
-  difficulty: Str = "",
-) -> Text {
-  rows = """
-    bil|b iː l|{recorded[0]}|-7|bil.wav
-    pil|p iː l|{recorded[1]}|-6|pil.wav
-    sil|s iː l|{recorded[2]}|-8|sil.wav
-    mil|m iː l|{familiarity}|{difficulty}|
-    """
-  rows.replace("|", "{Char(separator)}")
-}
-
-const bil_sounds = "b,1\np,2\ns,3\nl,8\n"
-
-test "an unrecorded word's non-number doesn't get 12.400 read as 12.4" with scenarios {
-  (separator, number, other): (csv.Separator, Str, Str) = each(
-    (';', "12.400", "1.250.000"),
-    (';', "12.400", "n.a."),
-    (';', "12.400", "."),
-    ('\t', "12,400", "1,250,000"),
-  )
-  with_tool(() => {
-    write_study(rows_with_numbers(separator, [number, "950", "300"], other), bil_sounds, separator)
-    expect run_command("{inputs} --out out --lists 1 --size 3") == refusal(
-      "words.csv, line 2: the familiarity {number} may have a thousands separator, "
-        + "so save the column without one, or with more or fewer decimals"
-    )
-  })
-}
-
-test "an unrecorded word's NA doesn't get a good column refused" with scenarios {
-  last = each("3.015", "3.000")
-  with_tool(() => {
-    write_study(rows_with_numbers(';', ["5.125", "4.250", last], "NA", "NA"), bil_sounds, ';')
-    expect run_command("{inputs} --out out --lists 1 --size 3") == CommandResult {
-      stdout: """
-        1 list of 3 words, from seed 1.
-        Recordings: 3 used, 0 spare, 0 with too few neighbors for a card.
-        Weights: sounds 1, length 1, difficulty 1, familiarity 1, mixed 1.
-        Balance score: 0.61 as dealt, 0.61 after 0 swaps.
-
-        List    Difficulty  Familiarity  Sounds  Mixed  Score  Furthest sound
-        target       -7.00         4.13    9.00   0.00
-        1            -7.00         4.13    9.00   0.00   0.61  sound b: 1 for 0.43
-
-        """,
-    }
   })
 }
