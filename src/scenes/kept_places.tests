@@ -230,3 +230,16 @@ test "when words change and a study grows, just what the summary calls new is ne
     }
   })
 }
+
+test "a place that's given twice is refused, even if one of its rows isn't kept" with scenarios {
+  rows = """
+    bil,b iː l,6,-8,bil.wav
+    sol,s uː l,5,-6,sol.wav
+    """
+  with_tool(() => {
+    write_study(rows, "s,1\nl,3\n")
+    write_file("keep.csv", "{without_cards}1,2,pil,pil.wav\n1,2,bil,bil.wav\n")
+    expect run_command("{with_keep} --lists 1 --size 2 --wrong-choices 0")
+      == refusal("keep.csv, line 3: item 2 of list 1 is on line 2 too")
+  })
+}

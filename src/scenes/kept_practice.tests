@@ -122,3 +122,36 @@ test "keeping a run's own items.csv gives the same practice too, whatever the se
     }
   })
 }
+
+test "a p row shuts out its word's sound-alike, and a P row leaves a kept word in place"
+    with scenarios {
+  rows = """
+    bil,b iː l,6,-8,bil.wav
+    gris,g r iː s,4,-7,gris.wav
+    jul,j ʉː l,7,-6,jul.wav
+    hjul,j ʉː l,5,-6.5,hjul.wav
+    is,iː s,2,-3,is.wav
+    """
+  with_tool(() => {
+    write_study(rows, "s,5\nl,3\nb,1\n")
+    write_file(
+      "keep.csv",
+      "{without_cards}1,1,bil,bil.wav\n1,2,gris,gris.wav\np,,,jul.wav\nP,1,bil,bil.wav\n",
+    )
+    expect run_command("{with_keep} --lists 1 --size 3 --wrong-choices 0") == CommandResult {
+      stdout: """
+        1 list of 3 words, from seed 1.
+        Recordings: 3 used, 2 spare, 0 with too few neighbors for a card.
+        Items kept: 2 of 3.
+        List 1: new words at 3.
+        Weights: sounds 1, length 1, difficulty 1, familiarity 1.
+        Balance score: 2.45 as dealt, 2.45 after 0 swaps.
+
+        List    Difficulty  Familiarity  Sounds  Score  Furthest sound
+        target       -6.10         4.80    9.00
+        1            -6.00         4.00    9.00   2.45  sound b: 1 for 0.44
+
+        """,
+    }
+  })
+}

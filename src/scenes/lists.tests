@@ -1,10 +1,10 @@
 // The lists that a run makes, their files, and the words that it leaves out.
-import server/scenarios { run_command, write_file }
+import server/scenarios { CommandResult, run_command, write_file }
 import ../balance { Weight }
-import ../main { inputs, refusal, usual, with_tool }
+import ../main { inputs, refusal, usual, with_keep, with_tool }
 import ../samples { Sample }
 import ./generated { FewChoices, FewItems, FewLists, takes_with }
-import ./given { dis_and_bil, dis_sounds, write_study, write_takes }
+import ./given { dis_and_bil, dis_sounds, without_cards, write_study, write_takes }
 import ./output { played, saved, saved_imbalance, saved_items }
 import ./readback
 
@@ -151,5 +151,31 @@ test "every spelling that's left out is named once, and a message has up to 20" 
 
     expect run_command("{inputs} --out out --lists 1 --size 2").exit_code == 0
     expect saved("summary.txt").ends_with(" for a card: {names.join(", ")}\n")
+  })
+}
+
+test "the summary gives a fine scale more decimals" with scenarios {
+  rows = """
+    bil,b iː l,0.0007,-8,bil.wav
+    gris,g r iː s,0.0001,-7,gris.wav
+    sol,s uː l,0.0004,-4,sol.wav
+    """
+  with_tool(() => {
+    write_study(rows, "s,5\nl,3\nb,1\n")
+    write_file("keep.csv", "{without_cards}1,1,bil,bil.wav\n")
+    expect run_command("{with_keep} --lists 1 --size 1 --wrong-choices 0") == CommandResult {
+      stdout: """
+        1 list of 1 word, from seed 1.
+        Recordings: 1 used, 2 spare, 0 with too few neighbors for a card.
+        Items kept: 1 of 1.
+        Weights: sounds 1, length 1, difficulty 1, familiarity 1.
+        Balance score: 4.52 as dealt, 4.52 after 0 swaps.
+
+        List    Difficulty  Familiarity  Sounds  Score  Furthest sound
+        target       -6.33      0.00040    3.33
+        1            -8.00      0.00070    3.00   4.52  sound s: 0 for 1.11
+
+        """,
+    }
   })
 }

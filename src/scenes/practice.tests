@@ -244,3 +244,63 @@ test "the practice's files have the words that the summary names, and no list ch
     readback.check_scoring_sheet(none, warm_up, items)
   })
 }
+
+test "another take of a list's word is passed over, and so is hjul after jul" with scenarios {
+  rows = """
+    bil,b iː l,6,-8,bil.wav
+    bil,b iː l,7,-5,bil2.wav
+    jul,j ʉː l,6.5,-7,jul.wav
+    hjul,j ʉː l,6.2,-6,hjul.wav
+    tal,t ɑː l,5,-9,tal.wav
+    sol,s uː l,5,-4,sol.wav
+    """
+  with_tool(() => {
+    write_study(rows, "l,5\ns,1\nb,2\n")
+    write_file("keep.csv", "{without_cards}1,1,bil,bil.wav\n")
+    expect run_command("{with_keep} --lists 1 --size 1 --wrong-choices 0 --practice 2")
+      == CommandResult {
+        stdout: """
+          1 list of 1 word, from seed 1.
+          Recordings: 1 used, 5 spare, 0 with too few neighbors for a card.
+          Items kept: 1 of 1.
+          Practice: jul, tal.
+          Weights: sounds 1, length 1, difficulty 1, familiarity 1.
+          Balance score: 1.15 as dealt, 1.15 after 0 swaps.
+
+          List    Difficulty  Familiarity  Sounds  Score  Furthest sound
+          target       -6.50         5.95    3.00
+          1            -8.00         6.00    3.00   1.15  sound b: 1 for 0.50
+
+          """,
+      }
+  })
+}
+
+test "the most familiar spare is passed over if it would leave too few" with scenarios {
+  rows = """
+    bil,b iː l,4,-8,bil.wav
+    kör,ɕ øː r,7,-7,kör-1.wav
+    tjör,ɕ øː r,2,-6,tjör.wav
+    kör,k øː r,5,-9,kör-2.wav
+    """
+  with_tool(() => {
+    write_study(rows, "l,1\nr,4\nb,2\n")
+    write_file("keep.csv", "{without_cards}1,1,bil,bil.wav\n")
+    expect run_command("{with_keep} --lists 1 --size 1 --wrong-choices 0 --practice 2")
+      == CommandResult {
+        stdout: """
+          1 list of 1 word, from seed 1.
+          Recordings: 1 used, 3 spare, 0 with too few neighbors for a card.
+          Items kept: 1 of 1.
+          Practice: kör, tjör.
+          Weights: sounds 1, length 1, difficulty 1, familiarity 1.
+          Balance score: 2.28 as dealt, 2.28 after 0 swaps.
+
+          List    Difficulty  Familiarity  Sounds  Score  Furthest sound
+          target       -7.50         4.50    3.00
+          1            -8.00         4.00    3.00   2.28  sound r: 0 for 1.14
+
+          """,
+      }
+  })
+}

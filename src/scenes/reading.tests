@@ -1,9 +1,9 @@
 // Mistakes and odd cells in the words and the sounds, and recordings that can't be found.
 import csv
 import server/scenarios { CommandResult, read_file, run_command, write_file }
-import ../main { inputs, refusal, usual, with_tool }
+import ../main { inputs, refusal, usual, with_keep, with_tool }
 import ../samples
-import ./given { write_study }
+import ./given { without_cards, write_study }
 
 test "an input's mistake is reported with its file and line" with scenarios {
   with_tool(() => {
@@ -128,5 +128,47 @@ test "a file doesn't pass for the folder of recordings" with scenarios {
     expect run_command(usual.replace("audio", "audio/bil.wav"))
       == refusal("audio/bil.wav: it isn't a folder")
     expect read_file("out/list-1.m3u8") is none
+  })
+}
+
+test "a sound that the table of sounds lacks is refused" with scenarios {
+  rows = "bil,b iː l,6,-8,bil.wav\nsol,s uː l,5,-6,sol.wav\n"
+  with_tool(() => {
+    write_study(rows, "s,1\nl,3\n")
+    write_file("words.csv", samples.words_header + rows.replace("uː", "u:"))
+    expect run_command("{inputs} --out out --lists 1 --size 2 --wrong-choices 0")
+      == refusal("words.csv, line 3: the sound u: isn't in the table of sounds")
+  })
+}
+
+test "a Swedish spreadsheet's files are read, with their columns in any order" with scenarios {
+  words = """
+    Recording;Word;Note;Sounds;Difficulty;Familiarity
+    bil.wav;bil;ja, bra;b iː l;−8,5;6,5
+    gris.wav;gris;ja, bra;g r iː s;−7;4
+    sol.wav;sol;ja, bra;s uː l;−6,5;5,5
+    is.wav;is;ja, bra;iː s;−3;2
+    """
+  weights = "--sounds-weight 2 --length-weight 3 --difficulty-weight 4 --familiarity-weight 5"
+  with_tool(() => {
+    write_file("words.csv", words)
+    write_file("sounds.csv", "sound;frequency\ns;5\nl;3,5\nb;1\niː;\ng;\nr;\nuː;\n")
+    for word in ["bil", "gris"] { write_file("audio/{word}.wav", "") }
+    write_file("keep.csv", "{without_cards}1,1,bil,bil.wav\n1,2,gris,gris.wav\n")
+    expect run_command("{with_keep} --lists 1 --size 2 --wrong-choices 0 {weights}")
+      == CommandResult {
+        stdout: """
+          1 list of 2 words, from seed 1.
+          Recordings: 2 used, 2 spare, 0 with too few neighbors for a card.
+          Items kept: 2 of 2.
+          Weights: sounds 2, length 3, difficulty 4, familiarity 5.
+          Balance score: 17.40 as dealt, 17.40 after 0 swaps.
+
+          List    Difficulty  Familiarity  Sounds  Score  Furthest sound
+          target       -6.25         4.50    6.00
+          1            -7.75         5.25    7.00  17.40  sound b: 1 for 0.32
+
+          """,
+      }
   })
 }

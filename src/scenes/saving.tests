@@ -20,6 +20,7 @@ test "earlier lists are never overwritten" with scenarios {
 test "nothing else that's at --out is overwritten either" with scenarios {
   (file, message) = each(
     ("out", "out: it isn't a folder"),
+    ("out/notes.txt", "out isn't empty, so choose another folder"),
     ("out/.notes", "out isn't empty, so choose another folder"),
     ("out/old/summary.txt", "out isn't empty, so choose another folder"),
   )
