@@ -146,6 +146,13 @@ pub type Card {
   claim every word in @wrong { word.sounds != @spoken.sounds and word.key != @spoken.key }
   claim @wrong.all_distinct(word => word.key) and @wrong.all_distinct(word => word.sounds)
 
+// Whether `card` is a full card for this word, from these candidates.
+pub spec fn is_card_for(card: Card, word: Word, candidates: [Word], wrong_count: Int) -> Bool {
+  card.spoken == word
+    and card.wrong.size == wrong_count
+    and every choice in card.wrong { candidates.has(choice) }
+}
+
 // `candidates` come from `unambiguous`, and `can_fill_card` has to be true of them. `spoken_sounds`
 // has the pronunciations in every list, which a card avoids if it can so as not to give them away.
 pub fn Card.new(

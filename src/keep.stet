@@ -1,11 +1,12 @@
 // Reads an earlier run's items.csv, and finds what today's words let a run keep of it.
 import unicode
 import ./answers
-import ./cards { Card }
+import ./cards { Card, is_card_for }
+import ./earlier { Earlier, Kept, KeptCard, has_valid_cards }
 import ./inventory { Sound }
 import ./lineup { Count, Place }
 import ./pages
-import ./plan { Earlier, Kept, Request, is_card_for }
+import ./plan { Request }
 import ./playlist { Part }
 import ./sheet { Mistake, Row }
 import ./words { Recording, Vocabulary, Word }
@@ -15,17 +16,7 @@ const letters = List.filled_by(26, position => pages.letter(position).lower_asci
 
 pub fn parse(bytes: [u8], vocabulary: Vocabulary, request: Request) -> Earlier {
   claim if succeeds {
-    every _, item in result.kept {
-      if item.card is some(card) {
-        item.answer == card.answer
-          and is_card_for(
-            card,
-            item.recording.word,
-            cards.unambiguous(vocabulary.words),
-            request.wrong_count,
-          )
-      }
-    }
+    has_valid_cards(result.kept, cards.unambiguous(vocabulary.words), request.wrong_count)
   }
 
   candidates = cards.unambiguous(vocabulary.words)
@@ -64,9 +55,7 @@ pub fn parse(bytes: [u8], vocabulary: Vocabulary, request: Request) -> Earlier {
       fail row.mistake("the kept word {recording.word.spelling} has too few neighbors for a card")
     }
 
-    answer = parse_answer(row, request)
-    card = parse_card(row, recording.word, answer, candidates, request)
-    kept[place] = Kept { recording, card, answer }
+    kept[place] = Kept { recording, of_card: parse_card(row, recording.word, candidates, request) }
   }
 
   check_answers(kept, lines, request)
@@ -105,35 +94,27 @@ fn parse_answer(row: Row, request: Request) -> Size? {
   letters[..request.wrong_count + 1].find(row.text("answer").lower_ascii())
 }
 
-// Returns none if the row's card is missing or invalid.
-fn parse_card(
-  row: Row,
-  spoken: Word,
-  answer: Size?,
-  candidates: [Word],
-  request: Request,
-) -> Card? {
+// A card that's missing or invalid leaves only its answer, if the row gives one.
+fn parse_card(row: Row, spoken: Word, candidates: [Word], request: Request) -> KeptCard {
   claim if succeeds {
-    if result is some(card) {
-      answer == card.answer and is_card_for(card, spoken, candidates, request.wrong_count)
+    if result is :whole(card) {
+      parse_answer(row, request) == card.answer
+        and is_card_for(card, spoken, candidates, request.wrong_count)
     }
   }
 
-  position = try answer
+  answer = parse_answer(row, request) else return :nothing
   filled = letters.filter(letter => row.has(letter) and not row.is_blank(letter))
-  if filled != letters[..request.wrong_count + 1] { return none }
-  Card.restore(
-    spoken,
-    filled.map(letter => words.parse_spelling(row, letter)),
-    position,
-    candidates,
-  )
+  if filled != letters[..request.wrong_count + 1] { return :only_answer(answer) }
+  printed = filled.map(letter => words.parse_spelling(row, letter))
+  card = Card.restore(spoken, printed, answer, candidates) else return :only_answer(answer)
+  :whole(card)
 }
 
 fn check_answers(kept: Map<Place, Kept>, lines: Map<Place, Int>, request: Request) {
   var by_list = Map<Size, List<Int>>()
   for place, item in kept {
-    card = item.card else continue
+    card = item.card() else continue
     edit counts = by_list.get_or_insert(place.list, List.filled(request.wrong_count + 1, 0))
     counts[card.answer] += 1
     if not answers.can_even_out(counts, request.list_size) {

@@ -67,7 +67,7 @@ expect read_file("list,item,word\n", 0) fails Mistake { line: 1, .. }
 // The card that pil keeps, of these cells under answer, A, B, C and D.
 fn kept_card(cells: Str, wrong_count: WrongCount) -> Text {
   kept = read_file("list,item,word,recording,answer,A,B,C,D\n1,1,pil,pil.wav,{cells}", wrong_count)
-  card = kept.values()[0].card else return ""
+  card = kept.values()[0].card() else return ""
   card.choices().map(word => word.spelling).join(" ")
 }
 
@@ -89,7 +89,8 @@ test kept_card {
 // The answer that pil keeps, from a file that has no choices.
 fn kept_answer(cell: Str, wrong_count: WrongCount) -> Size? {
   read_file("list,item,word,recording,answer\n1,1,pil,pil.wav,{cell}", wrong_count)
-    .values()[0].answer
+    .values()[0]
+    .answer()
 }
 
 test kept_answer {

@@ -5,11 +5,12 @@ import file_trees
 import io
 import system
 import ./balance { Weight, Weights }
+import ./earlier { Earlier }
 import ./inventory { Inventory }
 import ./keep
 import ./lineup { Count }
 import ./pages
-import ./plan { Earlier, Item, Plan, Request, Shortage, WrongCount }
+import ./plan { Item, Plan, Request, Shortage, WrongCount }
 import ./playlist
 import ./practice
 import ./report { Dialect }

@@ -2,7 +2,8 @@
 import random
 import ./answers { are_even }
 import ./balance { Measure, Weights, stated_score }
-import ./cards { Card }
+import ./cards { Card, is_card_for }
+import ./earlier { Earlier, Kept, has_valid_cards }
 import ./inventory { Inventory, Sound }
 import ./lineup { Count, Lineup, Pick, Place, is_new_at, unheard }
 import ./mixing { has_one_reading_each, is_mixed, no_position_fills }
@@ -27,20 +28,6 @@ pub fn Request.has_cards(self) -> Bool { @wrong_count > 0 }
 pub fn Request.counts_mixed_cards(self) -> Bool { @wrong_count > 1 }
 
 pub data Item { recording: Recording, card: Card }
-
-// What stays of an earlier run's item. `card` is none if it needs a new one, and `answer` if
-// its row gives none of today's letters.
-pub data Kept { recording: Recording, card: Card?, answer: Size? }
-
-// What a run takes from an earlier one: the items that stay, and the words of its practice.
-pub data Earlier { kept: Map<Place, Kept> = Map(), practiced: List<Word> = [] }
-
-// Whether `card` is a full card for this word, from these candidates.
-pub spec fn is_card_for(card: Card, word: Word, candidates: [Word], wrong_count: Int) -> Bool {
-  card.spoken == word
-    and card.wrong.size == wrong_count
-    and every choice in card.wrong { candidates.has(choice) }
-}
 
 // `lists` has the lineup's recordings, with their cards, in the order in which they're played.
 pub type Plan {
@@ -75,7 +62,7 @@ pub type Plan {
     place.list < @lists.size
       and place.item < @lists[place.list].size
       and @lists[place.list][place.item].recording == kept.recording
-      and (kept.card is none or kept.card == @lists[place.list][place.item].card)
+      and (kept.card() is none or kept.card() == @lists[place.list][place.item].card)
   }
 
   // Each swap that's reported took something off the score, and nothing else changed it.
@@ -131,17 +118,11 @@ pub fn Plan.new(
   request: Request,
   earlier: Earlier = Earlier {},
 ) -> Plan {
-  proved require every _, item in earlier.kept {
-    if item.card is some(card) {
-      item.answer == card.answer
-        and is_card_for(
-          card,
-          item.recording.word,
-          cards.unambiguous(vocabulary.words),
-          request.wrong_count,
-        )
-    }
-  }
+  proved require has_valid_cards(
+    earlier.kept,
+    cards.unambiguous(vocabulary.words),
+    request.wrong_count,
+  )
 
   claim if succeeds {
     result.request == request and identical(result.kept, earlier.kept)
@@ -270,7 +251,7 @@ pub fn Plan.new(
   }
 
   prove every place, item in kept {
-    picks.get(place) is some(pick) and (item.card is none or kept_cards.get(pick) == item.card)
+    picks.get(place) is some(pick) and (item.card() is none or kept_cards.get(pick) == item.card())
   }
 
   mixed = mixed_cards(lineup.pool, kept_cards, candidates, request)
@@ -330,18 +311,18 @@ fn kept_picks(pool: [Recording], kept: Map<Place, Kept>) -> Map<Place, Pick> {
 
 fn cards_by_pick(picks: Map<Place, Pick>, kept: Map<Place, Kept>) -> Map<Pick, Card> {
   claim every pick, card in result {
-    any place, other in picks { other == pick and kept.get(place)?.card == card }
+    any place, other in picks { other == pick and kept.get(place)?.card() == card }
   }
 
   claim every place, pick in picks {
-    if kept.get(place)?.card is some(card) {
+    if kept.get(place)?.card() is some(card) {
       result.get(pick) == card or any other, same in picks { other != place and same == pick }
     }
   }
 
   var by_pick = Map<Pick, Card>()
   for place, pick in picks {
-    if kept.get(place)?.card is some(card) { by_pick[pick] = card }
+    if kept.get(place)?.card() is some(card) { by_pick[pick] = card }
   }
 
   by_pick
@@ -409,7 +390,7 @@ fn add_cards(
   proved require every l, list in lineup.lists {
     every at, pick in list {
       if kept_cards.get(pick) is some(card) {
-        kept.get(Place { list: l, item: at })?.answer == card.answer
+        kept.get(Place { list: l, item: at })?.answer() == card.answer
       }
     }
   }
@@ -504,7 +485,7 @@ fn make_items(
 }
 
 fn row_answers(kept: Map<Place, Kept>, list: Size, list_size: Size) -> List<Size?> {
-  List.filled_by(list_size, item => kept.get(Place { list, item })?.answer)
+  List.filled_by(list_size, item => kept.get(Place { list, item })?.answer())
 }
 
 // Whether each kept item of this list has its row's answer, unless those answers can't be even.
@@ -516,7 +497,7 @@ spec fn keeps_answers(
 ) -> Bool {
   not answers.can_be_even(row_answers(kept, list, items.size), wrong_count + 1)
     or every at, item in items {
-      (kept.get(Place { list, item: at })?.answer else item.card.answer) == item.card.answer
+      (kept.get(Place { list, item: at })?.answer() else item.card.answer) == item.card.answer
     }
 }
 

@@ -171,7 +171,7 @@ fn whats_new(plan: Plan, list: Size) -> (List<Int>, List<Int>) {
     result.1.has(item + 1)
       == (plan.request.wrong_count > 0
         and plan.kept.get(Place { list, item }) is some(kept)
-        and kept.card is none)
+        and kept.card() is none)
   }
 
   numbers = List.filled_by(plan.request.list_size, item => item + 1)
@@ -179,7 +179,7 @@ fn whats_new(plan: Plan, list: Size) -> (List<Int>, List<Int>) {
   new_cards = numbers.filter(number => {
     plan.request.has_cards()
       and plan.kept.get(Place { list, item: number - 1 }) is some(kept)
-      and kept.card is none
+      and kept.card() is none
   })
 
   (new_words, new_cards)
