@@ -25,6 +25,9 @@ pub fn Kept.answer(self) -> Size? {
 // The items that stay, and the words of the earlier practice.
 pub data Earlier { kept: Map<Place, Kept> = Map(), practiced: List<Word> = [] }
 
+// Returns none if this place needs a new card.
+pub fn card_at(kept: Map<Place, Kept>, place: Place) -> read Card? { kept.get(place)?.card() }
+
 // Whether each card that's kept is a full card for its item's word, from these candidates.
 pub spec fn has_valid_cards(kept: Map<Place, Kept>, candidates: [Word], wrong_count: Int) -> Bool {
   every _, item in kept {

@@ -3,7 +3,7 @@ import random
 import ./answers { are_even }
 import ./balance { Measure, Weights, stated_score }
 import ./cards { Card, is_card_for }
-import ./earlier { Earlier, Kept, has_valid_cards }
+import ./earlier { Earlier, Kept, card_at, has_valid_cards }
 import ./inventory { Inventory, Sound }
 import ./lineup { Count, Lineup, Pick, Place, is_new_at, unheard }
 import ./mixing { has_one_reading_each, is_mixed, no_position_fills }
@@ -172,7 +172,8 @@ pub fn Plan.new(
         result.lineup.pool,
         mixed_cards(
           result.lineup.pool,
-          cards_by_pick(result.lineup.kept, earlier.kept),
+          result.lineup.kept,
+          earlier.kept,
           cards.unambiguous(vocabulary.words),
           request,
         ),
@@ -241,25 +242,12 @@ pub fn Plan.new(
     }
   }
 
-  kept_cards = cards_by_pick(picks, kept)
-
-  // No recording is at two places, so none is given another place's card.
-  prove every place, pick in picks {
-    every other, same in picks { other == place or same != pick }
-  } by {
-    prove is_new_at(lineup.pool, lineup.lists, place.list, place.item, lineup.pool[pick].word)
-  }
-
-  prove every place, item in kept {
-    picks.get(place) is some(pick) and (item.card() is none or kept_cards.get(pick) == item.card())
-  }
-
-  mixed = mixed_cards(lineup.pool, kept_cards, candidates, request)
+  mixed = mixed_cards(lineup.pool, lineup.kept, kept, candidates, request)
   measures =
     balance.measures(lineup.pool, mixed, inventory, request.weights, items_to_match(kept, request))
   dealt_score = balance.score(measures, lineup.lists)
   swap_count = search.improve(edit lineup, measures, edit rng)
-  lists = add_cards(lineup, kept, kept_cards, candidates, request.wrong_count, edit rng)
+  lists = add_cards(lineup, kept, candidates, request.wrong_count, edit rng)
   prove every measure in measures {
     measure.kind is not :mixed or every l, items in lists {
       balance.stated_gap(measure, lineup.lists[l]) == balance.gap_unit * mixed_count(items)
@@ -309,25 +297,6 @@ fn kept_picks(pool: [Recording], kept: Map<Place, Kept>) -> Map<Place, Pick> {
   picks
 }
 
-fn cards_by_pick(picks: Map<Place, Pick>, kept: Map<Place, Kept>) -> Map<Pick, Card> {
-  claim every pick, card in result {
-    any place, other in picks { other == pick and kept.get(place)?.card() == card }
-  }
-
-  claim every place, pick in picks {
-    if kept.get(place)?.card() is some(card) {
-      result.get(pick) == card or any other, same in picks { other != place and same == pick }
-    }
-  }
-
-  var by_pick = Map<Pick, Card>()
-  for place, pick in picks {
-    if kept.get(place)?.card() is some(card) { by_pick[pick] = card }
-  }
-
-  by_pick
-}
-
 proof fn gaps_add_up(measure: Measure, picks: [Size], items: [Item]) {
   require picks.size == items.size,
     every at, item in items {
@@ -353,46 +322,55 @@ spec fn gets_mixed_card(word: Word, kept: Card?, candidates: [Word], wrong_count
 // New cards are made after the swaps, so the score has to know beforehand which will be mixed.
 fn mixed_cards(
   pool: [Recording],
-  kept_cards: Map<Pick, Card>,
+  picks: Map<Place, Pick>,
+  kept: Map<Place, Kept>,
   candidates: [Word],
   request: Request,
 ) -> List<Bool>? {
   proved require has_one_reading_each(candidates)
   claim (result is not none) == request.counts_mixed_cards()
+  claim if result is some(flags) { flags.size == pool.size }
+
+  // A recording is counted by its kept card if it has one, and otherwise by the one that it'll get.
   claim if result is some(flags) {
-    flags.size == pool.size and every at, recording in pool {
-      flags[at]
-        == gets_mixed_card(recording.word, kept_cards.get(at), candidates, request.wrong_count)
+    every pick, recording in pool {
+      has_kept_card = any place, other in picks {
+        other == pick and card_at(kept, place) is not none
+      }
+
+      if has_kept_card {
+        any place, other in picks {
+          other == pick
+            and card_at(kept, place) is some(card)
+            and flags[pick] == is_mixed(card.spoken, card.wrong)
+        }
+      } else {
+        flags[pick] == no_position_fills(recording.word, candidates, request.wrong_count)
+      }
     }
   }
 
   if not request.counts_mixed_cards() { return none }
-  if_new =
+  var flags =
     cards.need_mixed_cards(pool.map(recording => recording.word), candidates, request.wrong_count)
-  List.filled_by(pool.size, pick => {
-    if kept_cards.get(pick) is some(card) { card.mixes_positions() } else { if_new[pick] }
-  })
+  for place, pick in picks {
+    if card_at(kept, place) is some(card) { flags[pick] = card.mixes_positions() }
+  }
+
+  flags
 }
 
+// `lineup` was dealt around the items that are `kept`.
 fn add_cards(
   lineup: Lineup,
   kept: Map<Place, Kept>,
-  kept_cards: Map<Pick, Card>,
   candidates: [Word],
   wrong_count: WrongCount,
   edit rng: random.Rng,
 ) -> List<List<Item>> {
-  proved require has_one_reading_each(candidates)
-  proved require every pick, card in kept_cards {
-    pick < lineup.pool.size and is_card_for(card, lineup.pool[pick].word, candidates, wrong_count)
-  }
-
-  proved require every l, list in lineup.lists {
-    every at, pick in list {
-      if kept_cards.get(pick) is some(card) {
-        kept.get(Place { list: l, item: at })?.answer() == card.answer
-      }
-    }
+  proved require has_one_reading_each(candidates) and has_valid_cards(kept, candidates, wrong_count)
+  proved require every place, item in kept {
+    lineup.kept.get(place) is some(pick) and lineup.pool.get(pick) == item.recording
   }
 
   claim result.size == lineup.lists.size
@@ -410,7 +388,7 @@ fn add_cards(
     every at, item in items {
       is_mixed(item.card.spoken, item.card.wrong) == gets_mixed_card(
         item.card.spoken,
-        kept_cards.get(lineup.lists[l][at]),
+        card_at(kept, Place { list: l, item: at }),
         candidates,
         wrong_count,
       )
@@ -419,7 +397,7 @@ fn add_cards(
 
   claim every l, items in result {
     every at, item in items {
-      (kept_cards.get(lineup.lists[l][at]) else item.card) == item.card
+      (card_at(kept, Place { list: l, item: at }) else item.card) == item.card
     }
   }
 
@@ -429,11 +407,11 @@ fn add_cards(
   spoken = Set.of(lineup.lists.flat_map(list => list.map(pick => lineup.pool[pick].word.sounds)))
   var lists = List<List<Item>>()
   for l, list in lineup.lists {
-    on_cards = list.map(pick => kept_cards.get(pick)?.answer)
+    on_cards = List.filled_by(list.size, item => card_at(kept, Place { list: l, item })?.answer)
     letters =
       answers.deal_to_match(row_answers(kept, l, list.size), on_cards, wrong_count + 1, edit rng)
     items =
-      make_items(lineup.pool, list, letters, kept_cards, candidates, spoken, wrong_count, edit rng)
+      make_items(lineup.pool, l, list, letters, kept, candidates, spoken, wrong_count, edit rng)
     prove answers_of(items) == letters
     prove keeps_answers(items, kept, l, wrong_count)
     lists.push(items)
@@ -442,12 +420,13 @@ fn add_cards(
   lists
 }
 
-// One list's items, whose answers are `letters`.
+// The items of list `l`, whose answers are `letters`.
 fn make_items(
   pool: [Recording],
+  l: Size,
   list: [Pick],
   letters: [Size],
-  kept_cards: Map<Pick, Card>,
+  kept: Map<Place, Kept>,
   candidates: [Word],
   spoken: Set<List<Sound>>,
   wrong_count: WrongCount,
@@ -456,7 +435,7 @@ fn make_items(
   proved require has_one_reading_each(candidates) and letters.size == list.size
   proved require every pick in list { pick < pool.size }
   proved require every at, pick in list {
-    if kept_cards.get(pick) is some(card) {
+    if card_at(kept, Place { list: l, item: at }) is some(card) {
       card.answer == letters[at] and is_card_for(card, pool[pick].word, candidates, wrong_count)
     }
   }
@@ -464,19 +443,23 @@ fn make_items(
   claim are_items_of(result, pool, list, wrong_count)
   claim every at, item in result {
     item.card.answer == letters[at]
-      and (kept_cards.get(list[at]) else item.card) == item.card
+      and (card_at(kept, Place { list: l, item: at }) else item.card) == item.card
       and every word in item.card.wrong { candidates.has(word) }
   }
 
   claim every at, item in result {
-    is_mixed(item.card.spoken, item.card.wrong)
-      == gets_mixed_card(item.card.spoken, kept_cards.get(list[at]), candidates, wrong_count)
+    is_mixed(item.card.spoken, item.card.wrong) == gets_mixed_card(
+      item.card.spoken,
+      card_at(kept, Place { list: l, item: at }),
+      candidates,
+      wrong_count,
+    )
   }
 
   var items = List<Item>()
   for at, pick in list {
     recording = pool[pick]
-    card = kept_cards.get(pick)
+    card = card_at(kept, Place { list: l, item: at })
       else Card(recording.word, candidates, spoken, wrong_count, letters[at], edit rng)
     items.push(Item { recording, card })
   }
