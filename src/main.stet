@@ -66,7 +66,6 @@ fn Options.request(self) -> Request {
     list_size: @size,
     wrong_count: @wrong_choices,
     seed: @seed,
-    has_keep_file: @keep is not none,
     weights: Weights {
       sounds: @sounds_weight,
       length: @length_weight,
@@ -227,10 +226,10 @@ fn run(options: Options) {
   vocabulary = read_input(options.words.path(), bytes => Vocabulary.parse(bytes, inventory))
   recordings = real_folder(options.recordings.path())
   request = options.request()
-  earlier = if options.keep is some(file) {
+  earlier: Earlier? = if options.keep is some(file) {
     read_input(file.path(), bytes => keep.parse(bytes, vocabulary, request))
   } else {
-    Earlier {}
+    none
   }
 
   plan = Plan(vocabulary, inventory, request, earlier) catch e { fail explain(e, request) }

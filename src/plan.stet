@@ -19,7 +19,6 @@ pub data Request {
   wrong_count: WrongCount,
   weights: Weights,
   seed: Int,
-  has_keep_file: Bool = false,
 }
 
 pub fn Request.has_cards(self) -> Bool { @wrong_count > 0 }
@@ -33,7 +32,7 @@ pub data Item { recording: Recording, card: Card }
 pub type Plan {
   pub readonly request: Request,
   pub readonly lists: List<List<Item>>,
-  pub readonly kept: Map<Place, Kept>,
+  pub readonly earlier: Earlier?,  // none unless there was a file to keep
   pub readonly lineup: Lineup,
   pub readonly measures: List<Measure>,
   pub readonly without_card: List<Recording>,
@@ -58,11 +57,13 @@ pub type Plan {
   }
 
   // A kept recording never moves, and a kept card never changes.
-  claim every place, kept in @kept {
-    place.list < @lists.size
-      and place.item < @lists[place.list].size
-      and @lists[place.list][place.item].recording == kept.recording
-      and (kept.card() is none or kept.card() == @lists[place.list][place.item].card)
+  claim if @earlier is some(earlier) {
+    every place, kept in earlier.kept {
+      place.list < @lists.size
+        and place.item < @lists[place.list].size
+        and @lists[place.list][place.item].recording == kept.recording
+        and (kept.card() is none or kept.card() == @lists[place.list][place.item].card)
+    }
   }
 
   // Each swap that's reported took something off the score, and nothing else changed it.
@@ -116,31 +117,32 @@ pub fn Plan.new(
   vocabulary: Vocabulary,
   inventory: Inventory,
   request: Request,
-  earlier: Earlier = Earlier {},
+  earlier: Earlier? = none,
 ) -> Plan {
+  spec given = earlier else Earlier {}
   proved require has_valid_cards(
-    earlier.kept,
+    given.kept,
     cards.unambiguous(vocabulary.words),
     request.wrong_count,
   )
 
   claim if succeeds {
-    result.request == request and identical(result.kept, earlier.kept)
+    result.request == request and identical(result.earlier, earlier)
   }
 
   // Nobody is tested on a new word that they've practiced, under any spelling.
   claim if succeeds {
     every list, items in result.lists {
       every item, played in items {
-        earlier.kept.has(Place { list, item })
-          or every word in earlier.practiced { are_unlike(played.recording.word, word) }
+        given.kept.has(Place { list, item })
+          or every word in given.practiced { are_unlike(played.recording.word, word) }
       }
     }
   }
 
   // The scoring sheet that's in use stays right for kept items, even where their cards are new.
   claim if succeeds {
-    every l, items in result.lists { keeps_answers(items, earlier.kept, l, request.wrong_count) }
+    every l, items in result.lists { keeps_answers(items, given.kept, l, request.wrong_count) }
   }
 
   // The researcher's own recordings are balanced, by their own numbers and the weights asked for.
@@ -173,13 +175,13 @@ pub fn Plan.new(
         mixed_cards(
           result.lineup.pool,
           result.lineup.kept,
-          earlier.kept,
+          given.kept,
           cards.unambiguous(vocabulary.words),
           request,
         ),
         inventory,
         request.weights,
-        items_to_match(earlier.kept, request),
+        items_to_match(given.kept, request),
       ),
     )
   }
@@ -224,7 +226,8 @@ pub fn Plan.new(
   }
 
   var rng = random.new(request.seed)
-  kept = earlier.kept
+  taken = earlier else Earlier {}
+  kept = taken.kept
   picks = kept_picks(pool, kept)
   var lineup = Lineup.deal(
     pool,
@@ -232,13 +235,13 @@ pub fn Plan.new(
     request.list_size,
     edit rng,
     picks,
-    earlier.practiced,
+    taken.practiced,
   ) catch e {
     fail Shortage {
       recorded: vocabulary.recordings.size,
       without_card,
       available: e.available,
-      like_practice: count_like_practice(pool, earlier),
+      like_practice: count_like_practice(pool, taken),
     }
   }
 
@@ -262,7 +265,7 @@ pub fn Plan.new(
     }
   }
 
-  Plan { request, lists, kept, lineup, measures, without_card, dealt_score, swap_count }
+  Plan { request, lists, earlier, lineup, measures, without_card, dealt_score, swap_count }
 }
 
 fn count_like_practice(pool: [Recording], earlier: Earlier) -> Size {

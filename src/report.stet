@@ -2,10 +2,11 @@
 import csv
 import unicode
 import ./balance { Kind, Measure, points }
+import ./earlier { Earlier }
 import ./inventory { Inventory }
 import ./lineup { Place }
 import ./pages
-import ./plan { Item, Plan }
+import ./plan { Item, Plan, Request }
 import ./playlist
 import ./words
 
@@ -148,10 +149,10 @@ fn practice_line(items: [Item]) -> Text {
 // Says what to reprint. Each line comes after a line break.
 fn kept_lines(plan: Plan) -> Text {
   request = plan.request
-  if not request.has_keep_file { return "" }
-  var text = "\nItems kept: {plan.kept.size} of {request.list_count * request.list_size}."
+  earlier = plan.earlier else return ""
+  var text = "\nItems kept: {earlier.kept.size} of {request.list_count * request.list_size}."
   for list in 0..plan.lists.size {
-    (new_words, new_cards) = whats_new(plan, list)
+    (new_words, new_cards) = whats_new(earlier, request, list)
     var halves = List<Text>()
     if not new_words.is_empty() { halves.push("new words at {ranges(new_words)}") }
     if not new_cards.is_empty() { halves.push("new cards at {ranges(new_cards)}") }
@@ -162,23 +163,23 @@ fn kept_lines(plan: Plan) -> Text {
 }
 
 // The numbers of a list's items that have new words, and of the kept ones that have new cards.
-fn whats_new(plan: Plan, list: Size) -> (List<Int>, List<Int>) {
-  claim every item in 0..plan.request.list_size {
-    result.0.has(item + 1) == not plan.kept.has(Place { list, item })
+fn whats_new(earlier: Earlier, request: Request, list: Size) -> (List<Int>, List<Int>) {
+  claim every item in 0..request.list_size {
+    result.0.has(item + 1) == not earlier.kept.has(Place { list, item })
   }
 
-  claim every item in 0..plan.request.list_size {
+  claim every item in 0..request.list_size {
     result.1.has(item + 1)
-      == (plan.request.wrong_count > 0
-        and plan.kept.get(Place { list, item }) is some(kept)
+      == (request.wrong_count > 0
+        and earlier.kept.get(Place { list, item }) is some(kept)
         and kept.card() is none)
   }
 
-  numbers = List.filled_by(plan.request.list_size, item => item + 1)
-  new_words = numbers.filter(number => not plan.kept.has(Place { list, item: number - 1 }))
+  numbers = List.filled_by(request.list_size, item => item + 1)
+  new_words = numbers.filter(number => not earlier.kept.has(Place { list, item: number - 1 }))
   new_cards = numbers.filter(number => {
-    plan.request.has_cards()
-      and plan.kept.get(Place { list, item: number - 1 }) is some(kept)
+    request.has_cards()
+      and earlier.kept.get(Place { list, item: number - 1 }) is some(kept)
       and kept.card() is none
   })
 
