@@ -30,13 +30,13 @@ pub data Measure {
 }
 
 // `mixed` says which of the pool's words have mixed cards, or is none if that isn't a measure.
-// Difficulty, familiarity and length aim at the means of `to_match`, or the pool's if it's empty.
+// Difficulty, familiarity and length aim at the means of `model`.
 pub fn measures(
   pool: [Recording],
+  model: [Recording],
   mixed: List<Bool>?,
   inventory: Inventory,
   weights: Weights,
-  to_match: [Recording] = [],
 ) -> List<Measure> {
   claim result.count(measure => measure.kind is :mixed) == Int(mixed is not none)
   claim every measure in result {
@@ -46,7 +46,6 @@ pub fn measures(
     }
   }
 
-  model = if to_match.is_empty() { pool } else { to_match }
   lengths = pool.map(recording => F64(recording.word.sounds.size))
   usual_length = mean(model.map(recording => F64(recording.word.sounds.size)))
   var all: List<Measure> = [

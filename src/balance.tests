@@ -15,7 +15,7 @@ test "a score that was worked out by hand" {
     Recording { word: Word("b", [1]), file: "2", familiarity: 5.0, difficulty: -4.0 },
   ]
 
-  all = measures(pool, none, three_sounds(), Weights { sounds: 2, length: 3, difficulty: 5 })
+  all = measures(pool, pool, none, three_sounds(), Weights { sounds: 2, length: 3, difficulty: 5 })
 
   // The first word is one deviation easy and one sound long, with half an a too many and half a b
   // too few. The second is as hard and as short, with three quarters of a b in place of an a.
@@ -28,12 +28,13 @@ test "a score that was worked out by hand" {
 test "the scale that difficulty was measured on makes no difference" {
   factor = each(1.0, 1e-200, 1e14)
   pool = with_difficulties([1.0 * factor, 2.0 * factor, 3.0 * factor])
-  expect measures(pool, none, three_sounds(), Weights {})[0].gaps == [-1_224_745, 0, 1_224_745]
+  expect measures(pool, pool, none, three_sounds(), Weights {})[0].gaps
+    == [-1_224_745, 0, 1_224_745]
 }
 
 test "words that are equally hard have no gap, however their mean would round" {
-  expect measures(with_difficulties([0.1, 0.1, 0.1]), none, three_sounds(), Weights {})[0].gaps
-    == [0, 0, 0]
+  pool = with_difficulties([0.1, 0.1, 0.1])
+  expect measures(pool, pool, none, three_sounds(), Weights {})[0].gaps == [0, 0, 0]
 }
 
 fn is_mixed(sample: Sample) -> Bool { sample.letter % 2 == 1 }
@@ -66,7 +67,8 @@ test "the score follows README's formula" (
 ) {
   list = [first] + more
   pool = list + spare
-  all = measures(recordings(pool), pool.map(is_mixed), three_sounds(), weights)
+  recorded = recordings(pool)
+  all = measures(recorded, recorded, pool.map(is_mixed), three_sounds(), weights)
   actual = points(list_score(all, List.filled_by(list.size, at => Size(at))))
   expected = plain_score(pool, list, weights)
 

@@ -172,6 +172,7 @@ pub fn Plan.new(
       result.measures,
       balance.measures(
         result.lineup.pool,
+        recordings_to_match(result.lineup.pool, given.kept, request),
         mixed_cards(
           result.lineup.pool,
           result.lineup.kept,
@@ -181,7 +182,6 @@ pub fn Plan.new(
         ),
         inventory,
         request.weights,
-        items_to_match(given.kept, request),
       ),
     )
   }
@@ -246,8 +246,8 @@ pub fn Plan.new(
   }
 
   mixed = mixed_cards(lineup.pool, lineup.kept, kept, candidates, request)
-  measures =
-    balance.measures(lineup.pool, mixed, inventory, request.weights, items_to_match(kept, request))
+  model = recordings_to_match(lineup.pool, kept, request)
+  measures = balance.measures(lineup.pool, model, mixed, inventory, request.weights)
   dealt_score = balance.score(measures, lineup.lists)
   swap_count = search.improve(edit lineup, measures, edit rng)
   lists = add_cards(lineup, kept, candidates, request.wrong_count, edit rng)
@@ -273,8 +273,13 @@ fn count_like_practice(pool: [Recording], earlier: Earlier) -> Size {
   unheard(pool, kept_words).size - unheard(pool, kept_words + earlier.practiced).size
 }
 
-// The items of the lists that are kept whole, unless there's no open place to match to them.
-fn items_to_match(kept: Map<Place, Kept>, request: Request) -> List<Recording> {
+// The recordings whose means the lists aim at. Open places are matched to the lists that are kept
+// whole, and a run that lacks one or the other is matched to the whole pool.
+fn recordings_to_match(
+  pool: [Recording],
+  kept: Map<Place, Kept>,
+  request: Request,
+) -> List<Recording> {
   var whole = List<Recording>(), has_open_place = false
   for list in 0..request.list_count {
     items = List
@@ -283,7 +288,7 @@ fn items_to_match(kept: Map<Place, Kept>, request: Request) -> List<Recording> {
     if items.size == request.list_size { whole.append(items) } else { has_open_place = true }
   }
 
-  if has_open_place { whole } else { [] }
+  if has_open_place and not whole.is_empty() { whole } else { pool }
 }
 
 fn kept_picks(pool: [Recording], kept: Map<Place, Kept>) -> Map<Place, Pick> {

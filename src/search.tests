@@ -31,7 +31,7 @@ fn neighbors(lists: [List<Pick>], pool_size: Size) -> List<List<List<Pick>>> {
 }
 
 fn measures_of(pool: [Recording], weights: Weights) -> List<Measure> {
-  balance.measures(pool, none, Inventory.parse("sound,frequency\na,5\nb,2\nc,3\n"), weights)
+  balance.measures(pool, pool, none, Inventory.parse("sound,frequency\na,5\nb,2\nc,3\n"), weights)
 }
 
 test "the search ends where no allowed swap would lower the score" (
