@@ -13,16 +13,16 @@ pub spec fn are_even(answers: [Size], choice_count: Int) -> Bool {
 
 // Whether a list can be even if its kept cards have each position right this many times. Every
 // position gets an equal share, and the items that are left over go to different ones.
-pub fn can_even_out(counts: [Int], item_count: Size) -> Bool {
+pub fn can_even_out_counts(counts: [Int], item_count: Size) -> Bool {
   share = item_count / counts.size
   counts.all(count => count - 1 <= share)
     and counts.count(count => count > share) <= item_count % counts.size
 }
 
-// The same, for a list whose items have these answers, or none where any will do.
-pub fn can_be_even(given: [Size?], choice_count: Count) -> Bool {
+// Whether a list can be even if its items have these answers, or none where any will do.
+pub fn can_even_out_answers(given: [Size?], choice_count: Count) -> Bool {
   counts = List.filled_by(choice_count, position => given.count(answer => answer == position))
-  can_even_out(counts, given.size)
+  can_even_out_counts(counts, given.size)
 }
 
 // A scoring sheet that's in use has the answers `on_rows`, so a list keeps them all if it can.
@@ -37,15 +37,16 @@ pub fn deal_to_match(
   proved require every at, answer in on_cards { answer is none or answer == on_rows[at] }
   claim result.size == on_cards.size and are_even(result, choice_count)
   claim every at, answer in on_cards { answer is none or answer == result[at] }
-  claim if can_be_even(on_rows, choice_count) {
+  claim if can_even_out_answers(on_rows, choice_count) {
     every at, answer in on_rows { answer is none or answer == result[at] }
   }
 
-  deal(if can_be_even(on_rows, choice_count) { on_rows } else { on_cards }, choice_count, edit rng)
+  kept = if can_even_out_answers(on_rows, choice_count) { on_rows } else { on_cards }
+  deal(kept, choice_count, edit rng)
 }
 
 // Returns an answer for each item of `kept`, which is none where any will do. The kept answers
-// have to pass `can_be_even`.
+// have to pass `can_even_out_answers`.
 pub fn deal(kept: [Size?], choice_count: Count, edit rng: random.Rng) -> List<Size> {
   claim result.size == kept.size and are_even(result, choice_count)
   claim every at, answer in kept { answer is none or answer == result[at] }

@@ -23,7 +23,7 @@ test "in every short list, answers are evened out around the kept ones just when
     for kept in all {
       taken = kept.filter_map(answer => answer)
       is_possible = has_even_ending(taken, kept.size - taken.size, choice_count)
-      expect can_even_out(counts_of(taken, choice_count), kept.size) == is_possible
+      expect can_even_out_counts(counts_of(taken, choice_count), kept.size) == is_possible
       if not is_possible { continue }
 
       answers = deal(kept, choice_count, edit rng)
@@ -33,7 +33,7 @@ test "in every short list, answers are evened out around the kept ones just when
   }
 }
 
-expect can_even_out([1], Size.largest())
+expect can_even_out_counts([1], Size.largest())
 
 fn deals(kept: [Size?], choice_count: Count, seed_count: Size) -> List<List<Size>> {
   List.filled_by(seed_count, seed => {

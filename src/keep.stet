@@ -117,7 +117,7 @@ fn check_answers(kept: Map<Place, Kept>, lines: Map<Place, Int>, request: Reques
     card = item.card() else continue
     edit counts = by_list.get_or_insert(place.list, List.filled(request.wrong_count + 1, 0))
     counts[card.answer] += 1
-    if not answers.can_even_out(counts, request.list_size) {
+    if not answers.can_even_out_counts(counts, request.list_size) {
       fail Mistake {
         line: lines.get(place) else panic("a kept item has a row"),
         message: "the kept cards of list {place.list + 1} leave no way to even out its answers, "

@@ -486,7 +486,7 @@ spec fn keeps_answers(
   list: Size,
   wrong_count: WrongCount,
 ) -> Bool {
-  not answers.can_be_even(row_answers(kept, list, items.size), wrong_count + 1)
+  not answers.can_even_out_answers(row_answers(kept, list, items.size), wrong_count + 1)
     or every at, item in items {
       (kept.get(Place { list, item: at })?.answer() else item.card.answer) == item.card.answer
     }

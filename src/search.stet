@@ -7,7 +7,7 @@ import ./lineup { Lineup, Pick, Place, unheard }
 import ./words { Word }
 
 // Swaps words among open places and spares until no single swap lowers the score, and returns how
-// many swaps it kept.
+// many swaps it made.
 pub fn improve(edit lineup: Lineup, measures: [Measure], edit rng: random.Rng) -> Int {
   claim result >= 0
   claim stated_score(measures, lineup.lists) + result <= stated_score(measures, old lineup.lists)
@@ -15,7 +15,7 @@ pub fn improve(edit lineup: Lineup, measures: [Measure], edit rng: random.Rng) -
   claim terminates
   claim lineup.lists.size == old lineup.lists.size
 
-  var tally = Tally(lineup, measures), kept = 0
+  var tally = Tally(lineup, measures), swap_count = 0
 
   var picks = unheard(lineup.pool, lineup.practiced)
   picks.retain(pick => tally.places[pick].map(place => lineup.is_open(place)) else true)
@@ -26,29 +26,29 @@ pub fn improve(edit lineup: Lineup, measures: [Measure], edit rng: random.Rng) -
   rng.shuffle(edit picks)
 
   loop {
-    // Each kept swap takes at least 1 off the score, which is never negative.
-    invariant stated_score(measures, lineup.lists) + kept
+    // Each swap takes at least 1 off the score, which is never negative.
+    invariant stated_score(measures, lineup.lists) + swap_count
       <= stated_score(measures, old lineup.lists)
-    decreases stated_score(measures, old lineup.lists) - kept
+    decreases stated_score(measures, old lineup.lists) - swap_count
 
-    kept_before = kept
+    count_before = swap_count
     for place in places {
       for incoming in picks {
         outgoing = lineup.at(place)
         if not tally.proposes(place.list, outgoing, incoming) { continue }
-        is_kept = match tally.places[incoming] {
+        is_swapped = match tally.places[incoming] {
           some(other) => lineup.try_exchange(measures, place, other)
           none => lineup.try_spare(measures, place, incoming)
         }
 
-        if is_kept {
+        if is_swapped {
           tally.record_swap(outgoing, incoming)
-          kept += 1
+          swap_count += 1
         }
       }
     }
 
-    if kept == kept_before { return kept }
+    if swap_count == count_before { return swap_count }
   }
 }
 

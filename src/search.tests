@@ -46,10 +46,10 @@ test "the search ends where no allowed swap would lower the score" (
   var rng = random.new(seed)
   var dealt = Lineup.deal(pool, list_count, list_size, edit rng)
   before = score(measures, dealt.lists)
-  kept = improve(edit dealt, measures, edit rng)
+  swap_count = improve(edit dealt, measures, edit rng)
   after = score(measures, dealt.lists)
 
-  expect if kept == 0 { after == before } else { after < before }
+  expect if swap_count == 0 { after == before } else { after < before }
   expect not has_repeats(dealt.lists.flat_map(list => list.map(pick => pool[pick].word)))
   for lists in neighbors(dealt.lists, pool.size) {
     expect score(measures, lists) >= after
@@ -151,12 +151,12 @@ test "the tally proposes just the swaps that the lineup keeps" (
   for _ in 0..200 {
     place = Place { list: rng.below(list_count), item: rng.below(list_size) }
     (outgoing, incoming) = (dealt.at(place), Pick(rng.below(pool.size)))
-    is_kept = match tally.places[incoming] {
+    is_swapped = match tally.places[incoming] {
       some(other) => other.list != place.list and dealt.try_exchange(measures, place, other)
       none => dealt.try_spare(measures, place, incoming)
     }
 
-    expect tally.proposes(place.list, outgoing, incoming) == is_kept
-    if is_kept { tally.record_swap(outgoing, incoming) }
+    expect tally.proposes(place.list, outgoing, incoming) == is_swapped
+    if is_swapped { tally.record_swap(outgoing, incoming) }
   }
 }
