@@ -6,8 +6,8 @@ import ./earlier { Earlier, Kept, KeptCard, has_valid_cards }
 import ./inventory { Sound }
 import ./lineup { Count, Place }
 import ./pages
-import ./plan { Request }
 import ./playlist { Part }
+import ./request { Request }
 import ./sheet { Mistake, Row }
 import ./words { Recording, Vocabulary, Word }
 

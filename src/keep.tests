@@ -1,8 +1,7 @@
 import ./balance { Weights }
 import ./inventory { Inventory }
-import ./plan { WrongCount }
+import ./request { WrongCount }
 import ./samples
-import ./sheet { Mistake }
 
 const more_words = """
   Bil,p ʉː,6,-8,Å.wav

@@ -9,11 +9,13 @@ import ./earlier { Earlier }
 import ./inventory { Inventory }
 import ./keep
 import ./lineup { Count }
+import ./list_items { Item }
 import ./pages
-import ./plan { Item, Plan, Request, Shortage, WrongCount }
+import ./plan { Plan, Shortage }
 import ./playlist
 import ./practice
 import ./report { Dialect }
+import ./request { Request, WrongCount }
 import ./sheet { Mistake }
 import ./words { Vocabulary }
 

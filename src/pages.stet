@@ -1,7 +1,7 @@
 // The pages to print: a scoring sheet for the tester, and cards for the listener.
 import markup
 import ./inventory { Inventory }
-import ./plan { Item }
+import ./list_items { Item }
 import ./playlist { Part }
 
 const style: Html = embed "style.html"

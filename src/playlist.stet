@@ -1,5 +1,6 @@
 // Playlists in the M3U format, which most audio players read.
-import ./plan { Item, Plan }
+import ./list_items { Item }
+import ./plan { Plan }
 
 // What a playlist, its scoring sheet and its cards are for. Lists are numbered from 1.
 pub type Part = list(Int) | practice

@@ -4,7 +4,8 @@ import ./answers { are_even }
 import ./cards { Card }
 import ./distinct
 import ./lineup { Pick, TooFewWords, unheard }
-import ./plan { Item, Plan, answers_of, are_unlike, has_one_reading }
+import ./list_items { Item, answers_of }
+import ./plan { Plan, are_unlike, has_one_reading }
 import ./words { Recording, Vocabulary, Word }
 
 // Returns the practice's items in playing order. `plan` was made from `vocabulary`.

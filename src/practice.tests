@@ -1,6 +1,6 @@
 import ./balance { Weights }
 import ./inventory { Inventory }
-import ./plan { Request, WrongCount }
+import ./request { Request, WrongCount }
 import ./samples { Sample, are_even_odds, has_repeats }
 
 // Each row has a spelling, a word's only sound, and its familiarity.

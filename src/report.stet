@@ -5,9 +5,11 @@ import ./balance { Kind, Measure, points }
 import ./earlier { Earlier }
 import ./inventory { Inventory }
 import ./lineup { Place }
+import ./list_items { Item }
 import ./pages
-import ./plan { Item, Plan, Request }
+import ./plan { Plan }
 import ./playlist
+import ./request { Request }
 import ./words
 
 // How a spreadsheet expects its CSV.

@@ -1,6 +1,6 @@
 import ./balance { Weights }
 import ./lineup { Count }
-import ./plan { Request, WrongCount }
+import ./request { WrongCount }
 import ./samples { Rating }
 import ./words { Vocabulary }
 
