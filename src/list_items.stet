@@ -205,13 +205,37 @@ pub spec fn are_items_of(
   }
 }
 
-pub proof fn gaps_add_up(measure: Measure, picks: [Size], items: [Item]) {
-  require picks.size == items.size,
-    every at, item in items {
-      measure.gaps.get(picks[at])
-        == balance.gap_unit * Int(is_mixed(item.card.spoken, item.card.wrong))
-    }
+// If each item's gap says whether its card is mixed, a list's gap counts its mixed cards.
+pub proof fn mixed_cards_add_up(measures: [Measure], picks: [List<Size>], lists: [List<Item>]) {
+  require picks.size == lists.size
+  require every measure in measures {
+    measure.kind is not :mixed or every l, items in lists { marks_mixed(measure, picks[l], items) }
+  }
 
+  claim every measure in measures {
+    measure.kind is not :mixed or every l, items in lists {
+      balance.stated_gap(measure, picks[l]) == balance.gap_unit * mixed_count(items)
+    }
+  } by {
+    if measure.kind is :mixed {
+      prove every l, items in lists {
+        balance.stated_gap(measure, picks[l]) == balance.gap_unit * mixed_count(items)
+      } by {
+        gaps_add_up(measure, picks[l], items)
+      }
+    }
+  }
+}
+
+spec fn marks_mixed(measure: Measure, picks: [Size], items: [Item]) -> Bool {
+  picks.size == items.size and every at, item in items {
+    measure.gaps.get(picks[at])
+      == balance.gap_unit * Int(is_mixed(item.card.spoken, item.card.wrong))
+  }
+}
+
+proof fn gaps_add_up(measure: Measure, picks: [Size], items: [Item]) {
+  require marks_mixed(measure, picks, items)
   claim balance.stated_gap(measure, picks) == balance.gap_unit * mixed_count(items)
 
   if items.size > 0 {

@@ -7,7 +7,8 @@ import ./earlier { Earlier, Kept, has_valid_cards }
 import ./inventory { Inventory }
 import ./lineup { Lineup, Pick, Place, unheard }
 import ./list_items { Item, answers_of, are_items_of, keeps_answers, mixed_count }
-import ./request { Request }
+import ./mixing { has_one_reading_each }
+import ./request { Request, WrongCount }
 import ./search
 import ./words { Recording, Vocabulary, Word }
 
@@ -97,12 +98,8 @@ pub fn Plan.new(
   earlier: Earlier? = none,
 ) -> Plan {
   spec given = earlier else Earlier {}
-  proved require has_valid_cards(
-    given.kept,
-    cards.unambiguous(vocabulary.words),
-    request.wrong_count,
-  )
-
+  spec allowed = cards.unambiguous(vocabulary.words)
+  proved require has_valid_cards(given.kept, allowed, request.wrong_count)
   claim if succeeds {
     result.request == request and identical(result.earlier, earlier)
   }
@@ -136,31 +133,15 @@ pub fn Plan.new(
 
   claim if succeeds {
     every recording in result.without_card {
-      not cards.can_fill_card(
-        recording.word,
-        cards.unambiguous(vocabulary.words),
-        request.wrong_count,
-      )
+      not cards.can_fill_card(recording.word, allowed, request.wrong_count)
     }
   }
 
   claim if succeeds {
-    identical(
-      result.measures,
-      balance.measures(
-        result.lineup.pool,
-        recordings_to_match(result.lineup.pool, given.kept, request),
-        list_items.mixed_cards(
-          result.lineup.pool,
-          result.lineup.kept,
-          given.kept,
-          cards.unambiguous(vocabulary.words),
-          request,
-        ),
-        inventory,
-        request.weights,
-      ),
-    )
+    pool = result.lineup.pool
+    model = recordings_to_match(pool, given.kept, request)
+    mixed = list_items.mixed_cards(pool, result.lineup.kept, given.kept, allowed, request)
+    identical(result.measures, balance.measures(pool, model, mixed, inventory, request.weights))
   }
 
   // The score to beat is that of the real deal.
@@ -192,62 +173,88 @@ pub fn Plan.new(
     }
   }
 
+  Earlier { kept, practiced } = (earlier else Earlier {})
   candidates = cards.unambiguous(vocabulary.words)
+  (pool, without_card) = set_aside(vocabulary.recordings, candidates, request.wrong_count)
+  var rng = random.new(request.seed)
+  var lineup = deal(pool, without_card, kept, practiced, request, edit rng)
+  measures = measures_for(lineup, kept, candidates, inventory, request)
+  dealt_score = balance.score(measures, lineup.lists)
+  swap_count = search.improve(edit lineup, measures, edit rng)
+  lists = list_items.add_cards(lineup, kept, candidates, request.wrong_count, edit rng)
+  proof list_items.mixed_cards_add_up(measures, lineup.lists, lists)
+  Plan { request, lists, earlier, lineup, measures, without_card, dealt_score, swap_count }
+}
+
+// Returns the recordings that can fill a card, and then those that can't.
+fn set_aside(
+  recordings: [Recording],
+  candidates: [Word],
+  wrong_count: WrongCount,
+) -> (List<Recording>, List<Recording>) {
+  claim every recording in result.0 {
+    any supplied in recordings { identical(recording, supplied) }
+  }
+
   var pool = List<Recording>(), without_card = List<Recording>()
-  for recording in vocabulary.recordings {
-    if cards.can_fill_card(recording.word, candidates, request.wrong_count) {
+  for recording in recordings {
+    if cards.can_fill_card(recording.word, candidates, wrong_count) {
       pool.push(recording)
     } else {
       without_card.push(recording)
     }
   }
 
-  var rng = random.new(request.seed)
-  taken = earlier else Earlier {}
-  kept = taken.kept
-  picks = kept_picks(pool, kept)
-  var lineup = Lineup.deal(
-    pool,
-    request.list_count,
-    request.list_size,
-    edit rng,
-    picks,
-    taken.practiced,
-  ) catch e {
-    fail Shortage {
-      recorded: vocabulary.recordings.size,
-      without_card,
-      available: e.available,
-      like_practice: count_like_practice(pool, taken),
-    }
-  }
-
-  mixed = list_items.mixed_cards(lineup.pool, lineup.kept, kept, candidates, request)
-  model = recordings_to_match(lineup.pool, kept, request)
-  measures = balance.measures(lineup.pool, model, mixed, inventory, request.weights)
-  dealt_score = balance.score(measures, lineup.lists)
-  swap_count = search.improve(edit lineup, measures, edit rng)
-  lists = list_items.add_cards(lineup, kept, candidates, request.wrong_count, edit rng)
-  prove every measure in measures {
-    measure.kind is not :mixed or every l, items in lists {
-      balance.stated_gap(measure, lineup.lists[l]) == balance.gap_unit * mixed_count(items)
-    }
-  } by {
-    if measure.kind is :mixed {
-      prove every l, items in lists {
-        balance.stated_gap(measure, lineup.lists[l]) == balance.gap_unit * mixed_count(items)
-      } by {
-        list_items.gaps_add_up(measure, lineup.lists[l], items)
-      }
-    }
-  }
-
-  Plan { request, lists, earlier, lineup, measures, without_card, dealt_score, swap_count }
+  (pool, without_card)
 }
 
-fn count_like_practice(pool: [Recording], earlier: Earlier) -> Size {
-  kept_words = earlier.kept.map((_, item) => item.recording.word)
-  unheard(pool, kept_words).size - unheard(pool, kept_words + earlier.practiced).size
+// Deals out the places that aren't kept, or fails with a count of where the words went.
+fn deal(
+  pool: [Recording],
+  without_card: [Recording],
+  kept: Map<Place, Kept>,
+  practiced: [Word],
+  request: Request,
+  edit rng: random.Rng,
+) -> Lineup {
+  picks = kept_picks(pool, kept)
+  Lineup.deal(pool, request.list_count, request.list_size, edit rng, picks, practiced) catch e {
+    kept_words = kept.map((_, item) => item.recording.word)
+    fail Shortage {
+      recorded: pool.size + without_card.size,
+      without_card,
+      available: e.available,
+      like_practice: unheard(pool, kept_words).size - unheard(pool, kept_words + practiced).size,
+    }
+  }
+}
+
+fn kept_picks(pool: [Recording], kept: Map<Place, Kept>) -> Map<Place, Pick> {
+  claim every place, _ in kept { result.has(place) }
+  claim every place, pick in result {
+    pick < pool.size and kept.get(place) is some(item) and pool[pick] == item.recording
+  }
+
+  var picks = Map<Place, Pick>()
+  for place, item in kept {
+    picks[place] = pool.find(item.recording) else panic("a kept recording can fill a card")
+  }
+
+  picks
+}
+
+fn measures_for(
+  lineup: Lineup,
+  kept: Map<Place, Kept>,
+  candidates: [Word],
+  inventory: Inventory,
+  request: Request,
+) -> List<Measure> {
+  proved require has_one_reading_each(candidates)
+
+  model = recordings_to_match(lineup.pool, kept, request)
+  mixed = list_items.mixed_cards(lineup.pool, lineup.kept, kept, candidates, request)
+  balance.measures(lineup.pool, model, mixed, inventory, request.weights)
 }
 
 // The recordings whose means the lists aim at. Open places are matched to the lists that are kept
@@ -266,18 +273,4 @@ fn recordings_to_match(
   }
 
   if has_open_place and not whole.is_empty() { whole } else { pool }
-}
-
-fn kept_picks(pool: [Recording], kept: Map<Place, Kept>) -> Map<Place, Pick> {
-  claim every place, _ in kept { result.has(place) }
-  claim every place, pick in result {
-    pick < pool.size and kept.get(place) is some(item) and pool[pick] == item.recording
-  }
-
-  var picks = Map<Place, Pick>()
-  for place, item in kept {
-    picks[place] = pool.find(item.recording) else panic("a kept recording can fill a card")
-  }
-
-  picks
 }

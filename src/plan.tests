@@ -1,6 +1,5 @@
 import ./balance { Weights }
 import ./lineup { Count }
-import ./request { WrongCount }
 import ./samples { Sample, are_even_odds }
 
 fn request(list_count: Count, list_size: Count, wrong_count: WrongCount, seed: Int = 1) -> Request {
