@@ -3,7 +3,7 @@ import random
 import unicode
 import ./inventory { Sound }
 import ./mixing { has_one_reading_each, is_mixed, no_position_fills, replacements, replaces_only }
-import ./words { Word }
+import ./words { Word, are_unlike }
 
 // One sound is replaced, dropped or added, and the others stay as they are.
 pub spec fn one_sound_apart(a: [Sound], b: [Sound]) -> Bool {
@@ -143,7 +143,7 @@ pub type Card {
   claim every word in @wrong { one_sound_apart(@spoken.sounds, word.sounds) }
 
   // Hearing the word correctly leaves one right answer, and no two choices cancel each other out.
-  claim every word in @wrong { word.sounds != @spoken.sounds and word.key != @spoken.key }
+  claim every word in @wrong { are_unlike(word, @spoken) }
   claim @wrong.all_distinct(word => word.key) and @wrong.all_distinct(word => word.sounds)
 
 // Whether `card` is a full card for this word, from these candidates.

@@ -2,7 +2,7 @@
 import random
 import ./balance { Measure, list_score, stated_score }
 import ./distinct
-import ./words { Recording, Word }
+import ./words { Recording, Word, are_unlike, is_unlike_all }
 
 pub type Count = Int where 1 <= it, "has to be at least 1"
 
@@ -39,17 +39,13 @@ pub type Lineup {
   // No open place has the spelling or the sounds of a word that was practiced.
   claim every l, list in @lists {
     every i, pick in list {
-      @kept.has(Place { list: l, item: i }) or is_unheard(@pool[pick].word, @practiced)
+      @kept.has(Place { list: l, item: i }) or is_unlike_all(@pool[pick].word, @practiced)
     }
   }
 
-pub spec fn is_unheard(word: Word, heard: [Word]) -> Bool {
-  every other in heard { word.key != other.key and word.sounds != other.sounds }
-}
-
 // The recordings that repeat none of `heard`, in the pool's order.
 pub fn unheard(pool: [Recording], heard: [Word]) -> List<Pick> {
-  claim every pick in result { pick < pool.size and is_unheard(pool[pick].word, heard) }
+  claim every pick in result { pick < pool.size and is_unlike_all(pool[pick].word, heard) }
 
   keys = Set.of(heard.map(word => word.key))
   sounds = Set.of(heard.map(word => word.sounds))
@@ -62,10 +58,7 @@ pub fn unheard(pool: [Recording], heard: [Word]) -> List<Pick> {
 pub spec fn is_new_at(pool: [Recording], lists: [List<Pick>], l: Int, i: Int, word: Word) -> Bool {
   every m, list in lists {
     every j, pick in list {
-      (m == l and j == i)
-        or (pick < pool.size
-          and pool[pick].word.key != word.key
-          and pool[pick].word.sounds != word.sounds)
+      (m == l and j == i) or (pick < pool.size and are_unlike(pool[pick].word, word))
     }
   }
 }
@@ -115,7 +108,10 @@ pub fn Lineup.deal(
   // Otherwise a word with many takes would tend to come first, and be dealt more often.
   rng.shuffle(edit picks)
 
-  prove every pick in picks { pick < pool.size and is_unheard(pool[pick].word, practiced) }
+  prove every pick in picks {
+    pick < pool.size and is_unlike_all(pool[pick].word, practiced)
+  }
+
   lists = lay_out(kept, picks, list_count, list_size)
   for l, list in lists {
     for i, pick in list {

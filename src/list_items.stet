@@ -5,7 +5,7 @@ import ./balance { Measure }
 import ./cards { Card, is_card_for }
 import ./earlier { Kept, card_at, has_valid_cards }
 import ./inventory { Sound }
-import ./lineup { Lineup, Pick, Place }
+import ./lineup { Lineup, Pick, Place, is_new_at }
 import ./mixing { has_one_reading_each, is_mixed, no_position_fills }
 import ./request { Request, WrongCount }
 import ./words { Recording, Word }
@@ -202,6 +202,34 @@ pub spec fn are_items_of(
       and identical(item.recording, pool[picks[at]])
       and item.card.spoken == item.recording.word
       and item.card.wrong.size == wrong_count
+  }
+}
+
+// `mixed_cards` is right about every place, wherever the swaps have left the open ones.
+pub proof fn flags_fit_places(
+  lineup: Lineup,
+  kept: Map<Place, Kept>,
+  candidates: [Word],
+  request: Request,
+) {
+  require has_one_reading_each(candidates) and every place, _ in kept { lineup.kept.has(place) }
+  claim if mixed_cards(lineup.pool, lineup.kept, kept, candidates, request) is some(flags) {
+    every l, list in lineup.lists {
+      every at, pick in list {
+        card = card_at(kept, Place { list: l, item: at })
+        flags[pick]
+          == gets_mixed_card(lineup.pool[pick].word, card, candidates, request.wrong_count)
+      }
+    }
+  }
+
+  // No recording is at two places, so none is counted by another place's card.
+  prove every place, pick in lineup.kept {
+    every l, list in lineup.lists {
+      every at, other in list { other != pick or place == Place { list: l, item: at } }
+    }
+  } by {
+    prove is_new_at(lineup.pool, lineup.lists, place.list, place.item, lineup.pool[pick].word)
   }
 }
 

@@ -10,7 +10,7 @@ import ./list_items { Item, answers_of, are_items_of, keeps_answers, mixed_count
 import ./mixing { has_one_reading_each }
 import ./request { Request, WrongCount }
 import ./search
-import ./words { Recording, Vocabulary, Word }
+import ./words { Recording, Vocabulary, Word, are_unlike, is_unlike_all }
 
 // `lists` has the lineup's recordings, with their cards, in the order in which they're played.
 pub type Plan {
@@ -74,8 +74,6 @@ pub type Plan {
     }
   }
 
-pub spec fn are_unlike(a: Word, b: Word) -> Bool { a.key != b.key and a.sounds != b.sounds }
-
 // Whether `word` is one of `words`, and they give its spelling no other pronunciation.
 pub spec fn has_one_reading(word: Word, words: [Word]) -> Bool {
   words.has(word) and every other in words { other.key != word.key or other.sounds == word.sounds }
@@ -109,7 +107,7 @@ pub fn Plan.new(
     every list, items in result.lists {
       every item, played in items {
         given.kept.has(Place { list, item })
-          or every word in given.practiced { are_unlike(played.recording.word, word) }
+          or is_unlike_all(played.recording.word, given.practiced)
       }
     }
   }
@@ -182,6 +180,8 @@ pub fn Plan.new(
   dealt_score = balance.score(measures, lineup.lists)
   swap_count = search.improve(edit lineup, measures, edit rng)
   lists = list_items.add_cards(lineup, kept, candidates, request.wrong_count, edit rng)
+
+  proof list_items.flags_fit_places(lineup, kept, candidates, request)
   proof list_items.mixed_cards_add_up(measures, lineup.lists, lists)
   Plan { request, lists, earlier, lineup, measures, without_card, dealt_score, swap_count }
 }

@@ -5,8 +5,8 @@ import ./cards { Card }
 import ./distinct
 import ./lineup { Pick, TooFewWords, unheard }
 import ./list_items { Item, answers_of }
-import ./plan { Plan, are_unlike, has_one_reading }
-import ./words { Recording, Vocabulary, Word }
+import ./plan { Plan, has_one_reading }
+import ./words { Recording, Vocabulary, Word, are_unlike, is_unlike_all }
 
 // Returns the practice's items in playing order. `plan` was made from `vocabulary`.
 pub fn items(plan: Plan, vocabulary: Vocabulary, count: Int) -> List<Item> {
@@ -89,7 +89,7 @@ fn rng_for(lists: [List<Pick>]) -> random.Rng {
 fn choose(pool: [Recording], listed: [Word], count: Int) -> List<Pick> {
   require count >= 0
   claim if succeeds { result.size == count }
-  claim if succeeds { are_unheard(pool, result, listed) }
+  claim if succeeds { are_unlike_listed(pool, result, listed) }
   claim if succeeds { are_all_unlike(pool, result) and are_in_order(pool, result) }
 
   var left = unheard(pool, listed)
@@ -103,7 +103,7 @@ fn choose(pool: [Recording], listed: [Word], count: Int) -> List<Pick> {
   if reserve.size < count { fail TooFewWords { available: reserve.size } }
 
   while chosen.size < count {
-    invariant are_unheard(pool, chosen, listed) and are_unheard(pool, left, listed)
+    invariant are_unlike_listed(pool, chosen, listed) and are_unlike_listed(pool, left, listed)
     invariant are_all_unlike(pool, chosen)  // since no word in `left` repeats a chosen one
     invariant are_in_order(pool, chosen) and are_in_order(pool, left)
     invariant every pick in left {
@@ -128,10 +128,8 @@ fn choose(pool: [Recording], listed: [Word], count: Int) -> List<Pick> {
   chosen
 }
 
-spec fn are_unheard(pool: [Recording], picks: [Pick], listed: [Word]) -> Bool {
-  every pick in picks {
-    pick < pool.size and every word in listed { are_unlike(pool[pick].word, word) }
-  }
+spec fn are_unlike_listed(pool: [Recording], picks: [Pick], listed: [Word]) -> Bool {
+  every pick in picks { pick < pool.size and is_unlike_all(pool[pick].word, listed) }
 }
 
 spec fn are_all_unlike(pool: [Recording], picks: [Pick]) -> Bool {

@@ -15,8 +15,19 @@ pub fn Word.new(spelling: Str, take sounds: List<Sound>) -> Word {
   Word { spelling, key: unicode.name_key(spelling), sounds }
 }
 
+// What the claims mean when they say that one word doesn't repeat another.
+pub spec fn are_unlike(a: Word, b: Word) -> Bool { a.key != b.key and a.sounds != b.sounds }
+
+pub spec fn is_unlike_all(word: Word, others: [Word]) -> Bool {
+  every other in others { are_unlike(word, other) }
+}
+
 // Whether a listener who has had one of these words would meet it again in the other.
-pub fn Word.repeats(self, other: Word) -> Bool { @key == other.key or @sounds == other.sounds }
+pub fn Word.repeats(self, other: Word) -> Bool {
+  claim result == not are_unlike(self, other)
+
+  @key == other.key or @sounds == other.sounds
+}
 
 // `file` is a path inside the folder of recordings.
 pub data Recording { word: Word, file: Text, familiarity: F64, difficulty: F64 }
