@@ -1,7 +1,7 @@
 // Finds as many words as can be used together.
 import graph
 import ./inventory { Sound }
-import ./words { Word }
+import ./words { Recording, Word }
 
 // Returns the positions of a largest set of words in which none repeats another.
 //
@@ -26,4 +26,9 @@ pub fn largest_set(words: [Word]) -> List<Size> {
   }
 
   chosen
+}
+
+// The same, of the recordings at these positions in `pool`. The result has positions in `pool` too.
+pub fn largest_among(pool: [Recording], picks: [Size]) -> List<Size> {
+  largest_set(picks.map(pick => pool[pick].word)).map(at => picks[at])
 }

@@ -101,7 +101,7 @@ pub fn Lineup.deal(
 
   // Of words that repeat each other, the largest set favors the one that it meets first.
   rng.shuffle(edit order)
-  var picks = distinct.largest_set(order.map(pick => pool[pick].word)).map(at => order[at])
+  var picks = distinct.largest_among(pool, order)
   available = kept.size + picks.size
   if available / list_count < list_size { fail TooFewWords { available } }
 

@@ -99,7 +99,7 @@ fn choose(pool: [Recording], listed: [Word], count: Int) -> List<Pick> {
 
   // One word can shut out two, as `distinct` explains. So it's taken only if the practice can still
   // be filled, and `reserve` always holds enough of `left` to do that without a repeat.
-  var chosen = List<Pick>(), reserve = largest_set(pool, left)
+  var chosen = List<Pick>(), reserve = distinct.largest_among(pool, left)
   if reserve.size < count { fail TooFewWords { available: reserve.size } }
 
   while chosen.size < count {
@@ -117,7 +117,7 @@ fn choose(pool: [Recording], listed: [Word], count: Int) -> List<Pick> {
     needed = count - chosen.size - 1
     rest = unlike(pool, left, next)
     var rest_reserve = unlike(pool, reserve, next)
-    if rest_reserve.size < needed { rest_reserve = largest_set(pool, rest) }
+    if rest_reserve.size < needed { rest_reserve = distinct.largest_among(pool, rest) }
     if rest_reserve.size < needed { continue }
 
     chosen.push(next)
@@ -146,8 +146,4 @@ spec fn are_in_order(pool: [Recording], picks: [Pick]) -> Bool {
 
 fn unlike(pool: [Recording], picks: [Pick], other: Pick) -> List<Pick> {
   picks.filter(pick => not pool[pick].word.repeats(pool[other].word))
-}
-
-fn largest_set(pool: [Recording], picks: [Pick]) -> List<Pick> {
-  distinct.largest_set(picks.map(pick => pool[pick].word)).map(at => picks[at])
 }
