@@ -6,9 +6,9 @@ import ./earlier { Earlier, Kept, KeptCard, has_valid_cards }
 import ./inventory { Sound }
 import ./lineup { Count, Place }
 import ./pages
-import ./playlist { Part }
 import ./request { Request }
 import ./sheet { Mistake, Row }
+import ./study { Part }
 import ./words { Recording, Vocabulary, Word }
 
 // As `sheet` names them, in lower case.

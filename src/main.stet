@@ -9,7 +9,6 @@ import ./earlier { Earlier }
 import ./inventory { Inventory }
 import ./keep
 import ./lineup { Count }
-import ./list_items { Item }
 import ./pages
 import ./plan { Plan, Shortage }
 import ./playlist
@@ -17,6 +16,7 @@ import ./practice
 import ./report { Dialect }
 import ./request { Request, WrongCount }
 import ./sheet { Mistake }
+import ./study { Study }
 import ./words { Vocabulary }
 
 // A run writes its files in one durable save of a whole folder, which never asks to replace one.
@@ -136,20 +136,20 @@ fn first_names(names: [Text], limit: Size) -> Text {
 
 // Returns each file's name and text.
 fn results(
-  plan: Plan,
-  practice_items: [Item],
+  study: Study,
   inventory: Inventory,
   recordings_folder: Str,
   dialect: Dialect,
 ) -> List<(Text, Text)> {
+  plan = study.plan
   has_cards = plan.request.has_cards()
   var files: List<(Text, Text)> = [
-    ("summary.txt", report.summary(plan, practice_items, inventory) + report.left_out(plan)),
+    ("summary.txt", report.summary(study, inventory) + report.left_out(plan)),
     ("imbalance.csv", report.imbalance_csv(plan, inventory, dialect)),
-    ("items.csv", report.items_csv(plan, practice_items, inventory, dialect)),
+    ("items.csv", report.items_csv(study, inventory, dialect)),
   ]
 
-  for (part, items) in playlist.parts(plan, practice_items) {
+  for (part, items) in study.parts() {
     name: Text = match part {
       :list(number) => "list-{number.zero_pad("{plan.lists.size}".size)}"
       :practice => "practice"
@@ -199,10 +199,9 @@ fn save(out: Path, files: [(Text, Text)]) {
 
 // A player skips a missing file, which puts the scoring sheet out of step. It's only a warning,
 // since lists are often planned before the recordings have been copied into place.
-fn warn_of_missing(plan: Plan, practice_items: [Item], folder: Path) {
+fn warn_of_missing(study: Study, folder: Path) {
   var missing = List<Text>()
-  listed = plan.lists.flat_map(list => list.map(item => item.recording.file))
-  for file in listed + practice_items.map(item => item.recording.file) {
+  for file in study.parts().flat_map(((_, items)) => items.map(item => item.recording.file)) {
     path = folder.inside(file) else panic("a recording has a plain path")
     stat = io.stat(path) catch e {
       io.print_error("wordlists: warning: couldn't check {e.unquoted()}")
@@ -239,6 +238,7 @@ fn run(options: Options) {
     fail explain_practice(e.available, options.practice, plan)
   }
 
+  study = Study { plan, practice: practice_items }
   check_out_name(options.out.path(), options.out.text())
   io.make_folders(options.out.path())
   if not io.list_names(options.out.path()).is_empty() {
@@ -253,16 +253,16 @@ fn run(options: Options) {
     }
   }
 
-  save(options.out.path(), results(plan, practice_items, inventory, way_to_recordings, options.csv))
-  io.write_stdout(report.summary(plan, practice_items, inventory)) catch e {
-    warn_of_missing(plan, practice_items, options.recordings.path())
+  save(options.out.path(), results(study, inventory, way_to_recordings, options.csv))
+  io.write_stdout(report.summary(study, inventory)) catch e {
+    warn_of_missing(study, options.recordings.path())
     fail Failure {
       message: "the lists were saved in {options.out.text()}, but the summary couldn't be printed: "
         + "{e.unquoted()}",
     }
   }
 
-  warn_of_missing(plan, practice_items, options.recordings.path())
+  warn_of_missing(study, options.recordings.path())
 }
 
 fn main() -> u8 {

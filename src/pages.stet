@@ -2,7 +2,7 @@
 import markup
 import ./inventory { Inventory }
 import ./list_items { Item }
-import ./playlist { Part }
+import ./study { Part }
 
 const style: Html = embed "style.html"
 const letters = "ABCDEFGHIJKLMNOPQRSTUVWXYZ"

@@ -1,32 +1,6 @@
 // Playlists in the M3U format, which most audio players read.
 import ./list_items { Item }
-import ./plan { Plan }
-
-// What a playlist, its scoring sheet and its cards are for. Lists are numbered from 1.
-pub type Part = list(Int) | practice
-
-pub fn Part.title(self) -> Text {
-  match self {
-    :list(number) => "List {number}"
-    :practice => "Practice"
-  }
-}
-
-// What comes before the colon in a card's number, and under `list` in items.csv.
-pub fn Part.tag(self) -> Text {
-  match self {
-    :list(number) => "{number}"
-    :practice => "P"
-  }
-}
-
-// Each list with its items, and then the practice if there is one.
-pub fn parts(plan: Plan, practice: [Item]) -> List<(Part, List<Item>)> {
-  var all = List<(Part, List<Item>)>()
-  for at, items in plan.lists { all.push((:list(at + 1), items)) }
-  if not practice.is_empty() { all.push((:practice, practice)) }
-  all
-}
+import ./study { Part }
 
 // `folder` leads from the playlist to the recordings, and ends with a slash. An item's title is
 // only its number, in case the listener can see the player.

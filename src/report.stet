@@ -8,8 +8,8 @@ import ./lineup { Place }
 import ./list_items { Item }
 import ./pages
 import ./plan { Plan }
-import ./playlist
 import ./request { Request }
+import ./study { Study }
 import ./words
 
 // How a spreadsheet expects its CSV.
@@ -91,17 +91,18 @@ pub fn imbalance_csv(plan: Plan, inventory: Inventory, dialect: Dialect) -> Text
 }
 
 // A row for each word that's played, to join with the listeners' results. The practice is last.
-pub fn items_csv(plan: Plan, practice: [Item], inventory: Inventory, dialect: Dialect) -> Text {
+pub fn items_csv(study: Study, inventory: Inventory, dialect: Dialect) -> Text {
+  request = study.plan.request
   var header: List<Text> = [
     "list", "item", "word", "sounds", "familiarity", "difficulty", "recording",
   ]
-  if plan.request.has_cards() {
+  if request.has_cards() {
     header.push("answer")
-    for position in 0..=plan.request.wrong_count { header.push(pages.letter(position)) }
+    for position in 0..=request.wrong_count { header.push(pages.letter(position)) }
   }
 
   var rows: List<List<Text>> = [header]
-  for (part, items) in playlist.parts(plan, practice) {
+  for (part, items) in study.parts() {
     for i, item in items {
       recording = item.recording
       var row: List<Text> = [
@@ -114,7 +115,7 @@ pub fn items_csv(plan: Plan, practice: [Item], inventory: Inventory, dialect: Di
         recording.file,
       ]
 
-      if plan.request.has_cards() {
+      if request.has_cards() {
         row.push(pages.letter(item.card.answer))
         for choice in item.card.choices() { row.push(choice.spelling) }
       }
@@ -126,7 +127,8 @@ pub fn items_csv(plan: Plan, practice: [Item], inventory: Inventory, dialect: Di
   dialect.write(rows)
 }
 
-pub fn summary(plan: Plan, practice: [Item], inventory: Inventory) -> Text {
+pub fn summary(study: Study, inventory: Inventory) -> Text {
+  plan = study.plan
   request = plan.request
   weights = request.weights
   mixed_weight = if request.counts_mixed_cards() { ", mixed {weights.mixed}" } else { "" }
@@ -134,7 +136,7 @@ pub fn summary(plan: Plan, practice: [Item], inventory: Inventory) -> Text {
   score = balance.score(plan.measures, plan.lineup.lists)
   """
     {request.list_count.with_noun("list", "lists")} of {request.list_size.with_noun("word", "words")}, from seed {request.seed}.
-    Recordings: {used} used, {plan.lineup.pool.size - used} spare, {plan.without_card.size} with too few neighbors for a card.{kept_lines(plan)}{practice_line(practice)}
+    Recordings: {used} used, {plan.lineup.pool.size - used} spare, {plan.without_card.size} with too few neighbors for a card.{kept_lines(plan)}{practice_line(study.practice)}
     Weights: sounds {weights.sounds}, length {weights.length}, difficulty {weights.difficulty}, familiarity {weights.familiarity}{mixed_weight}.
     Balance score: {fixed(points(plan.dealt_score), 2)} as dealt, {fixed(points(score), 2)} after {plan.swap_count.with_noun("swap", "swaps")}.
 

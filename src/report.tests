@@ -20,6 +20,8 @@ fn tiny_plan(wrong_count: WrongCount, spelling: Str = "pil") -> Plan {
   Plan(Vocabulary.parse(file, inventory()), inventory(), request)
 }
 
+fn without_practice(take plan: Plan) -> Study { Study { plan, practice: [] } }
+
 fn cells(text: Str, separator: csv.Separator) -> List<Text> {
   csv.rows(text, separator).map(row => row.join("|"))
 }
@@ -38,26 +40,26 @@ test "the table of imbalance" {
 test "a Swedish table has semicolons and decimal commas" {
   expect cells(imbalance_csv(tiny_plan(1), inventory(), :swedish), ';')
     .has("1|sound p|1,5000|1,0000|-0,5000|0,7500")
-  expect cells(items_csv(tiny_plan(0), [], inventory(), :swedish), ';')
+  expect cells(items_csv(without_practice(tiny_plan(0)), inventory(), :swedish), ';')
     .any(row => row.ends_with("|bil|b iː l|6|-8,5|b.wav"))
 }
 
 test "a table begins with the mark that makes Excel read it as UTF-8" {
   dialect = each(Dialect.all)
   expect imbalance_csv(tiny_plan(1), inventory(), dialect).starts_with("\u{feff}list")
-  expect items_csv(tiny_plan(1), [], inventory(), dialect).starts_with("\u{feff}list")
+  expect items_csv(without_practice(tiny_plan(1)), inventory(), dialect).starts_with("\u{feff}list")
 }
 
 test "an item's row has its card" {
-  rows = cells(items_csv(tiny_plan(1), [], inventory(), :english), ',')
+  rows = cells(items_csv(without_practice(tiny_plan(1)), inventory(), :english), ',')
   expect rows[0] == "list|item|word|sounds|familiarity|difficulty|recording|answer|A|B"
   expect rows.any(row => row.ends_with("|b.wav|A|bil|pil") or row.ends_with("|b.wav|B|pil|bil"))
 }
 
-expect items_csv(tiny_plan(0, "=1+1"), [], inventory(), :english).contains("'=1+1")
+expect items_csv(without_practice(tiny_plan(0, "=1+1")), inventory(), :english).contains("'=1+1")
 
 test "the summary" {
-  expect summary(tiny_plan(1), [], inventory()) == """
+  expect summary(without_practice(tiny_plan(1)), inventory()) == """
     1 list of 2 words, from seed 1.
     Recordings: 2 used, 0 spare, 0 with too few neighbors for a card.
     Weights: sounds 3, length 1, difficulty 1, familiarity 1.
@@ -80,7 +82,7 @@ test "familiarity that's a share of a corpus isn't rounded away" {
   plan = plan_of_two_lists("bil,b iː l,0.00001,1,b.wav\npil,p iː l,0.00004,1,p.wav\n", 1)
   expect cells(imbalance_csv(plan, inventory(), :english), ',')
     .any(row => row.ends_with("|mean familiarity|0.00002500|0.00004000|0.00001500|1.0000"))
-  expect summary(plan, [], inventory()).contains(" 0.000040 ")
+  expect summary(without_practice(plan), inventory()).contains(" 0.000040 ")
 }
 
 type Exponent = Int where -40 <= it <= 12
@@ -100,7 +102,10 @@ test "on any scale, the tables show a list's means to a small part of the words'
 
   plan = plan_of_two_lists(file, 2)
   rows = csv.rows(imbalance_csv(plan, inventory(), :english), ',')
-  lines = summary(plan, [], inventory()).lines().last_items(3).map(line => line.words().list())
+  lines = summary(without_practice(plan), inventory())
+    .lines()
+    .last_items(3)
+    .map(line => line.words().list())
   values = plan.lineup.pool.map(recording => recording.difficulty)
   target = values.sum() / 4.0
   spread = values.sorted()[3] - values.sorted()[0]
