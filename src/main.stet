@@ -119,7 +119,7 @@ fn explain(shortage: Shortage, request: Request) -> Failure {
 }
 
 fn explain_practice(available: Size, asked: PracticeCount, plan: Plan) -> Failure {
-  spare_count = plan.lineup.pool.size - plan.request.list_count * plan.request.list_size
+  spare_count = plan.spare_count()
   var message = "too few practice words: you asked for {asked}, but {available} of the "
     + "{spare_count} spare can be used."
   if spare_count > available {

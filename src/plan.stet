@@ -186,6 +186,11 @@ pub fn Plan.new(
   Plan { request, lists, earlier, lineup, measures, without_card, dealt_score, swap_count }
 }
 
+pub fn Plan.used_count(self) -> Int { @request.list_count * @request.list_size }
+
+// The recordings that could have been dealt and weren't. Those of the practice are among them.
+pub fn Plan.spare_count(self) -> Int { @lineup.pool.size - @used_count() }
+
 // Returns the recordings that can fill a card, and then those that can't.
 fn set_aside(
   recordings: [Recording],

@@ -129,41 +129,52 @@ pub fn items_csv(study: Study, inventory: Inventory, dialect: Dialect) -> Text {
 
 pub fn summary(study: Study, inventory: Inventory) -> Text {
   plan = study.plan
-  request = plan.request
-  weights = request.weights
-  mixed_weight = if request.counts_mixed_cards() { ", mixed {weights.mixed}" } else { "" }
-  used = request.list_count * request.list_size
-  score = balance.score(plan.measures, plan.lineup.lists)
-  """
-    {request.list_count.with_noun("list", "lists")} of {request.list_size.with_noun("word", "words")}, from seed {request.seed}.
-    Recordings: {used} used, {plan.lineup.pool.size - used} spare, {plan.without_card.size} with too few neighbors for a card.{kept_lines(plan)}{practice_line(study.practice)}
-    Weights: sounds {weights.sounds}, length {weights.length}, difficulty {weights.difficulty}, familiarity {weights.familiarity}{mixed_weight}.
-    Balance score: {fixed(points(plan.dealt_score), 2)} as dealt, {fixed(points(score), 2)} after {plan.swap_count.with_noun("swap", "swaps")}.
-
-    {overview(plan, inventory)}
-    """
+  var lines: List<Text> = [request_line(plan.request), recordings_line(plan)]
+  if plan.earlier is some(earlier) { lines.append(kept_lines(plan, earlier)) }
+  if not study.practice.is_empty() { lines.push(practice_line(study.practice)) }
+  lines.append([weights_line(plan.request), score_line(plan)])
+  "{lines.join("\n")}\n\n{overview(plan, inventory)}"
 }
 
-// The line comes after a line break.
+fn request_line(request: Request) -> Text {
+  lists = request.list_count.with_noun("list", "lists")
+  "{lists} of {request.list_size.with_noun("word", "words")}, from seed {request.seed}."
+}
+
+fn recordings_line(plan: Plan) -> Text {
+  "Recordings: {plan.used_count()} used, {plan.spare_count()} spare, "
+    + "{plan.without_card.size} with too few neighbors for a card."
+}
+
 fn practice_line(items: [Item]) -> Text {
-  if items.is_empty() { return "" }
-  "\nPractice: {items.map(item => item.recording.word.spelling).join(", ")}."
+  "Practice: {items.map(item => item.recording.word.spelling).join(", ")}."
 }
 
-// Says what to reprint. Each line comes after a line break.
-fn kept_lines(plan: Plan) -> Text {
-  request = plan.request
-  earlier = plan.earlier else return ""
-  var text = "\nItems kept: {earlier.kept.size} of {request.list_count * request.list_size}."
+fn weights_line(request: Request) -> Text {
+  weights = request.weights
+  mixed = if request.counts_mixed_cards() { ", mixed {weights.mixed}" } else { "" }
+  "Weights: sounds {weights.sounds}, length {weights.length}, difficulty {weights.difficulty}, "
+    + "familiarity {weights.familiarity}{mixed}."
+}
+
+fn score_line(plan: Plan) -> Text {
+  dealt = fixed(points(plan.dealt_score), 2)
+  final = fixed(points(balance.score(plan.measures, plan.lineup.lists)), 2)
+  "Balance score: {dealt} as dealt, {final} after {plan.swap_count.with_noun("swap", "swaps")}."
+}
+
+// Says what to reprint.
+fn kept_lines(plan: Plan, earlier: Earlier) -> List<Text> {
+  var lines: List<Text> = ["Items kept: {earlier.kept.size} of {plan.used_count()}."]
   for list in 0..plan.lists.size {
-    (new_words, new_cards) = whats_new(earlier, request, list)
+    (new_words, new_cards) = whats_new(earlier, plan.request, list)
     var halves = List<Text>()
     if not new_words.is_empty() { halves.push("new words at {ranges(new_words)}") }
     if not new_cards.is_empty() { halves.push("new cards at {ranges(new_cards)}") }
-    if not halves.is_empty() { text.add("\nList {list + 1}: {halves.join("; ")}.") }
+    if not halves.is_empty() { lines.push("List {list + 1}: {halves.join("; ")}.") }
   }
 
-  text
+  lines
 }
 
 // The numbers of a list's items that have new words, and of the kept ones that have new cards.
