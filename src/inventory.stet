@@ -1,6 +1,7 @@
 // The speech sounds that words may use, and how often the researcher wants to hear each.
 import unicode
-import ./sheet { Mistake }
+import ./numbers { Column }
+import ./sheet { Mistake, Sheet }
 
 // A sound's position in its inventory.
 pub type Sound = Size
@@ -12,11 +13,13 @@ pub type Inventory { pub readonly targets: List<Target>, by_symbol: Map<Text, So
 
 pub fn Inventory.parse(bytes: [u8]) -> Inventory {
   var frequencies = List<F64?>(), by_symbol = Map<Text, Sound>()
-  for row in sheet.read_rows(bytes, ["sound", "frequency"]) {
+  Sheet { rows, separator } = Sheet.parse(bytes, ["sound", "frequency"])
+  wanted = Column("frequency", rows, separator)
+  for row in rows {
     symbol = unicode.nfc(row.text("sound"))
     if unicode.words(symbol).size > 1 { fail row.mistake("the sound \"{symbol}\" has a space") }
     if by_symbol.has(symbol) { fail row.mistake("the sound {symbol} is listed twice") }
-    frequency: F64? = if row.is_blank("frequency") { none } else { row.number("frequency") }
+    frequency: F64? = if row.is_blank("frequency") { none } else { wanted.number(row) }
     if frequency is some(number) and number < 0.0 { fail row.mistake("the frequency is negative") }
     by_symbol[symbol] = frequencies.size
     frequencies.push(frequency)

@@ -5,9 +5,10 @@ import ./cards { Card, is_card_for }
 import ./earlier { Earlier, Kept, KeptCard, has_valid_cards }
 import ./inventory { Sound }
 import ./lineup { Count, Place }
+import ./numbers { Column }
 import ./pages
 import ./request { Request }
-import ./sheet { Mistake, Row }
+import ./sheet { Mistake, Row, Sheet }
 import ./study { Part }
 import ./words { Recording, Vocabulary, Word }
 
@@ -25,12 +26,12 @@ pub fn parse(bytes: [u8], vocabulary: Vocabulary, request: Request) -> Earlier {
   var kept = Map<Place, Kept>(), lines = Map<Place, Int>(), heard = Heard {}
   var practiced = List<Word>()
   card_columns = [Text("answer")] + letters
-  rows = sheet.read_rows(
-    bytes,
-    ["list", "item", "word", "recording"],
-    card_columns,
-    row => not is_practice(row),
-  )
+  Sheet { rows, separator } =
+    Sheet.parse(bytes, ["list", "item", "word", "recording"], card_columns)
+
+  // Only the recording of a P row matters, so its other cells have no say in how numbers are read.
+  placed = rows.filter(row => not is_practice(row))
+  (lists, items) = (Column("list", placed, separator), Column("item", placed, separator))
   for written in rows {
     row = written.without_formula_marks()
     if is_practice(row) {
@@ -39,8 +40,8 @@ pub fn parse(bytes: [u8], vocabulary: Vocabulary, request: Request) -> Earlier {
     }
 
     place = Place {
-      list: parse_position(row, "list", request.list_count, "--lists"),
-      item: parse_position(row, "item", request.list_size, "--size"),
+      list: parse_position(row, lists, request.list_count, "--lists"),
+      item: parse_position(row, items, request.list_size, "--size"),
     }
 
     if lines.get(place) is some(line) {
@@ -71,12 +72,11 @@ fn find_recording(row: Row, by_file: Map<Text, Recording>) -> Recording? {
 }
 
 // The file counts from 1, and the result from 0.
-fn parse_position(row: Row, column: Str, count: Count, option: Str) -> Size {
-  number = row.number(column)
+fn parse_position(row: Row, column: Column, count: Count, option: Str) -> Size {
+  number = column.number(row)
   if number == number.floor() and number.to_int(1, count) is some(whole) { return whole - 1 }
-  fail row.mistake(
-    "the {column} {row.text(column)} isn't a whole number from 1 to {count} ({option})"
-  )
+  cell = row.text(column.name)
+  fail row.mistake("the {column.name} {cell} isn't a whole number from 1 to {count} ({option})")
 }
 
 fn check_spelling(row: Row, recording: Recording) {

@@ -1,7 +1,8 @@
 // The researcher's words: how each is spelled, how it sounds, and what was measured about it.
 import unicode
 import ./inventory { Inventory, Sound }
-import ./sheet { Row }
+import ./numbers { Column }
+import ./sheet { Row, Sheet }
 
 // `key` is the spelling without regard to case, or to how its accents were typed.
 pub type Word {
@@ -47,7 +48,11 @@ pub data Vocabulary { words: List<Word>, recordings: List<Recording> }
 
 pub fn Vocabulary.parse(bytes: [u8], inventory: Inventory) -> Vocabulary {
   var words = List<Word>(), recordings = List<Recording>(), by_file = Map<Text, (Int, Text)>()
-  for row in sheet.read_rows(bytes, ["word", "sounds", "familiarity", "difficulty", "recording"]) {
+  Sheet { rows, separator } =
+    Sheet.parse(bytes, ["word", "sounds", "familiarity", "difficulty", "recording"])
+  familiarities = Column("familiarity", rows, separator)
+  difficulties = Column("difficulty", rows, separator)
+  for row in rows {
     word = Word(parse_spelling(row, "word"), parse_sounds(row, inventory))
     words.push(word)
     if row.is_blank("recording") { continue }
@@ -64,8 +69,8 @@ pub fn Vocabulary.parse(bytes: [u8], inventory: Inventory) -> Vocabulary {
     recordings.push(Recording {
       word,
       file,
-      familiarity: row.number("familiarity"),
-      difficulty: row.number("difficulty"),
+      familiarity: familiarities.number(row),
+      difficulty: difficulties.number(row),
     })
   }
 
