@@ -134,6 +134,22 @@ fn first_names(names: [Text], limit: Size) -> Text {
   names.first_items(limit).join(", ") + rest
 }
 
+fn make_study(options: Options, vocabulary: Vocabulary, inventory: Inventory) -> Study {
+  request = options.request()
+  earlier: Earlier? = if options.keep is some(file) {
+    read_input(file.path(), bytes => keep.parse(bytes, vocabulary, request))
+  } else {
+    none
+  }
+
+  plan = Plan(vocabulary, inventory, request, earlier) catch e { fail explain(e, request) }
+  practice_items = practice.items(plan, vocabulary, options.practice) catch e {
+    fail explain_practice(e.available, options.practice, plan)
+  }
+
+  Study { plan, practice: practice_items }
+}
+
 // Returns each file's name and text.
 fn results(
   study: Study,
@@ -163,6 +179,26 @@ fn results(
   }
 
   files
+}
+
+// Makes the folder for the results, or says why it won't do. Returns the way from there to the
+// recordings, for the playlists.
+fn prepare_out(out: Path, as_typed: Str, recordings: Str) -> Text {
+  check_out_name(out, as_typed)
+  io.make_folders(out)
+  if not io.list_names(out).is_empty() {
+    fail Failure { message: "{as_typed} isn't empty, so choose another folder" }
+  }
+
+  way_to_recordings = playlist.path_between(io.real_path(out), recordings)
+  if not playlist.can_hold(way_to_recordings) {
+    fail Failure {
+      message: "a playlist can't lead to the recordings, since a folder on the way has a line "
+        + "break, a control character or something other than UTF-8 in its name",
+    }
+  }
+
+  way_to_recordings
 }
 
 // The finished folder is renamed to `out`, so that has to end with a folder's own name.
@@ -217,43 +253,8 @@ fn warn_of_missing(study: Study, folder: Path) {
   io.print_error("wordlists: warning: {count} missing from {folder.display()}: {names}")
 }
 
-fn run(options: Options) {
-  claim if succeeds { file_trees.save_tree_with returned _ }
-
-  // Lists that were saved may be played, so their recordings are checked whatever else goes wrong.
-  claim after file_trees.save_tree_with(_, _, _) returned _ { warn_of_missing called }
-
-  inventory = read_input(options.sounds.path(), bytes => Inventory.parse(bytes))
-  vocabulary = read_input(options.words.path(), bytes => Vocabulary.parse(bytes, inventory))
-  recordings = real_folder(options.recordings.path())
-  request = options.request()
-  earlier: Earlier? = if options.keep is some(file) {
-    read_input(file.path(), bytes => keep.parse(bytes, vocabulary, request))
-  } else {
-    none
-  }
-
-  plan = Plan(vocabulary, inventory, request, earlier) catch e { fail explain(e, request) }
-  practice_items = practice.items(plan, vocabulary, options.practice) catch e {
-    fail explain_practice(e.available, options.practice, plan)
-  }
-
-  study = Study { plan, practice: practice_items }
-  check_out_name(options.out.path(), options.out.text())
-  io.make_folders(options.out.path())
-  if not io.list_names(options.out.path()).is_empty() {
-    fail Failure { message: "{options.out.text()} isn't empty, so choose another folder" }
-  }
-
-  way_to_recordings = playlist.path_between(io.real_path(options.out.path()), recordings)
-  if not playlist.can_hold(way_to_recordings) {
-    fail Failure {
-      message: "a playlist can't lead to the recordings, since a folder on the way has a line "
-        + "break, a control character or something other than UTF-8 in its name",
-    }
-  }
-
-  save(options.out.path(), results(study, inventory, way_to_recordings, options.csv))
+// Prints the summary of a study that's been saved, and then any warnings, even if that failed.
+fn announce(study: Study, inventory: Inventory, options: Options) {
   io.write_stdout(report.summary(study, inventory)) catch e {
     warn_of_missing(study, options.recordings.path())
     fail Failure {
@@ -263,6 +264,21 @@ fn run(options: Options) {
   }
 
   warn_of_missing(study, options.recordings.path())
+}
+
+fn run(options: Options) {
+  claim if succeeds { file_trees.save_tree_with returned _ }
+
+  // Lists that were saved may be played, so their recordings are checked whatever else goes wrong.
+  claim after file_trees.save_tree_with(_, _, _) returned _ { warn_of_missing called }
+
+  inventory = read_input(options.sounds.path(), bytes => Inventory.parse(bytes))
+  vocabulary = read_input(options.words.path(), bytes => Vocabulary.parse(bytes, inventory))
+  recordings = real_folder(options.recordings.path())
+  study = make_study(options, vocabulary, inventory)
+  way_to_recordings = prepare_out(options.out.path(), options.out.text(), recordings)
+  save(options.out.path(), results(study, inventory, way_to_recordings, options.csv))
+  announce(study, inventory, options)
 }
 
 fn main() -> u8 {
