@@ -1,6 +1,6 @@
 #!/bin/sh
-# Runs the built program, $PROGRAM, on the study in example/, in an empty folder. It checks what
-# README.md shows, and then what only a study of this size or a real disk can show.
+# Runs the built program, $PROGRAM, on the study in example/, in an empty folder. It runs the
+# commands that README.md shows, and then checks what needs this study or a real disk.
 set -eu
 
 project=$(dirname "$0")/..
@@ -25,20 +25,25 @@ fails() {
   test "$status" -eq 1
 }
 
+# Runs README.md's block of commands number $1, as it's shown.
+run_from_readme() {
+  awk -v wanted="$1" '/^```/ { is_in = $0 == "```sh" && ++count == wanted; next } is_in' \
+    "$project/README.md" | sed 's|^tmp/main|"$PROGRAM"|' | sh -e > printed 2> messages
+}
+
 # README.md shows what the example prints.
-run example/words.csv --lists 4 --out lists
+run_from_readme 1
 sed -n '/^4 lists of 25 words/,/^4  /p' "$project/README.md" | diff - printed
 grep -q '100 recordings are missing' messages
 test "$(ls lists | wc -l)" -eq 15
 
 # It also shows what's to be reprinted after a recording is withdrawn and a list is added.
-sed 's/gäst.wav//' example/words.csv > withdrawn.csv
-run withdrawn.csv --lists 5 --keep lists/items.csv --out more
+run_from_readme 2
 grep -E '^(Items kept|List [0-9]+):' "$project/README.md" > shown
 grep -E '^(Items kept|List [0-9]+):' printed | diff shown -
 
 # It shows the example's practice words too, and says how many can be had.
-run example/words.csv --lists 4 --practice 5 --out practiced
+run_from_readme 3
 test "$(grep '^Practice: ' printed)" = "$(grep '^Practice: ' "$project/README.md")"
 diff -r -x 'practice*' -x summary.txt -x items.csv lists practiced
 head -n -5 practiced/items.csv | diff lists/items.csv -
