@@ -5,7 +5,7 @@ import ./balance { Measure }
 import ./cards { Card, is_card_for }
 import ./earlier { Kept, card_at, has_valid_cards }
 import ./inventory { Sound }
-import ./lineup { Lineup, Pick, Place, is_new_at }
+import ./lineup { Lineup, Pick, Place }
 import ./mixing { has_one_reading_each, is_mixed, no_position_fills }
 import ./request { Request, WrongCount }
 import ./words { Recording, Word }
@@ -228,8 +228,6 @@ pub proof fn flags_fit_places(
     every l, list in lineup.lists {
       every at, other in list { other != pick or place == Place { list: l, item: at } }
     }
-  } by {
-    prove is_new_at(lineup.pool, lineup.lists, place.list, place.item, lineup.pool[pick].word)
   }
 }
 
@@ -244,14 +242,6 @@ pub proof fn mixed_cards_add_up(measures: [Measure], picks: [List<Size>], lists:
     measure.kind is not :mixed or every l, items in lists {
       balance.stated_gap(measure, picks[l]) == balance.gap_unit * mixed_count(items)
     }
-  } by {
-    if measure.kind is :mixed {
-      prove every l, items in lists {
-        balance.stated_gap(measure, picks[l]) == balance.gap_unit * mixed_count(items)
-      } by {
-        gaps_add_up(measure, picks[l], items)
-      }
-    }
   }
 }
 
@@ -259,14 +249,5 @@ spec fn marks_mixed(measure: Measure, picks: [Size], items: [Item]) -> Bool {
   picks.size == items.size and every at, item in items {
     measure.gaps.get(picks[at])
       == balance.gap_unit * Int(is_mixed(item.card.spoken, item.card.wrong))
-  }
-}
-
-proof fn gaps_add_up(measure: Measure, picks: [Size], items: [Item]) {
-  require marks_mixed(measure, picks, items)
-  claim balance.stated_gap(measure, picks) == balance.gap_unit * mixed_count(items)
-
-  if items.size > 0 {
-    gaps_add_up(measure, picks[..items.size - 1], items[..items.size - 1])
   }
 }

@@ -197,6 +197,7 @@ fn set_aside(
   candidates: [Word],
   wrong_count: WrongCount,
 ) -> (List<Recording>, List<Recording>) {
+  claim result.0.size + result.1.size == recordings.size
   claim every recording in result.0 {
     any supplied in recordings { identical(recording, supplied) }
   }
