@@ -10,11 +10,17 @@ pub data Kept { recording: Recording, of_card: KeptCard }
 
 // Returns none if the item needs a new card.
 pub fn Kept.card(self) -> read Card? {
+  claim if @of_card is :whole(card) { result == card } else { result is none }
+
   if @of_card is :whole(card) { card } else { none }
 }
 
 // Returns none if the item's row gives none of today's letters.
 pub fn Kept.answer(self) -> Size? {
+  claim (result is none) == (@of_card is :nothing)
+  claim if @of_card is :whole(card) { result == card.answer }
+  claim if @of_card is :only_answer(answer) { result == answer }
+
   match @of_card {
     :whole(card) => card.answer
     :only_answer(answer) => answer
