@@ -202,6 +202,10 @@ fn set_aside(
     any supplied in recordings { identical(recording, supplied) }
   }
 
+  claim every recording in result.1 {
+    not cards.can_fill_card(recording.word, candidates, wrong_count)
+  }
+
   var pool = List<Recording>(), without_card = List<Recording>()
   for recording in recordings {
     if cards.can_fill_card(recording.word, candidates, wrong_count) {
